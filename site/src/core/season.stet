@@ -1,0 +1,114 @@
+// All that the standings are worked out from. It has no names and no pencil marks, so neither can
+// affect them.
+import json { Json }
+import ./outcome { Outcome }
+import ./rules { Figure, Rules, max_teams }
+import ./sheet { Sheet, TeamId, mirrored }
+
+// What becomes of a team's games when it withdraws.
+pub type Withdrawal = void_all | forfeit_the_rest
+
+pub Withdrawal is Json
+
+pub type Teams = List<TeamId> where it.size <= max_teams and has_no_repeats(it)
+
+fn has_no_repeats(teams: [TeamId]) -> Bool {
+  teams.all(team => teams.count(other => other == team) == 1)
+}
+
+pub data Season is Json {
+  // These are in the order of the grid's rows.
+  teams: Teams,
+  results: Sheet = Sheet(),
+  // A withdrawal leaves `results` alone, so that the team can be reinstated.
+  withdrawn: Map<TeamId, Withdrawal> = Map(),
+  rules: Rules = Rules {},
+}
+
+// The teams that haven't withdrawn.
+pub fn Season.contenders(self) -> List<TeamId> { @teams.filter(team => not @withdrawn.has(team)) }
+
+// Whether a withdrawal has taken this game out of the teams' hands.
+pub fn Season.is_closed(self, row: TeamId, column: TeamId) -> Bool {
+  @withdrawn.has(row) or @withdrawn.has(column)
+}
+
+pub fn Season.is_void(self, row: TeamId, column: TeamId) -> Bool {
+  @withdrawn.get(row) is some(:void_all) or @withdrawn.get(column) is some(:void_all)
+}
+
+// Whether this game is still to be played.
+pub fn Season.is_open(self, row: TeamId, column: TeamId) -> Bool {
+  row != column and not @is_closed(row, column) and @results.get(row, column) is none
+}
+
+// The result that the standings use, once withdrawals are allowed for.
+pub fn Season.counted(self, row: TeamId, column: TeamId) -> Outcome? {
+  // A withdrawal never touches a game between two other teams.
+  claim @is_closed(row, column) or result == @results.get(row, column)
+
+  if row == column or @is_void(row, column) { return none }
+  if @results.get(row, column) is some(outcome) { return outcome }
+  match (@withdrawn.has(row), @withdrawn.has(column)) {
+    (true, true) => Outcome.double_forfeit
+    (true, false) => Outcome.forfeit_loss
+    (false, true) => Outcome.forfeit_win
+    (false, false) => none
+  }
+}
+
+pub fn Season.worth(self, team: TeamId, opponent: TeamId, figure: Figure) -> Int {
+  outcome = @counted(team, opponent) else return 0
+  @rules.worth(outcome, figure)
+}
+
+// Adds up a figure over a team's games against these opponents, which may include itself.
+pub fn Season.total(self, team: TeamId, opponents: [TeamId], figure: Figure) -> Int {
+  opponents.sum(opponent => @worth(team, opponent, figure))
+}
+
+pub fn Season.overall(self, team: TeamId, figure: Figure) -> Int { @total(team, @teams, figure) }
+
+// Each game that's still to be played, once.
+pub fn Season.open_games(self) -> List<(TeamId, TeamId)> {
+  var games = List<(TeamId, TeamId)>()
+  for at, row in @teams {
+    for column in @teams[at + 1..] {
+      if @is_open(row, column) { games.push((row, column)) }
+    }
+  }
+
+  games
+}
+
+pub proof fn counted_results_agree(season: Season, row: TeamId, column: TeamId) {
+  claim season.counted(column, row) == mirrored(season.counted(row, column))
+}
+
+// Entering a game adds it to each figure of its two teams exactly once, and to nobody else's, even
+// if it's typed into both of its cells.
+pub fn a_game_counts_once(
+  season: Season,
+  row: TeamId,
+  column: TeamId,
+  outcome: Outcome,
+  team: TeamId,
+  figure: Figure,
+) -> Bool {
+  claim result
+
+  if not (season.teams.has(row) and season.teams.has(column) and season.is_open(row, column)) {
+    return true
+  }
+
+  var after = copy season
+  after.results.set(row, column, outcome)
+  after.results.set(column, row, outcome.mirrored())
+  gain = after.overall(team, figure) - season.overall(team, figure)
+  if team == row { return gain == season.rules.worth(outcome, figure) }
+  if team == column {
+    return gain == season.rules.worth(outcome.mirrored(), figure)
+  }
+
+  gain == 0
+}
