@@ -1,8 +1,9 @@
 // Seasons for tests, whose teams are known by the letters A, B, C and so on.
+import random
 import ./notation
 import ./outcome { Outcome }
-import ./rules { Rules }
-import ./season { Season }
+import ./rules { Measure, Rules }
+import ./season { Season, Withdrawal }
 import ./sheet { TeamId }
 
 pub fn id(letter: u8) -> TeamId { Int(letter - 'A') }
@@ -19,4 +20,35 @@ pub fn season_of(team_count: Size, games: Str, rules: Rules = Rules {}) -> Seaso
   }
 
   season
+}
+
+pub type Seed = u32
+
+// A season of up to seven teams, with scores so low that ties are common.
+pub fn random_season(seed: Seed) -> Season {
+  var dice = random.new(seed)
+  var tiebreakers = Measure.all.filter(measure => measure != :points and dice.below(3) > 0)
+  dice.shuffle(edit tiebreakers)
+  var season = season_of(2 + dice.below(6), "", rules: Rules {
+    tiebreakers,
+    win: 1 + dice.below(3),
+    forfeit: -dice.below(2),
+    playoff_spots: 1 + dice.below(4),
+    waits_for_all_to_meet: dice.below(2) == 0,
+  })
+
+  for (row, column) in season.open_games() {
+    if dice.below(6) > 0 { season.results.set(row, column, random_outcome(edit dice)) }
+  }
+
+  if dice.below(4) == 0 {
+    season.withdrawn[dice.below(2)] = Withdrawal.all[dice.below(2)]
+  }
+
+  season
+}
+
+pub fn random_outcome(edit dice: random.Rng) -> Outcome {
+  if dice.below(6) == 0 { return notation.codes[dice.below(4)] }
+  :played(dice.below(2), dice.below(2))
 }
