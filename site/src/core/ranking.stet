@@ -4,6 +4,8 @@ import ./rules { Measure }
 import ./season { Season }
 import ./sheet { TeamId }
 
+part fairness
+
 // A group that a team was in, and the measure that split it.
 pub data Round { group: List<TeamId>, measure: Measure }
 
@@ -43,19 +45,40 @@ pub fn is_skipped(season: Season, group: [TeamId], measure: Measure) -> Bool {
 }
 
 pub fn separates(season: Season, group: [TeamId], measure: Measure) -> Bool {
+  claim result
+    == (not is_skipped(season, group, measure) and any a in group {
+      any b in group {
+        merit(season, group, measure, a) != merit(season, group, measure, b)
+      }
+    })
+
   if is_skipped(season, group, measure) { return false }
   first = merit(season, group, measure, group.first() else return false)
   group.any(team => merit(season, group, measure, team) != first)
 }
 
+// The first measure that tells any of these teams apart.
 pub fn decider(season: Season, group: [TeamId]) -> Measure? {
-  season.rules.measures().first_where(measure => separates(season, group, measure))
+  claim (result is none)
+    == (not separates(season, group, :points)
+      and every measure in season.rules.tiebreakers { not separates(season, group, measure) })
+
+  if separates(season, group, :points) { return :points }
+  season.rules.tiebreakers.first_where(measure => separates(season, group, measure))
 }
 
 // Follows one team down through smaller and smaller groups.
 pub fn place(season: Season, team: TeamId) -> Place {
+  claim result.team == team
+  claim result.rank == 1 + count_ahead(season, season.contenders(), team)
+  claim result.level == left_level(season, season.contenders(), team)
+
   var group = season.contenders(), rank = 1, rounds = List<Round>()
   while decider(season, group) is some(measure) {
+    invariant rank + count_ahead(season, group, team)
+      == 1 + count_ahead(season, season.contenders(), team)
+    invariant left_level(season, group, team) == left_level(season, season.contenders(), team)
+
     own = merit(season, group, measure, team)
     rounds.push(Round { group, measure })
     rank += group.count(other => merit(season, group, measure, other) > own)
@@ -66,5 +89,14 @@ pub fn place(season: Season, team: TeamId) -> Place {
 }
 
 pub fn standings(season: Season) -> List<Place> {
-  season.contenders().map(team => place(season, team)).sorted_by(it => it.rank)
+  claim is_permutation(result.map(it => it.team), season.contenders())
+  claim every it in result { it == place(season, it.team) }
+  claim every at in 1..result.size { result[at - 1].rank <= result[at].rank }
+
+  var places = season.contenders().map(team => place(season, team))
+  spec by_row = places
+  prove by_row.map(it => it.team) == season.contenders()
+  places.sort_by(it => it.rank)
+  proof permutation_map(places, by_row, it => it.team)
+  places
 }

@@ -1,0 +1,224 @@
+// Proofs that the ranking is fair. The public lemmas say what staff can rely on, and the rest are
+// steps toward those.
+part of ranking
+
+// The part of a group that stays with `team` when a measure splits it.
+spec fn same_as(season: Season, group: [TeamId], measure: Measure, team: TeamId) -> [TeamId] {
+  group.filter(other => merit(season, group, measure, other) == merit(season, group, measure, team))
+}
+
+// How many of a group finish ahead of `team`.
+spec fn count_ahead(season: Season, group: [TeamId], team: TeamId) -> Int {
+  decreases group.size
+
+  measure = decider(season, group) else return 0
+  group.count(other => merit(season, group, measure, other) > merit(season, group, measure, team))
+    + count_ahead(season, same_as(season, group, measure, team), team)
+}
+
+// The part of a group that is never split from `team`.
+spec fn left_level(season: Season, group: [TeamId], team: TeamId) -> [TeamId] {
+  decreases group.size
+  claim result.size <= group.size
+  claim every other: TeamId {
+    if result.has(other) { group.has(other) }
+  }
+
+  measure = decider(season, group) else return group
+  left_level(season, same_as(season, group, measure, team), team)
+}
+
+// Two teams share a rank only if they end up in a group that no measure can split.
+pub proof fn only_a_true_tie_shares_a_rank(season: Season, a: TeamId, b: TeamId) {
+  require season.contenders().has(a) and season.contenders().has(b)
+  claim (place(season, a).rank == place(season, b).rank) == place(season, a).level.has(b)
+  claim decider(season, place(season, a).level) is none
+
+  level_teams_have_as_many_ahead(season, season.contenders(), a, b)
+  nothing_splits_the_last_group(season, season.contenders(), a)
+}
+
+// No tiebreaker can lift a team over, or even up to, one that has more points.
+pub proof fn more_points_always_rank_higher(season: Season, a: TeamId, b: TeamId) {
+  require season.contenders().has(a) and season.contenders().has(b)
+  require season.overall(a, :points) > season.overall(b, :points)
+  claim place(season, a).rank < place(season, b).rank
+
+  prove separates(season, season.contenders(), :points)
+
+  the_better_team_stays_ahead(season, season.contenders(), :points, a, b)
+}
+
+pub proof fn row_order_changes_no_rank(season: Season, moved: Season, team: TeamId) {
+  require is_reordered(season, moved)
+  claim place(season, team).rank == place(moved, team).rank
+
+  permutation_filter(season.teams, moved.teams, it => not season.withdrawn.has(it))
+  order_changes_no_count(season, moved, season.contenders(), moved.contenders(), team)
+}
+
+pub spec fn is_reordered(season: Season, moved: Season) -> Bool {
+  is_permutation(season.teams, moved.teams)
+    and identical(moved, Season { ..season, teams: moved.teams })
+}
+
+proof fn nothing_splits_the_last_group(season: Season, group: [TeamId], team: TeamId) {
+  decreases group.size
+  claim decider(season, left_level(season, group, team)) is none
+
+  if decider(season, group) is some(measure) {
+    nothing_splits_the_last_group(season, same_as(season, group, measure, team), team)
+  }
+}
+
+proof fn a_team_stays_inside_its_group(season: Season, group: [TeamId], team: TeamId) {
+  require group.has(team)
+  decreases group.size
+  claim 0 <= count_ahead(season, group, team) < group.size
+
+  if decider(season, group) is some(measure) {
+    own = merit(season, group, measure, team)
+    separate_counts_fit(
+      group,
+      it => merit(season, group, measure, it) > own,
+      it => merit(season, group, measure, it) == own,
+      _ => true,
+    )
+    a_team_stays_inside_its_group(season, same_as(season, group, measure, team), team)
+  }
+}
+
+proof fn the_better_team_stays_ahead(
+  season: Season,
+  group: [TeamId],
+  measure: Measure,
+  a: TeamId,
+  b: TeamId,
+) {
+  require group.has(a) and group.has(b) and decider(season, group) == measure
+  require merit(season, group, measure, a) > merit(season, group, measure, b)
+  claim count_ahead(season, group, a) < count_ahead(season, group, b)
+
+  (high, low) = (merit(season, group, measure, a), merit(season, group, measure, b))
+  separate_counts_fit(
+    group,
+    it => merit(season, group, measure, it) > high,
+    it => merit(season, group, measure, it) == high,
+    it => merit(season, group, measure, it) > low,
+  )
+  a_team_stays_inside_its_group(season, same_as(season, group, measure, a), a)
+  a_team_stays_inside_its_group(season, same_as(season, group, measure, b), b)
+}
+
+proof fn level_teams_have_as_many_ahead(season: Season, group: [TeamId], a: TeamId, b: TeamId) {
+  require group.has(a) and group.has(b)
+  decreases group.size
+  claim (count_ahead(season, group, a) == count_ahead(season, group, b))
+    == left_level(season, group, a).has(b)
+
+  if decider(season, group) is some(measure) {
+    lead = merit(season, group, measure, a) - merit(season, group, measure, b)
+    if lead > 0 { the_better_team_stays_ahead(season, group, measure, a, b) }
+    if lead < 0 { the_better_team_stays_ahead(season, group, measure, b, a) }
+    if lead == 0 {
+      prove same_as(season, group, measure, a) == same_as(season, group, measure, b)
+      own = merit(season, group, measure, a)
+      count_same(
+        group,
+        it => merit(season, group, measure, it) > own,
+        it => merit(season, group, measure, it) > merit(season, group, measure, b),
+      )
+      level_teams_have_as_many_ahead(season, same_as(season, group, measure, a), a, b)
+    }
+  }
+}
+
+proof fn order_changes_no_merit(
+  season: Season,
+  moved: Season,
+  group: [TeamId],
+  mixed: [TeamId],
+  measure: Measure,
+  team: TeamId,
+) {
+  require is_reordered(season, moved) and is_permutation(group, mixed)
+  claim merit(season, group, measure, team) == merit(moved, mixed, measure, team)
+}
+
+proof fn order_changes_no_split(
+  season: Season,
+  moved: Season,
+  group: [TeamId],
+  mixed: [TeamId],
+  measure: Measure,
+) {
+  require is_reordered(season, moved) and is_permutation(group, mixed)
+  claim separates(season, group, measure) == separates(moved, mixed, measure)
+
+  prove every team in group {
+    merit(season, group, measure, team) == merit(moved, mixed, measure, team)
+  } by {
+    order_changes_no_merit(season, moved, group, mixed, measure, team)
+  }
+
+  permutation_has_same_items(group, mixed)
+  prove have_all_met(season, group) == have_all_met(moved, mixed)
+}
+
+proof fn order_changes_no_decider(season: Season, moved: Season, group: [TeamId], mixed: [TeamId]) {
+  require is_reordered(season, moved) and is_permutation(group, mixed)
+  claim decider(season, group) == decider(moved, mixed)
+
+  prove every measure in season.rules.measures() {
+    separates(season, group, measure) == separates(moved, mixed, measure)
+  } by {
+    order_changes_no_split(season, moved, group, mixed, measure)
+  }
+}
+
+proof fn order_changes_no_count(
+  season: Season,
+  moved: Season,
+  group: [TeamId],
+  mixed: [TeamId],
+  team: TeamId,
+) {
+  require is_reordered(season, moved) and is_permutation(group, mixed)
+  decreases group.size
+  claim count_ahead(season, group, team) == count_ahead(moved, mixed, team)
+
+  order_changes_no_decider(season, moved, group, mixed)
+  if decider(season, group) is some(measure) {
+    prove every other: TeamId {
+      merit(season, group, measure, other) == merit(moved, mixed, measure, other)
+    } by {
+      order_changes_no_merit(season, moved, group, mixed, measure, other)
+    }
+
+    own = merit(season, group, measure, team)
+    permutation_filter(group, mixed, other => merit(season, group, measure, other) == own)
+    permutation_filter(group, mixed, other => merit(season, group, measure, other) > own)
+    count_same(
+      mixed,
+      it => merit(season, group, measure, it) > own,
+      it => merit(moved, mixed, measure, it) > own,
+    )
+    order_changes_no_count(
+      season,
+      moved,
+      same_as(season, group, measure, team),
+      same_as(moved, mixed, measure, team),
+      team,
+    )
+  }
+}
+
+proof fn separate_counts_fit(
+  teams: [TeamId],
+  one: fn(TeamId) -> Bool,
+  other: fn(TeamId) -> Bool,
+  both: fn(TeamId) -> Bool,
+) {
+  require every team in teams { Int(one(team)) + Int(other(team)) <= Int(both(team)) }
+  claim teams.count(one) + teams.count(other) <= teams.count(both)
+}
