@@ -67,6 +67,30 @@ pub fn Sheet.erase_team(edit self, team: TeamId) {
   @games.retain((pair, _) => pair.first != team and pair.second != team)
 }
 
+// This sheet, with its blanks filled from another.
+pub fn Sheet.laid_over(self, take under: Sheet) -> Sheet {
+  claim every a: TeamId {
+    every b: TeamId {
+      result.get(a, b) == if @get(a, b) is none { (old under).get(a, b) } else { @get(a, b) }
+    }
+  }
+
+  for pair, outcome in @games {
+    invariant every it: Pairing {
+      under.games.get(it)
+        == if @games.has(it) and not _rest.has(it) {
+          @games.get(it)
+        } else {
+          (old under).games.get(it)
+        }
+    }
+
+    under.games[pair] = outcome
+  }
+
+  under
+}
+
 pub proof fn mirrored_cells_agree(sheet: Sheet, row: TeamId, column: TeamId) {
   claim sheet.get(column, row) == mirrored(sheet.get(row, column))
 }

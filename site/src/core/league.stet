@@ -1,0 +1,156 @@
+// A league as the office keeps it: an official season, with names and pencil marks beside it.
+import json { Json }
+import ./names { Name, Names }
+import ./outcome { Outcome }
+import ./rules { Rules, max_teams }
+import ./season { Season, Withdrawal }
+import ./sheet { Sheet, TeamId, is_same_game }
+
+// Other modules can only change a league through `apply`, so its claims cover the whole page.
+pub type League {
+  pub readonly title: Name,
+  pub readonly names: Names,
+  pub readonly official: Season,
+  pub readonly penciled: Sheet,
+}
+
+pub League is Json
+
+pub type Change =
+  | record(row: TeamId, column: TeamId, outcome: Outcome?)
+  | pencil(row: TeamId, column: TeamId, outcome: Outcome?)
+  | erase_pencil
+  | withdraw(TeamId, Withdrawal)
+  | reinstate(TeamId)
+  | add_team(Name)
+  | rename_team(TeamId, Name)
+  | remove_team(TeamId)
+  | reorder(List<TeamId>)
+  | set_rules(Rules)
+  | retitle(Name)
+
+pub fn League.new(title: Name, teams: [Name]) -> League {
+  var league = League { title, names: Names {}, official: Season { teams: [] }, penciled: Sheet() }
+  for name in teams { league.apply(:add_team(name)) }
+  league
+}
+
+pub fn League.apply(edit self, change: Change) {
+  // Penciling and renaming never touch the official season.
+  claim if change is :pencil(_, _, _) | :erase_pencil | :rename_team(_, _) | :retitle(_) {
+    identical(@official, old @official)
+  }
+
+  // The only way for a result to become official is to be typed in as one.
+  claim every a: TeamId {
+    every b: TeamId {
+      if @official.results.get(a, b) is some(outcome) {
+        (old @official).results.get(a, b) == outcome
+          or change == :record(a, b, outcome)
+          or change == :record(b, a, outcome.mirrored())
+      }
+    }
+  }
+
+  // Nor is an official result lost, unless it's typed over or one of its teams is removed.
+  claim every a: TeamId {
+    every b: TeamId {
+      @official.results.get(a, b) == (old @official).results.get(a, b) or change.is_about(a, b)
+    }
+  }
+
+  match change {
+    :record(row, column, outcome) => @record(row, column, outcome)
+    :pencil(row, column, outcome) => @pencil(row, column, outcome)
+    :erase_pencil => @penciled = Sheet()
+    :withdraw(team, how) => if @has(team) { @official.withdrawn[team] = how }
+    :reinstate(team) => _ = @official.withdrawn.swap_remove(team)
+    :add_team(name) => @add_team(name)
+    :rename_team(team, name) => if @has(team) { @names.by_team[team] = name }
+    :remove_team(team) => @remove_team(team)
+    :reorder(order) => @reorder(order)
+    :set_rules(rules) => @official.rules = rules
+    :retitle(title) => @title = title
+  }
+}
+
+pub spec fn Change.is_about(self, a: TeamId, b: TeamId) -> Bool {
+  match self {
+    :record(row, column, _) => is_same_game(a, b, row, column)
+    :remove_team(team) => team == a or team == b
+    else => false
+  }
+}
+
+pub fn League.has(self, team: TeamId) -> Bool { @official.teams.has(team) }
+
+fn League.can_play(self, row: TeamId, column: TeamId) -> Bool {
+  row != column and @has(row) and @has(column) and not @official.is_closed(row, column)
+}
+
+fn League.record(edit self, row: TeamId, column: TeamId, outcome: Outcome?) {
+  claim if (old self).can_play(row, column) { @official.results.get(row, column) == outcome }
+
+  if not @can_play(row, column) { return }
+  @official.results.set(row, column, outcome)
+  if outcome is not none { @penciled.set(row, column, none) }
+}
+
+fn League.pencil(edit self, row: TeamId, column: TeamId, outcome: Outcome?) {
+  if @can_play(row, column) and @official.is_open(row, column) {
+    @penciled.set(row, column, outcome)
+  }
+}
+
+fn League.add_team(edit self, name: Name) {
+  if @official.teams.size == max_teams { return }
+  var team = 0
+  while @has(team) { team += 1 }
+  @official.teams = @official.teams + [team]
+  @names.by_team[team] = name
+}
+
+fn League.reorder(edit self, order: [TeamId]) {
+  // allow(slow-guard): There are at most 24 teams.
+  @official.teams = @official.teams.sorted_by(team => order.find(team) else order.size)
+}
+
+fn League.remove_team(edit self, team: TeamId) {
+  // allow(slow-guard): There are at most 24 teams.
+  @official.teams = @official.teams.filter(other => other != team)
+  @official.results.erase_team(team)
+  @penciled.erase_team(team)
+  _ = @official.withdrawn.swap_remove(team)
+  _ = @names.by_team.swap_remove(team)
+}
+
+// A copy of the season, in which the penciled games have been played.
+pub fn League.what_if(self) -> Season {
+  // A pencil mark only ever fills a game that's still to be played.
+  claim every a: TeamId {
+    every b: TeamId {
+      result.results.get(a, b)
+        == if @official.is_open(a, b) { @penciled.get(a, b) } else { @official.results.get(a, b) }
+    }
+  }
+
+  var marks = @penciled
+  for team, _ in @official.withdrawn {
+    invariant every a: TeamId {
+      every b: TeamId {
+        is_erased = (@official.withdrawn.has(a) and not _rest.has(a))
+          or (@official.withdrawn.has(b) and not _rest.has(b))
+        marks.get(a, b) == if is_erased { none } else { @penciled.get(a, b) }
+      }
+    }
+
+    marks.erase_team(team)
+  }
+
+  Season { ..@official, results: @official.results.laid_over(marks) }
+}
+
+// The pencil marks that count in `what_if`.
+pub fn League.pencil_count(self) -> Int {
+  @official.open_games().count(((row, column)) => @penciled.get(row, column) is not none)
+}

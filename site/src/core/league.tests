@@ -1,0 +1,46 @@
+fn trio() -> League { League("Trio", ["Ants", "Bees", "Cats"]) }
+
+test "a penciled score counts only in the what-if season" {
+  var league = trio()
+  league.apply(:pencil(1, 0, Outcome.played(2, 0)))
+  expect league.official == trio().official
+  expect league.what_if().overall(1, :points) == 3
+  expect league.pencil_count() == 1
+}
+
+test "an official result rubs out the pencil mark, which doesn't come back" {
+  var league = trio()
+  league.apply(:pencil(1, 0, Outcome.played(2, 0)))
+  league.apply(:record(0, 1, Outcome.played(1, 1)))
+  league.apply(:pencil(1, 0, Outcome.played(9, 0)))
+  expect league.what_if() == league.official
+  league.apply(:record(0, 1, none))
+  expect league == trio()
+}
+
+test "pencil marks wait while a team is withdrawn, and reinstating it restores everything" {
+  var league = trio()
+  league.apply(:record(2, 1, Outcome.played(1, 0)))
+  league.apply(:pencil(2, 0, Outcome.played(2, 0)))
+  before = copy league
+  league.apply(:withdraw(2, each(Withdrawal.void_all, Withdrawal.forfeit_the_rest)))
+  expect league.what_if() == league.official and league.pencil_count() == 0
+  league.apply(:reinstate(2))
+  expect league == before
+}
+
+test "a new team inherits nothing from one that was removed" {
+  var league = trio()
+  league.apply(:record(2, 1, Outcome.played(1, 0)))
+  league.apply(:pencil(2, 0, Outcome.played(2, 0)))
+  league.apply(:withdraw(2, :void_all))
+  league.apply(:remove_team(2))
+  league.apply(:add_team("Cats"))
+  expect league == trio()
+}
+
+test "a league reads back as it was saved" (changes: List<Change>) {
+  var league = trio()
+  for change in changes { league.apply(change) }
+  expect json.try_decode<League>(json.encode(league)) == league
+}
