@@ -20,6 +20,15 @@ pub data Place {
 
 pub fn Place.is_tied(self) -> Bool { @level.size > 1 }
 
+pub fn Place.tiebreaks(self) -> List<Round> { @rounds.filter(round => round.measure != :points) }
+
+// The teams that have as many points as this one, including itself.
+pub fn Place.level_on_points(self) -> List<TeamId> { @tiebreaks().first()?.group else @level }
+
+pub fn Round.merit(self, season: Season, team: TeamId) -> Int {
+  merit(season, @group, @measure, team)
+}
+
 // A team's figure by this measure, when it's being compared within `group`.
 pub fn value(season: Season, group: [TeamId], measure: Measure, team: TeamId) -> Int {
   if measure.is_head_to_head {

@@ -1,0 +1,54 @@
+// Says in words why a team is where it is. Everything here is read from the rounds that ranked it.
+import ./names { Names }
+import ./ranking { Place, Round }
+import ./season { Season }
+import ./sheet { TeamId }
+import ./wording
+
+// More teams than this are counted, and not named.
+const most_named = 3
+
+pub fn reason(season: Season, names: Names, place: Place) -> Text {
+  points = wording.points(season.overall(place.team, :points))
+  if not place.is_tied() and place.tiebreaks().is_empty() {
+    return "Alone on {points}{gap(season, place.team)}."
+  }
+
+  var sentences: List<Text> = ["One of {place.level_on_points().size} teams on {points}."]
+  if not place.tiebreaks().is_empty() {
+    steps = place.tiebreaks().map(round => step(season, names, round, place.team)).join(", then ")
+    sentences.push("{steps[..1].upper_ascii()}{steps[1..]}.")
+  }
+
+  if place.is_tied() {
+    others = place.level.filter(team => team != place.team)
+    sentences.push("Still level with {some_teams(names, others)} after every tiebreaker.")
+  }
+
+  sentences.join(" ")
+}
+
+// How far a team leads the next one down or, if it's last, trails the next one up.
+fn gap(season: Season, team: TeamId) -> Text {
+  leads =
+    season.contenders().map(other => season.overall(team, :points) - season.overall(other, :points))
+  if leads.filter(lead => lead > 0).min() is some(lead) { return ", {lead} clear of the next team" }
+  if leads.filter(lead => lead < 0).max() is some(lead) { return ", {-lead} behind the team above" }
+  ""
+}
+
+fn step(season: Season, names: Names, round: Round, team: TeamId) -> Text {
+  own = round.merit(season, team)
+  above = round.group.filter(other => round.merit(season, other) > own)
+  below = round.group.filter(other => round.merit(season, other) < own)
+
+  var sides = List<Text>()
+  if not above.is_empty() { sides.push("behind {some_teams(names, above)}") }
+  if not below.is_empty() { sides.push("ahead of {some_teams(names, below)}") }
+  "{sides.join(" but ")} on {round.measure.label.lower_ascii()}"
+}
+
+pub fn some_teams(names: Names, teams: [TeamId]) -> Text {
+  if teams.size > most_named { return "{teams.size} teams" }
+  wording.listed(teams.map(team => names.of(team)))
+}
