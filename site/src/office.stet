@@ -1,0 +1,20 @@
+// The page's state: the saved leagues, which one is open, and what's worked out from it.
+import storage
+import ./core/cabinet { LeagueId }
+import ./core/league { Change, League }
+import ./core/sheet { TeamId }
+import ./core/squares { Basis }
+
+live saved = storage.slot("leagues", cabinet.with_samples())
+
+pub var league_id: LeagueId = @saved.value.last_changed
+pub var basis = Basis.official
+
+pub live current = @saved.value.leagues.get(@league_id) else League("No league", [])
+
+pub fn name_of(team: TeamId) -> Text { @current.names.of(team) }
+
+pub fn apply(change: Change) {
+  id = @league_id
+  @saved.change(it => it.apply(id, change))
+}

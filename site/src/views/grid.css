@@ -1,0 +1,159 @@
+.cross-scroll {
+  overflow: auto;
+  scroll-padding: 4.5rem 0 0 10rem;
+}
+
+@media screen {
+  .cross-scroll { max-height: 85vh }
+}
+
+.cross {
+  display: table;
+  width: 100%;
+  border-collapse: separate;
+  border-spacing: 3px;
+  font-variant-numeric: tabular-nums;
+}
+
+th, td {
+  padding: 0;
+  border: 0;
+  border-radius: 6px;
+}
+
+th, .corner {
+  position: sticky;
+  z-index: 1;
+  background: var(--card);
+  box-shadow: 0 0 0 3px var(--card);
+  color: var(--foreground);
+}
+
+thead th {
+  top: 0;
+  padding: 5px 0 3px;
+  font-size: 0.7rem;
+  font-weight: 500;
+  line-height: 1.15;
+  text-align: center;
+  vertical-align: top;
+  white-space: normal;
+}
+
+/* With no width of its own, a long name can't make its column wider than the others. */
+thead .team-name {
+  display: block;
+  width: 0;
+  min-width: 100%;
+  max-height: 2.3em;
+  margin-top: 4px;
+  white-space: normal;
+}
+
+tbody th {
+  left: 0;
+  width: 1%;
+  max-width: 11rem;
+  padding: 0 10px 0 5px;
+  font-size: 0.875rem;
+}
+
+th.current { background: var(--secondary) }
+
+.corner {
+  top: 0;
+  left: 0;
+  z-index: 2;
+  padding-left: 5px;
+  color: var(--muted-foreground);
+  font-size: 0.7rem;
+  line-height: 1.3;
+}
+
+.diagonal {
+  background: repeating-linear-gradient(45deg, var(--accent) 0 2px, var(--secondary) 2px 7px);
+}
+
+.square, .diagonal {
+  min-width: 3.4rem;
+  height: 3.1rem;
+}
+
+.square {
+  position: relative;
+  background: var(--fill);
+  color: var(--ink);
+  font-size: 0.95rem;
+  font-weight: 600;
+  text-align: center;
+  white-space: nowrap;
+}
+
+.square input {
+  position: absolute;
+  inset: 0;
+  width: 100%;
+  height: 100%;
+  min-height: 0;
+  padding: 0;
+  border: 0;
+  border-radius: inherit;
+  outline: 0;
+  background: none;
+  box-shadow: none;
+  color: inherit;
+  font: inherit;
+  /* A phone zooms in on a field with smaller text. */
+  font-size: 1rem;
+  text-align: center;
+  cursor: cell;
+}
+
+.source-open {
+  --fill: none;
+  box-shadow: inset 0 0 0 1px var(--input);
+}
+
+.source-awarded { font-style: italic }
+
+.source-voided {
+  --fill: var(--muted);
+  --ink: var(--muted-foreground);
+  font-weight: 400;
+  text-decoration: line-through;
+}
+
+@media screen {
+  .square:hover { outline: 2px solid var(--border) }
+  .square.current { outline: 2px solid var(--foreground) }
+  .square.mirror { outline: 2px dashed var(--foreground) }
+  .square:focus-within { outline-width: 3px }
+  .square:has([aria-invalid=true]) { outline-color: var(--destructive) }
+}
+
+.readout {
+  margin: 10px 3px 6px;
+  padding: 8px 12px;
+  border-radius: 6px;
+  background: var(--muted);
+  font-size: 0.875rem;
+}
+
+.codes {
+  display: flex;
+  flex-wrap: wrap;
+  gap: 2px;
+}
+
+/* The key has to be readable before any cell is picked. */
+.codes button:disabled {
+  color: var(--muted-foreground);
+  opacity: 1;
+}
+
+@media (width < 40rem) {
+  .cross-scroll { scroll-padding-left: 7.5rem }
+  tbody th { max-width: 7rem; padding: 0 4px 0 0; font-size: 0.75rem }
+  tbody th :global(.team-name) { white-space: normal; line-height: 1.15 }
+  .square, .diagonal { height: 2.75rem }
+}

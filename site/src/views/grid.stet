@@ -1,0 +1,162 @@
+// The cross table, where results are typed.
+import ../core/notation
+import ../core/outcome { Outcome }
+import ../core/squares { Square }
+import ../office
+import ./team { Crest, TeamName }
+import ./typing { Spot }
+
+pub view CrossTable() {
+  live cursor = typing.cursor()
+  live season = office.current.official
+
+  <div class="cross-scroll">
+    <table class="cross" aria-label="Results">
+      <thead>
+        <tr>
+          <td class="corner">"The row's score" <br/> "comes first"</td>
+          for column in @season.teams {
+            <th
+              scope="col"
+              class.current={@cursor.spot?.column == column}
+              class.withdrawn={@season.withdrawn.has(column)}
+            >
+              <Crest team={column}/>
+              <span class="team-name">{office.name_of(column)}</span>
+            </th>
+          }
+        </tr>
+      </thead>
+      <tbody>
+        for row in @season.teams {
+          <tr>
+            <th
+              scope="row"
+              class.current={@cursor.spot?.row == row}
+              class.withdrawn={@season.withdrawn.has(row)}
+            >
+              <TeamName team={row}/>
+            </th>
+            for column in @season.teams {
+              if row == column {
+                <td class="diagonal"></td>
+              } else {
+                <Cell spot={Spot { row, column }} cursor={@cursor}/>
+              }
+            }
+          </tr>
+        }
+      </tbody>
+    </table>
+  </div>
+  <Readout cursor={@cursor}/>
+  <Codes cursor={@cursor}/>
+}
+
+fn square_at(spot: Spot) -> Square {
+  squares.square(office.current, office.basis, spot.row, spot.column)
+}
+
+view Cell(spot: Spot, cursor: typing.cursor) {
+  live square = square_at(spot)
+  live is_current = cursor.spot == spot
+  live is_mirror = cursor.spot == spot.mirrored()
+  live is_drafted = (@is_current or @is_mirror) and not cursor.draft.is_empty()
+
+  // Both cells follow the typing, so they agree even before it's entered.
+  live outcome = if @is_drafted { drafted(cursor.draft, @is_mirror) } else { @square.outcome }
+
+  <td
+    class="square source-{@square.source.name} verdict-{(@outcome?.verdict() else :no_game).name}"
+    class.current={@is_current}
+    class.mirror={@is_mirror}
+  >
+    <span id="shown-{spot.row}-{spot.column}" class="shown" hidden={@is_current and @is_drafted}>
+      if @outcome is some(outcome) { {notation.write(outcome)} } else if @is_drafted { "…" }
+    </span>
+    <input
+      id={spot.id()}
+      aria-label="{office.name_of(spot.row)} against {office.name_of(spot.column)}"
+      aria-describedby="shown-{spot.row}-{spot.column}"
+      aria-invalid={@is_current and cursor.advice is not none}
+      autocomplete="off"
+      spellcheck="false"
+      enterkeyhint="done"
+      readonly={typing.lock(spot) is not none}
+      value={if @is_current { cursor.draft } else { "" }}
+      on.focus={cursor.go_to(spot)}
+      on.input={cursor.write(spot, value)}
+      on.keydown={cursor.press(event)}
+      on.blur={cursor.leave()}
+    />
+  </td>
+}
+
+fn drafted(draft: Str, is_mirror: Bool) -> Outcome? {
+  typed = try (notation.parse(draft) catch _ { none })
+  if is_mirror { typed.mirrored() } else { typed }
+}
+
+// Says the current cell in words, so that a score typed the wrong way round gets noticed.
+view Readout(cursor: typing.cursor) {
+  <p class="readout" class.danger={cursor.advice is not none} role="status">
+    if cursor.advice is some(advice) {
+      {advice}
+    } else if cursor.spot is some(spot) {
+      {story(spot, drafted(cursor.draft, false) else square_at(spot).outcome)}
+      if typing.lock(spot) is some(reason) { " {reason}" }
+    } else {
+      "Pick a cell, type a score such as 3-1, and press Enter. Its mirror fills itself in."
+    }
+  </p>
+}
+
+fn story(spot: Spot, outcome: Outcome?) -> Text {
+  (us, them) = (office.name_of(spot.row), office.name_of(spot.column))
+  told = outcome else return "{us} and {them} have no result."
+  match told {
+    :played(ours, theirs) if ours > theirs => "{us} beat {them}, {ours}–{theirs}."
+    :played(ours, theirs) if ours < theirs => "{us} lost to {them}, {ours}–{theirs}."
+    :played(ours, theirs) => "{us} tied with {them}, {ours}–{theirs}."
+    :forfeit_win => "{them} forfeited to {us}."
+    :forfeit_loss => "{us} forfeited to {them}."
+    :double_forfeit => "{us} and {them} both forfeited."
+    :canceled => "{us} against {them} was canceled, and counts for neither."
+  }
+}
+
+// The key to the codes is also a way to enter them.
+view Codes(cursor: typing.cursor) {
+  live is_locked = if cursor.spot is some(spot) { typing.lock(spot) is not none } else { true }
+
+  <div class="codes" role="group" aria-label="Codes">
+    for at, code in notation.codes key at {
+      <button
+        class="ghost small"
+        aria-label={meaning(code)}
+        disabled={@is_locked}
+        on.click={cursor.enter(code)}
+      >
+        <kbd>{notation.write(code)}</kbd>
+        {meaning(code)}
+      </button>
+    }
+    <button
+      class="ghost small end"
+      aria-label="Erase"
+      disabled={@is_locked}
+      on.click={cursor.enter(none)}
+    >
+      <kbd>"Del"</kbd>
+      "Erase"
+    </button>
+  </div>
+}
+
+table meaning(code: Outcome) -> Str {
+  :played(_, _)   => "Played"
+  :forfeit_win    => "Forfeit win"
+  :forfeit_loss   => "Forfeit loss"
+  :double_forfeit => "Both forfeit"
+  :canceled       => "Canceled"
+}

@@ -1,0 +1,23 @@
+// Steps that the page tests share. They work on the soccer sample, whose teams are in this order.
+import test_tabs { BrowserTab, css }
+
+pub const bio = 0
+pub const chem = 1
+pub const dorm = 2
+pub const goal = 3
+pub const late = 4
+pub const net = 5
+pub const hours = 6
+pub const thesis = 7
+
+pub fn field(row: Int, column: Int) -> Text { css("#cell-{row}-{column}") }
+
+pub fn enter(tab: BrowserTab, row: Int, column: Int, text: Str) {
+  tab.type(field(row, column), text)
+  tab.press("enter")
+}
+
+// What a game's two cells show.
+pub fn both_cells(tab: BrowserTab, row: Int, column: Int) -> List<Text> {
+  tab.texts(css("#shown-{row}-{column}")) + tab.texts(css("#shown-{column}-{row}"))
+}
