@@ -10,9 +10,19 @@
   --gutter: max(clamp(0.6rem, 2vw, 1.5rem), 50vw - 48rem);
 }
 
-body { background: var(--desk) }
+html, body { background: var(--desk) }
 
 main { padding: 1rem var(--gutter) 3rem }
+
+.desk {
+  display: grid;
+  grid-template-columns: minmax(0, 1fr);
+  gap: 1rem;
+}
+
+@media (width >= 68rem) {
+  .desk { grid-template-columns: minmax(0, 11fr) minmax(0, 9fr) }
+}
 
 .masthead {
   display: flex;
@@ -43,6 +53,12 @@ main { padding: 1rem var(--gutter) 3rem }
 }
 
 .panel h2 { margin: 0; font-size: 1.15rem }
+
+/* A data table that sits in a panel needs no frame of its own. */
+.bare { border: 0; border-radius: 0; background: none }
+.bare tr { --row-background: transparent; border: 0 }
+.bare :is(th, td) { padding-inline: clamp(0.25rem, 0.7vw, 0.6rem) }
+.bare th { background: none; font-size: 0.72rem }
 
 /* Teams */
 

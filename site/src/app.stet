@@ -1,14 +1,19 @@
 import widgets/toasts
 import ./office
 import ./views/grid { CrossTable }
+import ./views/standings { Standings }
 
 view Page() {
   <div class="page">
     <header class="masthead"><h1>{office.current.title}</h1></header>
-    <main>
+    <main class="desk">
       <section class="panel" aria-labelledby="results">
         <header><h2 id="results">"Results"</h2></header>
         <CrossTable/>
+      </section>
+      <section class="panel" aria-labelledby="standings">
+        <header><h2 id="standings">"Official standings"</h2></header>
+        <Standings/>
       </section>
     </main>
     <toasts.ToastList/>

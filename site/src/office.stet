@@ -2,6 +2,7 @@
 import storage
 import ./core/cabinet { LeagueId }
 import ./core/league { Change, League }
+import ./core/ranking
 import ./core/sheet { TeamId }
 import ./core/squares { Basis }
 
@@ -11,6 +12,8 @@ pub var league_id: LeagueId = @saved.value.last_changed
 pub var basis = Basis.official
 
 pub live current = @saved.value.leagues.get(@league_id) else League("No league", [])
+pub live shown = @basis.season(@current)
+pub live places = ranking.standings(@shown)
 
 pub fn name_of(team: TeamId) -> Text { @current.names.of(team) }
 

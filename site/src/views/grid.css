@@ -47,6 +47,7 @@ thead .team-name {
   min-width: 100%;
   max-height: 2.3em;
   margin-top: 4px;
+  padding-inline: 8%;
   white-space: normal;
 }
 
@@ -81,6 +82,7 @@ th.current { background: var(--secondary) }
 
 .square {
   position: relative;
+  outline-offset: -2px;
   background: var(--fill);
   color: var(--ink);
   font-size: 0.95rem;

@@ -21,3 +21,14 @@ pub fn enter(tab: BrowserTab, row: Int, column: Int, text: Str) {
 pub fn both_cells(tab: BrowserTab, row: Int, column: Int) -> List<Text> {
   tab.texts(css("#shown-{row}-{column}")) + tab.texts(css("#shown-{column}-{row}"))
 }
+
+pub fn column(tab: BrowserTab, name: Str) -> Text {
+  tab.texts(css(".standings td.{name}")).join(" ")
+}
+
+// Each team's rank in the standings, and the first word of its name.
+pub fn ranked(tab: BrowserTab) -> Text {
+  ranks = tab.texts(css(".standings td.rank"))
+  names = tab.texts(css(".standings .team-name"))
+  List.filled_by(ranks.size, at => "{ranks[at]} {names[at].cut(' ').0}").join(", ")
+}
