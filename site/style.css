@@ -12,6 +12,10 @@
 
 html, body { background: var(--desk) }
 
+@media (prefers-reduced-motion: no-preference) {
+  html { scroll-behavior: smooth }
+}
+
 main { padding: 1rem var(--gutter) 3rem }
 
 .desk {
@@ -104,3 +108,7 @@ main { padding: 1rem var(--gutter) 3rem }
 :where(.verdict-tie) { --fill: light-dark(#fbf0cf, #3a3115); --ink: light-dark(#6d5206, #ecd183) }
 :where(.verdict-loss, .verdict-forfeit) { --fill: light-dark(#fbe7e3, #3d211e); --ink: light-dark(#96352a, #f2aca1) }
 :where(.verdict-no_game) { --fill: var(--secondary); --ink: var(--foreground) }
+
+.diagonal {
+  background: repeating-linear-gradient(45deg, var(--accent) 0 2px, var(--secondary) 2px 7px);
+}

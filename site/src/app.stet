@@ -2,6 +2,7 @@ import widgets/toasts
 import ./office
 import ./views/grid { CrossTable }
 import ./views/standings { Standings }
+import ./views/why { Why }
 
 view Page() {
   <div class="page">
@@ -12,9 +13,13 @@ view Page() {
         <CrossTable/>
       </section>
       <section class="panel" aria-labelledby="standings">
-        <header><h2 id="standings">"Official standings"</h2></header>
+        <header>
+          <h2 id="standings">"Official standings"</h2>
+          <small class="muted">"Choose a team to see the working"</small>
+        </header>
         <Standings/>
       </section>
+      if office.explained is some(place) { <Why place={place}/> }
     </main>
     <toasts.ToastList/>
   </div>

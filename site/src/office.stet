@@ -10,10 +10,17 @@ live saved = storage.slot("leagues", cabinet.with_samples())
 
 pub var league_id: LeagueId = @saved.value.last_changed
 pub var basis = Basis.official
+var picked: TeamId? = none
 
 pub live current = @saved.value.leagues.get(@league_id) else League("No league", [])
 pub live shown = @basis.season(@current)
 pub live places = ranking.standings(@shown)
+
+// Until someone picks a team, the page explains the one whose place took the most untangling.
+pub live explained = @places.first_where(place => @picked == place.team)
+  else @places.min_by(place => (not place.is_tied(), -place.rounds.size))
+
+pub fn explain(team: TeamId) { @picked = team }
 
 pub fn name_of(team: TeamId) -> Text { @current.names.of(team) }
 

@@ -169,7 +169,8 @@ proof fn order_changes_no_decider(season: Season, moved: Season, group: [TeamId]
   require is_reordered(season, moved) and is_permutation(group, mixed)
   claim decider(season, group) == decider(moved, mixed)
 
-  prove every measure in season.rules.measures() {
+  order_changes_no_split(season, moved, group, mixed, :points)
+  prove every measure in season.rules.tiebreakers {
     separates(season, group, measure) == separates(moved, mixed, measure)
   } by {
     order_changes_no_split(season, moved, group, mixed, measure)

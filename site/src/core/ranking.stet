@@ -31,7 +31,7 @@ pub fn Round.merit(self, season: Season, team: TeamId) -> Int {
 
 // A team's figure by this measure, when it's being compared within `group`.
 pub fn value(season: Season, group: [TeamId], measure: Measure, team: TeamId) -> Int {
-  if measure.is_head_to_head {
+  if measure.is_head_to_head() {
     season.total(team, group, measure.figure)
   } else {
     season.overall(team, measure.figure)
@@ -41,7 +41,7 @@ pub fn value(season: Season, group: [TeamId], measure: Measure, team: TeamId) ->
 // The same as `value`, but turned so that more is always better.
 pub fn merit(season: Season, group: [TeamId], measure: Measure, team: TeamId) -> Int {
   amount = value(season, group, measure, team)
-  if measure.is_less_better { -amount } else { amount }
+  if measure.is_less_better() { -amount } else { amount }
 }
 
 // A forfeit is a meeting, and a canceled game isn't.
@@ -50,7 +50,9 @@ pub fn have_all_met(season: Season, group: [TeamId]) -> Bool {
 }
 
 pub fn is_skipped(season: Season, group: [TeamId], measure: Measure) -> Bool {
-  measure.is_head_to_head and season.rules.waits_for_all_to_meet and not have_all_met(season, group)
+  measure.is_head_to_head()
+    and season.rules.waits_for_all_to_meet
+    and not have_all_met(season, group)
 }
 
 pub fn separates(season: Season, group: [TeamId], measure: Measure) -> Bool {

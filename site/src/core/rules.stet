@@ -11,20 +11,29 @@ pub type Spots = Int where 1 <= it <= max_teams, "Enter a whole number from 1 to
 // Something that can be added up over a team's games.
 pub type Figure = games | wins | ties | losses | forfeits | scored | allowed | difference | points
 
-// A way to compare teams. A head-to-head one counts only the games among the teams that are tied.
-pub table Measure is Json | label: Str | figure: Figure | is_head_to_head: Bool
-    | is_less_better: Bool {
-  points                  | "Points"                  | :points     | false | false
-  head_to_head_points     | "Head-to-head points"     | :points     | true  | false
-  head_to_head_difference | "Head-to-head difference" | :difference | true  | false
-  head_to_head_scored     | "Head-to-head scoring"    | :scored     | true  | false
-  fewest_forfeits         | "Fewest forfeits"         | :forfeits   | false | true
-  most_wins               | "Most wins"               | :wins       | false | false
-  difference              | "Overall difference"      | :difference | false | false
-  fewest_allowed          | "Fewest allowed"          | :allowed    | false | true
-  most_scored             | "Most scored"             | :scored     | false | false
+// A way to compare teams.
+pub table Measure         | label: Str                | heading: Str      | figure: Figure {
+  points                  | "Points"                  | "Pts"             | :points
+  head_to_head_points     | "Head-to-head points"     | "Pts"             | :points
+  head_to_head_difference | "Head-to-head difference" | "Diff"            | :difference
+  head_to_head_scored     | "Head-to-head scoring"    | "Scored"          | :scored
+  fewest_forfeits         | "Fewest forfeits"         | "Season forfeits" | :forfeits
+  most_wins               | "Most wins"               | "Season wins"     | :wins
+  difference              | "Overall difference"      | "Season diff"     | :difference
+  fewest_allowed          | "Fewest allowed"          | "Season allowed"  | :allowed
+  most_scored             | "Most scored"             | "Season scored"   | :scored
 }
 
+pub Measure is Json
+
+// A head-to-head measure counts only the games among the teams that are tied.
+pub fn Measure.is_head_to_head(self) -> Bool {
+  self is :head_to_head_points | :head_to_head_difference | :head_to_head_scored
+}
+
+pub fn Measure.is_less_better(self) -> Bool { self is :fewest_forfeits | :fewest_allowed }
+
+// Teams are always compared on points first, so that isn't in the list.
 pub type Tiebreakers = List<Measure> where it.all(a => a != :points and it.count(b => a == b) == 1)
 
 pub data Rules is Json {
@@ -41,9 +50,6 @@ pub data Rules is Json {
   // A table in which some teams have had more games than others favors them.
   waits_for_all_to_meet: Bool = true,
 }
-
-// Teams are always compared on points first.
-pub fn Rules.measures(self) -> List<Measure> { [Measure.points] + @tiebreakers }
 
 // What one game adds to a figure, for the team that tells it this way.
 pub fn Rules.worth(self, outcome: Outcome, figure: Figure) -> Int {

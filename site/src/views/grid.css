@@ -71,10 +71,6 @@ th.current { background: var(--secondary) }
   line-height: 1.3;
 }
 
-.diagonal {
-  background: repeating-linear-gradient(45deg, var(--accent) 0 2px, var(--secondary) 2px 7px);
-}
-
 .square, .diagonal {
   min-width: 3.4rem;
   height: 3.1rem;

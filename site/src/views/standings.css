@@ -17,6 +17,14 @@
   gap: 2px 0.6rem;
 }
 
+.who-line button { width: auto; max-width: 100%; padding: 0; background: none }
+.who-line button:hover :global(.team-name) { text-decoration: underline }
+
+@media screen {
+  .standings :global(.figures:has([aria-current=true]) td),
+  .standings :global(.figures:has([aria-current=true]) + .reason td) { background: var(--secondary) }
+}
+
 .standings .reason td { padding-block: 2px 7px }
 
 .reason p {

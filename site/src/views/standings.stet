@@ -43,7 +43,22 @@ pub view Standings() {
 }
 
 view Who(line: Line) {
-  <div class="who-line"><TeamName team={line.team}/><OutlookBadge outlook={line.outlook}/></div>
+  fn explain() {
+    office.explain(line.team)
+    Window.scroll_into_view("why")
+  }
+
+  <div class="who-line">
+    <button
+      class="plain"
+      aria-label="Explain {line.name}"
+      aria-current={office.explained?.team == line.team}
+      on.click={explain()}
+    >
+      <TeamName team={line.team}/>
+    </button>
+    <OutlookBadge outlook={line.outlook}/>
+  </div>
 }
 
 pub view OutlookBadge(outlook: Outlook) {

@@ -1,0 +1,71 @@
+.why { grid-column: 1 / -1; scroll-margin: 1rem }
+
+.points-sum { margin: 0.15rem 0 0 }
+
+.passes {
+  display: flex;
+  flex-wrap: wrap;
+  gap: 0.8rem;
+  margin-top: 0.8rem;
+}
+
+.pass {
+  flex: 1 1 auto;
+  min-width: 0;
+  padding: 0.8rem;
+  border: 1px solid var(--border);
+  border-radius: 10px;
+  break-inside: avoid;
+}
+
+.pass:only-child { flex-grow: 0; min-width: min(100%, 30rem) }
+
+h3 {
+  display: flex;
+  align-items: center;
+  gap: 0.5rem;
+  margin: 0 0 0.2rem;
+  font-size: 0.95rem;
+}
+
+.pass-number {
+  display: grid;
+  place-items: center;
+  width: 1.4rem;
+  height: 1.4rem;
+  border-radius: 50%;
+  background: var(--foreground);
+  color: var(--card);
+  font-size: 0.75rem;
+}
+
+.small-table :global(td) { height: auto; padding-block: 3px; border: 0 }
+.small-table :global(td.game) { width: 3rem; padding-inline: 2px }
+.small-table :global(td.value) { width: 4rem; font-size: 1rem; font-weight: 700 }
+.small-table :global(tr:has(.followed) td) { background: var(--secondary) }
+.small-table .opponent { padding-inline: 0; text-align: center }
+
+.score {
+  display: grid;
+  place-items: center;
+  min-width: 2.7rem;
+  height: 1.9rem;
+  padding-inline: 3px;
+  border-radius: 5px;
+  background-color: var(--fill);
+  color: var(--ink);
+  font-weight: 600;
+}
+
+.unplayed { border: 1px solid var(--input) }
+
+.tried {
+  margin: 0.6rem 0 0;
+  padding-left: 1.5rem;
+  color: var(--muted-foreground);
+  font-size: 0.82rem;
+}
+
+.tried li { margin: 0.1rem 0 }
+.decider { color: var(--primary-text); font-weight: 700 }
+.stays-tied { margin: 0.5rem 0 0; color: var(--warning); font-weight: 700 }
