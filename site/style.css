@@ -70,6 +70,7 @@ main { padding: 1rem var(--gutter) 3rem }
   display: inline-flex;
   align-items: center;
   gap: 0.5em;
+  min-width: 0;
   max-width: 100%;
   font-weight: 600;
   vertical-align: middle;

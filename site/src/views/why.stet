@@ -8,6 +8,7 @@ import ../core/squares
 import ../core/wording
 import ../core/workings { Pass }
 import ../office
+import ./rope { Rope }
 import ./team { Crest, TeamName }
 
 pub view Why(place: Place) {
@@ -28,6 +29,7 @@ pub view Why(place: Place) {
         "Every team starts level. Once results come in, ties are worked out here."
       </p>
     } else {
+      <Rope place={place}/>
       <div class="passes">
         for at, pass in @passes key at {
           <PassCard number={at + 1} pass={pass} team={place.team}/>

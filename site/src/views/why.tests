@@ -38,3 +38,18 @@ test "a skipped tiebreaker names two teams that haven't played" {
   ]
   expect tab.texts(css(".pass td.value")) == ["0", "1"]
 }
+
+test "the rope labels each split, and follows the team that's chosen" {
+  tab = open_tab("/")
+  expect tab.texts(css(".ends b")) == ["3", "4", "5", "6"]
+  expect tab.texts(css(".rope text.followed")) == [
+    "4 teams on 8 points",
+    "Head-to-head points: 4",
+    "Head-to-head difference: −1",
+    "Head-to-head points: 3",
+  ]
+  tab.click("Follow Dorm Storm")
+  expect tab.is_visible("Why Dorm Storm is 6th")
+  expect tab.texts(css(".rope text.followed")) == ["4 teams on 8 points", "Head-to-head points: 3"]
+  expect (tab.attribute(css("path.followed"), "d") else "").ends_with(" 1010 154")
+}

@@ -1,0 +1,20 @@
+import ./samples
+
+test "strands run together until they separate, and end at their own rows" {
+  season = samples.soccer().official
+  drawn = rope(season, ranking.standings(season)[2..6])
+  expect drawn.strands.map(strand => strand.heights) == [
+    [79, 60, 22, 22, 22],
+    [85, 66, 85, 66, 66],
+    [91, 72, 91, 110, 110],
+    [97, 154, 154, 154, 154],
+  ]
+}
+
+test "teams that stay tied stay in one bundle" {
+  season = samples.volleyball().official
+  drawn = rope(season, ranking.standings(season)[1..4])
+  expect drawn.labels.map(label => label.text)
+    == ["3 teams on 6 points", "Level on every tiebreaker"]
+  expect drawn.strands[0].path() == "M0 60 H160 C195 60 195 60 230 60 H420 C455 60 455 22 490 22"
+}
