@@ -53,10 +53,13 @@ main { padding: 1rem var(--gutter) 3rem }
   align-items: center;
   justify-content: space-between;
   gap: 0.4rem 1rem;
+  min-height: 2.3rem;
   margin-bottom: 0.5rem;
 }
 
-.panel h2 { margin: 0; font-size: 1.15rem }
+.panel h2 { margin: 0; font-size: 1.15rem; overflow-wrap: anywhere }
+.panel h2 small { margin-left: 0.4rem }
+.panel > header small { color: var(--muted-foreground); font-size: 0.8rem; font-weight: 400; letter-spacing: 0 }
 
 /* A data table that sits in a panel needs no frame of its own. */
 .bare { border: 0; border-radius: 0; background: none }
@@ -112,4 +115,42 @@ main { padding: 1rem var(--gutter) 3rem }
 
 .diagonal {
   background: repeating-linear-gradient(45deg, var(--accent) 0 2px, var(--secondary) 2px 7px);
+}
+
+/* Pencil. The page turns to blue graph paper, so that it can't be taken for the official one. */
+
+.in-pencil {
+  @palette { color: #3a5bbf }
+}
+
+.in-pencil .panel {
+  border: 1px dashed var(--primary-text);
+}
+
+html:has(.in-pencil), html:has(.in-pencil) body {
+  --graph-line: light-dark(#3a5bbf26, #9db4ff1c);
+  background:
+    linear-gradient(var(--graph-line) 1px, transparent 0) 0 0 / 16px 16px,
+    linear-gradient(90deg, var(--graph-line) 1px, transparent 0) 0 0 / 16px 16px,
+    light-dark(#eef2fb, #11141c);
+}
+
+.source-penciled {
+  --fill: var(--selected);
+  --ink: var(--primary-text);
+  box-shadow: inset 0 0 0 2px var(--primary-text);
+  font-family: "Segoe Print", "Bradley Hand", "Chalkboard SE", cursive;
+  font-style: italic;
+}
+
+.unofficial {
+  padding: 0.1rem 0.6rem;
+  border: 2px solid;
+  border-radius: 5px;
+  color: var(--primary-text);
+  font-size: 0.7rem;
+  font-weight: 700;
+  letter-spacing: 0.06em;
+  text-transform: uppercase;
+  rotate: -1.5deg;
 }

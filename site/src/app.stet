@@ -1,24 +1,15 @@
 import widgets/toasts
 import ./office
-import ./views/grid { CrossTable }
+import ./views/results { Results }
 import ./views/standings { Standings }
 import ./views/why { Why }
 
 view Page() {
   <div class="page">
     <header class="masthead"><h1>{office.current.title}</h1></header>
-    <main class="desk">
-      <section class="panel" aria-labelledby="results">
-        <header><h2 id="results">"Results"</h2></header>
-        <CrossTable/>
-      </section>
-      <section class="panel" aria-labelledby="standings">
-        <header>
-          <h2 id="standings">"Official standings"</h2>
-          <small class="muted">"Choose a team to see the working"</small>
-        </header>
-        <Standings/>
-      </section>
+    <main class="desk" class.in-pencil={office.basis is :what_if}>
+      <Results/>
+      <Standings/>
       if office.explained is some(place) { <Why place={place}/> }
     </main>
     <toasts.ToastList/>

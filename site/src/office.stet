@@ -14,11 +14,14 @@ var picked: TeamId? = none
 
 pub live current = @saved.value.leagues.get(@league_id) else League("No league", [])
 pub live shown = @basis.season(@current)
-pub live places = ranking.standings(@shown)
+pub live official_places = ranking.standings(@current.official)
+pub live places = if @basis is :official { @official_places } else { ranking.standings(@shown) }
 
 // Until someone picks a team, the page explains the one whose place took the most untangling.
 pub live explained = @places.first_where(place => @picked == place.team)
   else @places.min_by(place => (not place.is_tied(), -place.rounds.size))
+
+pub fn show(chosen: Basis) { @basis = chosen }
 
 pub fn explain(team: TeamId) { @picked = team }
 

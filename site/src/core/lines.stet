@@ -54,3 +54,10 @@ pub fn cutoff(places: [Place], spots: Int) -> Cutoff? {
   left = (spots - above).with_noun("playoff spot", "playoff spots")
   Cutoff { above, label: "{first_out.level.size} teams tied for {left}" }
 }
+
+// How many places a team has gained from one set of standings to another.
+pub fn climb(before: [Place], after: [Place], team: TeamId) -> Int? {
+  from = try before.first_where(place => place.team == team)
+  to = try after.first_where(place => place.team == team)
+  from.rank - to.rank
+}

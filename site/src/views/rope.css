@@ -1,5 +1,7 @@
 .rope {
   display: flex;
+  flex: 1 1 auto;
+  align-items: center;
   justify-content: safe center;
   padding: 0.7rem 0 0.5rem 0.8rem;
   overflow-x: auto;

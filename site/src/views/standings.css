@@ -70,3 +70,5 @@
 .outlook-tied_for_a_spot { border-color: var(--warning-mark); background: var(--warning-soft); color: var(--warning) }
 .outlook-out_for_now { border-color: var(--border); color: var(--muted-foreground) }
 .outlook-eliminated { background: var(--secondary); color: var(--muted-foreground) }
+
+.movement { font-size: 0.75rem; font-weight: 700 }

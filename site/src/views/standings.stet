@@ -15,6 +15,23 @@ const columns: List<data_table.Column> = [
 ]
 
 pub view Standings() {
+  live marks = office.current.pencil_count().with_noun("penciled result", "penciled results")
+
+  <section class="panel" aria-labelledby="standings">
+    <header>
+      if office.basis is :official {
+        <h2 id="standings">"Official standings"</h2>
+        <small>"Choose a team to see why"</small>
+      } else {
+        <h2 id="standings">"What-if standings"</h2>
+        <span class="unofficial">"Not official · {@marks}"</span>
+      }
+    </header>
+    <StandingsTable/>
+  </section>
+}
+
+view StandingsTable() {
   live rows = office.places.map(place => lines.line(office.shown, office.current.names, place))
   live table = data_table.table(@rows, line => "{line.team}", columns)
   live cutoff = lines.cutoff(office.places, office.shown.rules.playoff_spots)
@@ -57,10 +74,24 @@ view Who(line: Line) {
     >
       <TeamName team={line.team}/>
     </button>
-    <OutlookBadge outlook={line.outlook}/>
+    <OutlookBadge outlook={line.outlook} is_official={office.basis is :official}/>
+    <Movement climb={lines.climb(office.official_places, office.places, line.team)}/>
   </div>
 }
 
-pub view OutlookBadge(outlook: Outlook) {
-  <span class="outlook outlook-{outlook.name}">{outlook.label}</span>
+pub view OutlookBadge(outlook: Outlook, is_official: Bool) {
+  <span class="outlook outlook-{outlook.name}">
+    if is_official { {outlook.label} } else { {outlook.what_if_label} }
+  </span>
+}
+
+pub view Movement(climb: Int?) {
+  places = climb else return
+
+  if places > 0 {
+    <span class="movement success" role="img" aria-label="Up {places}">"▲{places}"</span>
+  }
+  if places < 0 {
+    <span class="movement danger" role="img" aria-label="Down {-places}">"▼{-places}"</span>
+  }
 }

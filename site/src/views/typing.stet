@@ -19,6 +19,10 @@ pub fn lock(spot: Spot) -> Text? {
     return "{office.name_of(team)} has withdrawn. Reinstate it to change this game."
   }
 
+  if office.basis is :what_if and not season.is_open(spot.row, spot.column) {
+    return "That's official, so a pencil can't change it."
+  }
+
   none
 }
 

@@ -2,11 +2,12 @@
 
 .points-sum { margin: 0.15rem 0 0 }
 
-.passes {
+.working, .passes {
   display: flex;
+  flex: 1 1 auto;
   flex-wrap: wrap;
   gap: 0.8rem;
-  margin-top: 0.8rem;
+  min-width: 0;
 }
 
 .pass {
@@ -17,8 +18,6 @@
   border-radius: 10px;
   break-inside: avoid;
 }
-
-.pass:only-child { flex-grow: 0; min-width: min(100%, 30rem) }
 
 h3 {
   display: flex;

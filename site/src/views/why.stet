@@ -13,14 +13,16 @@ import ./team { Crest, TeamName }
 
 pub view Why(place: Place) {
   live passes = workings.passes(office.shown, place)
+  live verb = if office.basis is :official { "is" } else { "would be" }
   live standing = "{if place.is_tied() { "tied for " } else { "" }}{wording.ordinal(place.rank)}"
 
   <section id="why" class="panel why" aria-labelledby="why-title">
     <header>
       <hgroup>
-        <h2 id="why-title">"Why {office.name_of(place.team)} is {@standing}"</h2>
+        <h2 id="why-title">"Why {office.name_of(place.team)} {@verb} {@standing}"</h2>
         <p class="points-sum">"{workings.points_sum(office.shown, place.team)}."</p>
       </hgroup>
+      if office.basis is :what_if { <span class="unofficial">"Not official"</span> }
     </header>
     if @passes.is_empty() {
       <p class="muted">"No other team has that total, so no tiebreaker is needed."</p>
@@ -29,11 +31,13 @@ pub view Why(place: Place) {
         "Every team starts level. Once results come in, ties are worked out here."
       </p>
     } else {
-      <Rope place={place}/>
-      <div class="passes">
-        for at, pass in @passes key at {
-          <PassCard number={at + 1} pass={pass} team={place.team}/>
-        }
+      <div class="working">
+        <Rope place={place}/>
+        <div class="passes">
+          for at, pass in @passes key at {
+            <PassCard number={at + 1} pass={pass} team={place.team}/>
+          }
+        </div>
       </div>
     }
   </section>
