@@ -5,8 +5,6 @@
 :root {
   --radius: 8px;
   --desk: light-dark(#f3f1ea, #121311);
-  --banner: light-dark(#12382b, #10281f);
-  --gold: #f0c75e;
   --gutter: max(clamp(0.6rem, 2vw, 1.5rem), 50vw - 48rem);
 }
 
@@ -26,17 +24,6 @@ main { padding: 1rem var(--gutter) 3rem }
 
 @media (width >= 68rem) {
   .desk { grid-template-columns: minmax(0, 11fr) minmax(0, 9fr) }
-}
-
-.masthead {
-  display: flex;
-  flex-wrap: wrap;
-  align-items: center;
-  gap: 0.5rem 0.9rem;
-  padding: 0.7rem var(--gutter);
-  border-bottom: 3px solid var(--gold);
-  background: var(--banner);
-  color: white;
 }
 
 .panel {

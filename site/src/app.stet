@@ -1,17 +1,21 @@
 import widgets/toasts
+import widgets/tooltips
 import ./office
+import ./views/keys
+import ./views/masthead { Masthead }
 import ./views/results { Results }
 import ./views/standings { Standings }
 import ./views/why { Why }
 
 view Page() {
-  <div class="page">
-    <header class="masthead"><h1>{office.current.title}</h1></header>
+  <div on.keydown={keys.press(event)}>
+    <Masthead/>
     <main class="desk" class.in-pencil={office.basis is :what_if}>
       <Results/>
       <Standings/>
       if office.explained is some(place) { <Why place={place}/> }
     </main>
     <toasts.ToastList/>
+    <tooltips.Tooltips/>
   </div>
 }

@@ -1,18 +1,22 @@
 // The page's state: the saved leagues, which one is open, and what's worked out from it.
 import storage
-import ./core/cabinet { LeagueId }
+import extra/undo
+import ./core/cabinet { Cabinet, LeagueId }
 import ./core/league { Change, League }
 import ./core/ranking
 import ./core/sheet { TeamId }
 import ./core/squares { Basis }
 
-live saved = storage.slot("leagues", cabinet.with_samples())
+// Undo would wipe out what another tab has saved, so its history ends there.
+live saved = storage.slot("leagues", cabinet.with_samples(), on.outside_change: @history.clear())
 
+pub var history = undo.History<Cabinet>.new(max_steps: 200)
 pub var league_id: LeagueId = @saved.value.last_changed
 pub var basis = Basis.official
 var picked: TeamId? = none
 
-pub live current = @saved.value.leagues.get(@league_id) else League("No league", [])
+pub live leagues = @saved.value.leagues
+pub live current = @leagues.get(@league_id) else League("No league is open", [])
 pub live shown = @basis.season(@current)
 pub live official_places = ranking.standings(@current.official)
 pub live places = if @basis is :official { @official_places } else { ranking.standings(@shown) }
@@ -21,13 +25,46 @@ pub live places = if @basis is :official { @official_places } else { ranking.sta
 pub live explained = @places.first_where(place => @picked == place.team)
   else @places.min_by(place => (not place.is_tied(), -place.rounds.size))
 
+pub fn name_of(team: TeamId) -> Text { @current.names.of(team) }
+
 pub fn show(chosen: Basis) { @basis = chosen }
 
 pub fn explain(team: TeamId) { @picked = team }
 
-pub fn name_of(team: TeamId) -> Text { @current.names.of(team) }
+pub fn open(id: LeagueId) {
+  if id == @league_id { return }
+  @league_id = id
+  @basis = :official
+  @picked = none
+}
 
 pub fn apply(change: Change) {
   id = @league_id
-  @saved.change(it => it.apply(id, change))
+  save(it => it.apply(id, change))
+}
+
+// Makes a change to the newest saved leagues, as one step for Undo.
+fn save(make_change: pure fn(edit Cabinet)) {
+  before = @saved.change(it => {
+    was = copy it
+    make_change(edit it)
+    was
+  })
+
+  if before != @saved.value { @history.record(before) }
+}
+
+pub fn step_back() {
+  var restored = copy @saved.value
+  changed = restored.last_changed
+  if not @history.undo(edit restored) { return }
+  @saved.set(restored)
+  open(if restored.leagues.has(changed) { changed } else { restored.last_changed })
+}
+
+pub fn step_forward() {
+  var restored = copy @saved.value
+  if not @history.redo(edit restored) { return }
+  @saved.set(restored)
+  open(restored.last_changed)
 }

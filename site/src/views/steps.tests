@@ -32,3 +32,8 @@ pub fn ranked(tab: BrowserTab) -> Text {
   names = tab.texts(css(".standings .team-name"))
   List.filled_by(ranks.size, at => "{ranks[at]} {names[at].cut(' ').0}").join(", ")
 }
+
+pub fn open_league(tab: BrowserTab, item: Str) {
+  tab.click(css(".league"))
+  tab.click(item)
+}

@@ -5,6 +5,7 @@ import ../core/notation
 import ../core/outcome { Outcome }
 import ../core/sheet { TeamId }
 import ../office
+import ./keys
 
 pub data Spot { row: TeamId, column: TeamId }
 
@@ -74,6 +75,10 @@ pub helper cursor() {
 
   pub fn press(event: KeyEvent) {
     is_typing = not @draft.is_empty()
+
+    // An empty field has no typing to undo, so the page gets its shortcuts.
+    if not is_typing { keys.press(KeyEvent { ..event, in_text_field: false }) }
+
     match event.key {
       "Enter" => commit()
       "Escape" => discard()
