@@ -2,8 +2,13 @@
 import icons { Icon }
 import widgets/menus
 import ../office
+import ./withdraw { WithdrawDialog }
+
+type Tool = withdraw
 
 pub view Masthead() {
+  var tool: Tool? = none
+
   <header class="masthead">
     <img src="/favicon.svg" alt="" width="40" height="40"/>
     <div class="titles">
@@ -29,8 +34,16 @@ pub view Masthead() {
       >
         <Icon name={icons.redo_2}/>
       </button>
+      <button class="tool" on.click={@tool = :withdraw}>
+        <Icon name={icons.user_minus}/>"Withdraw"
+      </button>
     </div>
   </header>
+  if @tool is some(tool) {
+    match tool {
+      :withdraw => <WithdrawDialog on.close={@tool = none}/>
+    }
+  }
 }
 
 view LeagueMenu() {

@@ -72,3 +72,5 @@
 .outlook-eliminated { background: var(--secondary); color: var(--muted-foreground) }
 
 .movement { font-size: 0.75rem; font-weight: 700 }
+
+.withdrawn { padding: 0.5rem; border-top: 1px solid var(--border) }

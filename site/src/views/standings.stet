@@ -2,6 +2,8 @@
 import extra/data_table
 import ../core/lines { Line }
 import ../core/playoffs { Outlook }
+import ../core/season { Withdrawal }
+import ../core/sheet { TeamId }
 import ../office
 import ./team { TeamName }
 
@@ -28,7 +30,28 @@ pub view Standings() {
       }
     </header>
     <StandingsTable/>
+    for team, how in office.current.official.withdrawn { <Withdrawn team={team} how={how}/> }
   </section>
+}
+
+view Withdrawn(team: TeamId, how: Withdrawal) {
+  <div class="row withdrawn">
+    <TeamName team={team}/>
+    <small class="muted">
+      if how is :void_all {
+        "Withdrew. Its games are void."
+      } else {
+        "Withdrew, forfeiting the rest."
+      }
+    </small>
+    <button
+      class="small end"
+      aria-label="Reinstate {office.name_of(team)}"
+      on.click={office.apply(:reinstate(team))}
+    >
+      "Reinstate"
+    </button>
+  </div>
 }
 
 view StandingsTable() {

@@ -1,0 +1,50 @@
+import test_tabs { BrowserTab, css, open_tab }
+import ./steps { both_cells, column, field, late, ranked, thesis }
+
+with test_tabs
+
+fn preview_without_late_additions() -> BrowserTab {
+  tab = open_tab("/")
+  tab.click("Withdraw")
+  tab.type(css(".withdraw select"), "Late Additions")
+  tab
+}
+
+test "each kind of withdrawal is previewed, and canceling changes nothing" {
+  tab = preview_without_late_additions()
+  expect tab.texts(css(".preview td.points"))
+    == ["16 → 13", "11 → 8", "8", "8 → 7", "8 → 5", "8 → 5", "1"]
+  expect tab.texts(css(".preview td.rank")) == ["1", "2", "3", "6 → 4", "4 → 5", "5 → 6", "7"]
+  expect tab.texts(css(".preview .movement")) == ["▲2", "▼1", "▼1"]
+  expect tab.texts(css(".news"))
+    == ["Dorm Storm would move into a playoff spot. Bio Hazards would drop below the playoff line."]
+
+  tab.click("Forfeit the rest")
+  expect tab.texts(css(".preview td.points")) == ["16", "11", "8 → 11", "8", "8", "8", "1"]
+  expect tab.is_visible("No other team would cross the playoff line.")
+
+  tab.click("Cancel")
+  expect column(tab, "points") == "16 11 8 8 8 8 1 0" and tab.is_disabled("Undo")
+}
+
+test "a withdrawal does what its preview showed, and reinstating reverses it" {
+  tab = preview_without_late_additions()
+  tab.click("Confirm withdrawal")
+  expect ranked(tab) == "1 Goal, 2 Office, 3 Thesis, 4 Dorm, 5 Bio, 6 Net, 7 Chem"
+  expect column(tab, "points") == "13 8 8 7 5 5 1"
+  expect tab.count(css(".cross .source-voided")) == 14
+
+  tab.reload()
+  tab.click("Reinstate Late Additions")
+  expect column(tab, "points") == "16 11 8 8 8 8 1 0"
+}
+
+test "a withdrawn team's games show its forfeits, and can't be changed" {
+  tab = preview_without_late_additions()
+  tab.click("Forfeit the rest")
+  tab.click("Confirm withdrawal")
+  tab.press_in(field(thesis, late), "delete")
+  expect both_cells(tab, thesis, late) == ["FW", "FL"]
+  expect tab.has_text(css(".readout"), "Late Additions has withdrawn")
+  expect tab.is_visible("3 games left to play")
+}
