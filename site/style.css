@@ -54,6 +54,18 @@ main { padding: 1rem var(--gutter) 3rem }
 .bare :is(th, td) { padding-inline: clamp(0.25rem, 0.7vw, 0.6rem) }
 .bare th { background: none; font-size: 0.72rem }
 
+/* A dialog with a form on one side, and its effect on the other */
+
+.two-sided { width: min(64rem, 100vw - 1rem); max-width: none; max-height: 94dvh; margin-top: 3vh }
+.two-sided .sides { display: grid; grid-template-columns: minmax(0, 1fr); gap: 1.5rem }
+.two-sided fieldset { min-width: 0; margin: 0; padding: 0; border: 0 }
+.two-sided small { display: block; color: var(--muted-foreground); font-size: 0.76rem; line-height: 1.35 }
+.two-sided footer small { flex: 1 1 14rem; align-self: center }
+
+@media (width >= 52rem) {
+  .two-sided .sides { grid-template-columns: minmax(0, 2fr) minmax(0, 3fr) }
+}
+
 /* Teams */
 
 .team {

@@ -5,8 +5,10 @@ import ./outcome { Outcome, Score, Verdict, max_score }
 // A grid any wider than this can't be read, and would be a season of over 276 games.
 pub const max_teams = 24
 
-pub type Points = Int where -99 <= it <= 99, "Enter a whole number from -99 to 99."
-pub type Spots = Int where 1 <= it <= max_teams, "Enter a whole number from 1 to 24."
+pub const max_points = 99
+
+pub type Points = Int where -max_points <= it <= max_points
+pub type Spots = Int where 1 <= it <= max_teams
 
 // Something that can be added up over a team's games.
 pub type Figure = games | wins | ties | losses | forfeits | scored | allowed | difference | points

@@ -2,9 +2,10 @@
 import icons { Icon }
 import widgets/menus
 import ../office
+import ./rulebook { RulesDialog }
 import ./withdraw { WithdrawDialog }
 
-type Tool = withdraw
+type Tool = rules | withdraw
 
 pub view Masthead() {
   var tool: Tool? = none
@@ -34,6 +35,9 @@ pub view Masthead() {
       >
         <Icon name={icons.redo_2}/>
       </button>
+      <button class="tool" on.click={@tool = :rules}>
+        <Icon name={icons.list_ordered}/>"Rules"
+      </button>
       <button class="tool" on.click={@tool = :withdraw}>
         <Icon name={icons.user_minus}/>"Withdraw"
       </button>
@@ -41,6 +45,7 @@ pub view Masthead() {
   </header>
   if @tool is some(tool) {
     match tool {
+      :rules => <RulesDialog on.close={@tool = none}/>
       :withdraw => <WithdrawDialog on.close={@tool = none}/>
     }
   }

@@ -1,12 +1,9 @@
 // Withdrawing a team, with a look at what that would do first.
-import extra/data_table
 import widgets/dialog
-import ../core/preview { Shift }
 import ../core/season { Withdrawal }
 import ../core/sheet { TeamId }
 import ../office
-import ./standings { Movement, OutlookBadge }
-import ./team { TeamName }
+import ./effect { Effect }
 
 pub view WithdrawDialog(on.close) {
   var chosen: TeamId? = none
@@ -21,7 +18,7 @@ pub view WithdrawDialog(on.close) {
     on.close()
   }
 
-  <dialog.Dialog class="withdraw" aria-labelledby="withdraw-title" on.close={on.close()}>
+  <dialog.Dialog class="withdraw two-sided" aria-labelledby="withdraw-title" on.close={on.close()}>
     <h2 id="withdraw-title">"Withdraw a team"</h2>
     <div class="sides">
       <div class="stack">
@@ -49,7 +46,7 @@ pub view WithdrawDialog(on.close) {
         </fieldset>
       </div>
       if @team is some(team) {
-        <Preview shifts={preview.shifts(office.current, :withdraw(team, @how))}/>
+        <Effect change={:withdraw(team, @how)}/>
       } else {
         <p class="placeholder">"Choose a team to preview the official standings without it."</p>
       }
@@ -72,54 +69,4 @@ table title(how: Withdrawal) -> Str {
 table detail(how: Withdrawal) -> Str {
   :void_all         => "None of its games count, as if it had never joined."
   :forfeit_the_rest => "Its results stand, and it loses each game that's left by forfeit."
-}
-
-const columns: List<data_table.Column> = [
-  data_table.column("after.name", "Team", sortable: false, cell_class: "wrap"),
-  data_table.column("after.rank", "Place", sortable: false, numeric: true, cell_class: "rank"),
-  data_table.column("after.points", "Pts", sortable: false, numeric: true, cell_class: "points"),
-]
-
-view Preview(shifts: List<Shift>) {
-  live table = data_table.table(shifts, shift => "{shift.after.team}", columns)
-  live news = preview.playoff_news(shifts)
-
-  <div class="preview">
-    <p class="news" role="status">
-      if @news.is_empty() {
-        "No other team would cross the playoff line."
-      } else {
-        {@news.join(" ")}
-      }
-    </p>
-    <data_table.Table
-      table={@table}
-      label="Standings after the withdrawal"
-      empty="No teams would be left."
-      cards={false}
-      class="bare"
-    >
-      view cell(shift, field) {
-        match field {
-          "after.rank" => <FromTo from={shift.before.rank} to={shift.after.rank}/>
-          "after.points" => <FromTo from={shift.before.points} to={shift.after.points}/>
-          else => <Who shift={shift}/>
-        }
-      }
-    </data_table.Table>
-  </div>
-}
-
-view Who(shift: Shift) {
-  <div class="row who">
-    <TeamName team={shift.after.team}/>
-    <OutlookBadge outlook={shift.after.outlook} is_official={false}/>
-    <Movement climb={shift.climb}/>
-  </div>
-  <small>{shift.after.reason}</small>
-}
-
-view FromTo(from: Str, to: Str) {
-  if from != to { <span class="muted">"{from} → "</span> }
-  <b>{to}</b>
 }

@@ -21,7 +21,7 @@ test "each kind of withdrawal is previewed, and canceling changes nothing" {
 
   tab.click("Forfeit the rest")
   expect tab.texts(css(".preview td.points")) == ["16", "11", "8 → 11", "8", "8", "8", "1"]
-  expect tab.is_visible("No other team would cross the playoff line.")
+  expect tab.is_visible("None of these teams would cross the playoff line.")
 
   tab.click("Cancel")
   expect column(tab, "points") == "16 11 8 8 8 8 1 0" and tab.is_disabled("Undo")

@@ -1,0 +1,6 @@
+.numbers { display: grid; grid-auto-columns: minmax(0, 1fr); grid-auto-flow: column; align-items: end; gap: 0.5rem }
+.numbers input { width: 100%; min-width: 0 }
+
+.tiebreaker { flex: 1 }
+.unused { --gap: 0.3rem }
+.alert { align-self: start }

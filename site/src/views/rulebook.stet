@@ -1,0 +1,164 @@
+// The form for a league's rules, beside the standings that they would give.
+import icons { Icon }
+import extra/sortable { Sortable }
+import widgets/dialog
+import ../core/outcome
+import ../core/rules { Measure, Points, Rules, Tiebreakers }
+import ../office
+import ./effect { Effect }
+
+// The rules as they're being typed, when a number may be blank or out of range.
+data Form {
+  win: Text,
+  tie: Text,
+  loss: Text,
+  forfeit: Text,
+  forfeit_score: Text,
+  playoff_spots: Text,
+  tiebreakers: List<Measure>,
+  waits_for_all_to_meet: Bool,
+}
+
+data BadNumber { advice: Text }
+
+fn Form.new(rules: Rules) -> Form {
+  Form {
+    win: "{rules.win}",
+    tie: "{rules.tie}",
+    loss: "{rules.loss}",
+    forfeit: "{rules.forfeit}",
+    forfeit_score: "{rules.forfeit_score}",
+    playoff_spots: "{rules.playoff_spots}",
+    tiebreakers: rules.tiebreakers,
+    waits_for_all_to_meet: rules.waits_for_all_to_meet,
+  }
+}
+
+fn Form.read(self) -> Rules fails BadNumber {
+  Rules {
+    win: read_points(@win, "win"),
+    tie: read_points(@tie, "tie"),
+    loss: read_points(@loss, "loss"),
+    forfeit: read_points(@forfeit, "forfeit"),
+    forfeit_score: read_number(@forfeit_score, "A forfeit's score", 0, outcome.max_score),
+    playoff_spots: read_number(@playoff_spots, "Playoff spots", 1, rules.max_teams),
+    tiebreakers: Tiebreakers.of(@tiebreakers) else panic("only unused tiebreakers are offered"),
+    waits_for_all_to_meet: @waits_for_all_to_meet,
+  }
+}
+
+fn read_points(typed: Str, verdict: Str) -> Points fails BadNumber {
+  read_number(typed, "Points for a {verdict}", -rules.max_points, rules.max_points)
+}
+
+fn read_number(typed: Str, what: Str, least: Int, most: Int) -> Int fails BadNumber {
+  if typed.trim().replace("−", "-").to_int() is some(number) and least <= number <= most {
+    return number
+  }
+
+  fail BadNumber { advice: "{what} must be a whole number from {least} to {most}." }
+}
+
+type Reading = valid(Rules) | invalid(advice: Text)
+
+fn Form.reading(self) -> Reading {
+  :valid(@read() catch bad { return :invalid(bad.advice) })
+}
+
+pub view RulesDialog(on.close) {
+  var form = Form(office.current.official.rules)
+  live reading = @form.reading()
+
+  fn save() {
+    :valid(chosen) = @reading else return
+    office.apply(:set_rules(chosen))
+    on.close()
+  }
+
+  <dialog.AlertDialog class="two-sided" aria-labelledby="rules-title" on.close={on.close()}>
+    <h2 id="rules-title">"League rules"</h2>
+    <div class="sides">
+      <div class="stack">
+        <fieldset>
+          <legend>"Points for a"</legend>
+          <div class="numbers">
+            <label>"Win" <input value={edit @form.win}/></label>
+            <label>"Tie" <input value={edit @form.tie}/></label>
+            <label>"Loss" <input value={edit @form.loss}/></label>
+            <label>"Forfeit" <input value={edit @form.forfeit}/></label>
+          </div>
+        </fieldset>
+        <div class="numbers">
+          <label>
+            "A forfeit's winner scores"
+            <input inputmode="numeric" value={edit @form.forfeit_score}/>
+          </label>
+          <label>
+            "Playoff spots" <input inputmode="numeric" value={edit @form.playoff_spots}/>
+          </label>
+        </div>
+        <TiebreakerList chosen={edit @form.tiebreakers}/>
+        <label>
+          <input type="checkbox" checked={edit @form.waits_for_all_to_meet}/>
+          "Skip head-to-head unless all the tied teams have met"
+        </label>
+      </div>
+      match @reading {
+        :valid(chosen) => <Effect change={:set_rules(chosen)}/>
+        :invalid(advice) => <p class="alert danger" role="alert">{advice}</p>
+      }
+    </div>
+    <footer>
+      <button on.click={on.close()}>"Cancel"</button>
+      <button class="primary" disabled={@reading is :invalid(_)} on.click={save()}>
+        "Save rules"
+      </button>
+    </footer>
+  </dialog.AlertDialog>
+}
+
+view TiebreakerList(edit chosen: List<Measure>) {
+  live unused = Measure.all.filter(measure => measure != :points and not @chosen.has(measure))
+
+  <fieldset class="tiebreakers">
+    <legend>"Tiebreakers, in order"</legend>
+    <small>
+      if @chosen.is_empty() {
+        "With none, teams that are level on points stay tied."
+      } else {
+        "Drag to reorder. Whenever some teams separate, the rest start again from the top."
+      }
+    </small>
+    <Sortable
+      items={@chosen}
+      id={measure => measure}
+      name={measure => "{measure.label}"}
+      label="Tiebreakers"
+      on.move={value.apply(edit @chosen, measure => measure)}
+    >
+      view row(measure) {
+        if @chosen.find(measure) is some(at) { <span class="muted">"{at + 1}."</span> }
+        <span class="tiebreaker">{measure.label}</span>
+        <button
+          class="ghost icon small"
+          aria-label="Remove {measure.label}"
+          on.click={@chosen.retain(other => other != measure)}
+        >
+          <Icon name={icons.x}/>
+        </button>
+      }
+    </Sortable>
+    <div class="row unused">
+      for measure in @unused {
+        <button class="small" aria-label="Add {measure.label}" on.click={@chosen.push(measure)}>
+          <Icon name={icons.plus}/>
+          {measure.label}
+        </button>
+      }
+    </div>
+  </fieldset>
+}
+
+test "a form that isn't touched gives back the same rules" (given: Rules) {
+  expect Form(given).read() == given
+}

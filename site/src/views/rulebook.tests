@@ -1,0 +1,51 @@
+import test_tabs { css, open_tab }
+import ./steps { column, ranked }
+
+with test_tabs
+
+test "moving a tiebreaker to the top is previewed, and then decides the tie" {
+  tab = open_tab("/")
+  tab.click("Rules")
+  tab.press_in(css(".tiebreakers li:nth-child(4) > button:first-child"), "space")
+  for _ in 0..3 { tab.press("up") }
+  tab.press("space")
+  expect tab.texts(css(".tiebreaker"))[0] == "Overall difference"
+  expect tab.texts(css(".preview td.rank"))[2..6] == ["5 → 3", "6 → 4", "3 → 5", "4 → 6"]
+  tab.click("Save rules")
+  expect ranked(tab) == "1 Goal, 2 Office, 3 Net, 4 Dorm, 5 Thesis, 6 Bio, 7 Chem, 8 Late"
+}
+
+test "with the tiebreakers taken away, teams stay tied" {
+  tab = open_tab("/")
+  tab.click("Rules")
+  for measure in Rules {}.tiebreakers { tab.click("Remove {measure.label}") }
+  tab.click("Add Most wins")
+  tab.click("Save rules")
+  expect ranked(tab) == "1 Goal, 2 Office, T3 Bio, T3 Net, T3 Thesis, 6 Dorm, 7 Chem, 8 Late"
+}
+
+test "each number goes to its own rule" {
+  tab = open_tab("/")
+  tab.click("Rules")
+  for (label, typed) in [("Win", "10"), ("Tie", "4"), ("Loss", "1"), ("Forfeit", "-9")] {
+    tab.type(label, typed)
+  }
+
+  tab.type("A forfeit's winner scores", "7")
+  tab.type("Playoff spots", "1")
+  tab.click("Save rules")
+  expect column(tab, "points") == "54 39 30 30 30 30 8 −2"
+  expect column(tab, "difference").ends_with("−9 −18")
+  expect tab.texts(css(".cutoff + tr .team-name")) == ["Office Hours"]
+}
+
+test "a bad number can't be saved, and Cancel forgets it" {
+  tab = open_tab("/")
+  tab.click("Rules")
+  tab.type("Playoff spots", each("", "0", "2.5"))
+  expect tab.is_visible("Playoff spots must be a whole number from 1 to 24.")
+  expect tab.is_disabled("Save rules")
+  tab.click("Cancel")
+  tab.click("Rules")
+  expect tab.value("Playoff spots") == "4"
+}
