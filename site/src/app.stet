@@ -1,3 +1,4 @@
+import widgets/dialog
 import widgets/toasts
 import widgets/tooltips
 import ./office
@@ -15,6 +16,7 @@ view Page() {
       <Standings/>
       if office.explained is some(place) { <Why place={place}/> }
     </main>
+    <dialog.ConfirmDialog/>
     <toasts.ToastList/>
     <tooltips.Tooltips/>
   </div>

@@ -3,6 +3,7 @@ import storage
 import extra/undo
 import ./core/cabinet { Cabinet, LeagueId }
 import ./core/league { Change, League }
+import ./core/names { Name }
 import ./core/ranking
 import ./core/sheet { TeamId }
 import ./core/squares { Basis }
@@ -25,7 +26,11 @@ pub live places = if @basis is :official { @official_places } else { ranking.sta
 pub live explained = @places.first_where(place => @picked == place.team)
   else @places.min_by(place => (not place.is_tied(), -place.rounds.size))
 
-pub fn name_of(team: TeamId) -> Text { @current.names.of(team) }
+pub fn name_of(team: TeamId) -> Name { @current.names.of(team) }
+
+pub fn titles_except(id: LeagueId?) -> List<Name> {
+  @leagues.filter((other, _) => id != other).values().map(it => it.title)
+}
 
 pub fn show(chosen: Basis) { @basis = chosen }
 

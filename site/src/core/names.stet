@@ -10,7 +10,7 @@ pub type Name = Text where not it.is_empty()
 pub data Names is Json { by_team: Map<TeamId, Name> = Map() }
 
 // Only a file that was edited by hand can have a team with no name.
-pub fn Names.of(self, team: TeamId) -> Text { @by_team.get(team) else "Unnamed team" }
+pub fn Names.of(self, team: TeamId) -> Name { @by_team.get(team) else "Unnamed team" }
 
 pub data BadName { advice: Text }
 

@@ -2,10 +2,11 @@
 import icons { Icon }
 import widgets/menus
 import ../office
+import ./roster { TeamsDialog }
 import ./rulebook { RulesDialog }
 import ./withdraw { WithdrawDialog }
 
-type Tool = rules | withdraw
+type Tool = teams | rules | withdraw
 
 pub view Masthead() {
   var tool: Tool? = none
@@ -35,6 +36,7 @@ pub view Masthead() {
       >
         <Icon name={icons.redo_2}/>
       </button>
+      <button class="tool" on.click={@tool = :teams}><Icon name={icons.users}/>"Teams"</button>
       <button class="tool" on.click={@tool = :rules}>
         <Icon name={icons.list_ordered}/>"Rules"
       </button>
@@ -45,6 +47,7 @@ pub view Masthead() {
   </header>
   if @tool is some(tool) {
     match tool {
+      :teams => <TeamsDialog on.close={@tool = none}/>
       :rules => <RulesDialog on.close={@tool = none}/>
       :withdraw => <WithdrawDialog on.close={@tool = none}/>
     }
