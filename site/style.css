@@ -22,6 +22,8 @@ main { padding: 1rem var(--gutter) 3rem }
   gap: 1rem;
 }
 
+.desk > .alert { grid-column: 1 / -1; margin: 0 }
+
 @media (width >= 68rem) {
   .desk { grid-template-columns: minmax(0, 11fr) minmax(0, 9fr) }
 }

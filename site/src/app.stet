@@ -2,6 +2,7 @@ import widgets/dialog
 import widgets/toasts
 import widgets/tooltips
 import ./office
+import ./views/dialogs { Dialogs }
 import ./views/keys
 import ./views/masthead { Masthead }
 import ./views/results { Results }
@@ -11,13 +12,33 @@ import ./views/why { Why }
 view Page() {
   <div on.keydown={keys.press(event)}>
     <Masthead/>
-    <main class="desk" class.in-pencil={office.basis is :what_if}>
-      <Results/>
-      <Standings/>
-      if office.explained is some(place) { <Why place={place}/> }
-    </main>
+    if office.has_league { <Desk/> } else { <NoLeague/> }
+    <Dialogs/>
     <dialog.ConfirmDialog/>
     <toasts.ToastList/>
     <tooltips.Tooltips/>
   </div>
+}
+
+view Desk() {
+  <main class="desk" class.in-pencil={office.basis is :what_if}>
+    if office.is_save_unreadable {
+      <p class="alert warning" role="alert">
+        "The leagues that were saved in this browser couldn't be read, so these are the samples."
+      </p>
+    }
+    <Results/>
+    <Standings/>
+    if office.explained is some(place) { <Why place={place}/> }
+  </main>
+}
+
+view NoLeague() {
+  <main>
+    <section class="panel empty">
+      <h2>"Start with a list of teams"</h2>
+      <p>"You'll get a grid for their scores, and standings that explain themselves."</p>
+      <button class="primary" on.click={dialogs.open(:new_league)}>"New league"</button>
+    </section>
+  </main>
 }

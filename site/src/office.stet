@@ -12,11 +12,13 @@ import ./core/squares { Basis }
 live saved = storage.slot("leagues", cabinet.with_samples(), on.outside_change: @history.clear())
 
 pub var history = undo.History<Cabinet>.new(max_steps: 200)
-pub var league_id: LeagueId = @saved.value.last_changed
+pub var league_id: LeagueId = @saved.value.first_to_open()
 pub var basis = Basis.official
 var picked: TeamId? = none
 
 pub live leagues = @saved.value.leagues
+pub live is_save_unreadable = @saved.is_unreadable
+pub live has_league = @leagues.has(@league_id)
 pub live current = @leagues.get(@league_id) else League("No league is open", [])
 pub live shown = @basis.season(@current)
 pub live official_places = ranking.standings(@current.official)
@@ -48,6 +50,17 @@ pub fn apply(change: Change) {
   save(it => it.apply(id, change))
 }
 
+pub fn add_league(added: League) {
+  save(it => it.add(added))
+  open(@saved.value.first_to_open())
+}
+
+pub fn delete_league() {
+  id = @league_id
+  save(it => it.delete(id))
+  open(@saved.value.first_to_open())
+}
+
 // Makes a change to the newest saved leagues, as one step for Undo.
 fn save(make_change: pure fn(edit Cabinet)) {
   before = @saved.change(it => {
@@ -64,12 +77,12 @@ pub fn step_back() {
   changed = restored.last_changed
   if not @history.undo(edit restored) { return }
   @saved.set(restored)
-  open(if restored.leagues.has(changed) { changed } else { restored.last_changed })
+  open(if restored.leagues.has(changed) { changed } else { restored.first_to_open() })
 }
 
 pub fn step_forward() {
   var restored = copy @saved.value
   if not @history.redo(edit restored) { return }
   @saved.set(restored)
-  open(restored.last_changed)
+  open(restored.first_to_open())
 }

@@ -9,7 +9,7 @@ pub data Cabinet is Json {
   leagues: Map<LeagueId, League> = Map(),
   // The page opens on this league, and Undo goes to it so that the change can be seen.
   last_changed: LeagueId = 0,
-  // An id is never used again, since another tab may still have the old league open.
+  // A deleted league's id isn't used again, since another tab may still have it open.
   next_id: LeagueId = 0,
 }
 
@@ -31,4 +31,15 @@ pub fn Cabinet.apply(edit self, id: LeagueId, change: Change) {
   before = copy league
   league.apply(change)
   if league != before { @last_changed = id }
+}
+
+pub fn Cabinet.delete(edit self, id: LeagueId) {
+  @leagues.retain((other, _) => other != id)
+  @last_changed = id
+}
+
+// The league that was changed last or, if that was deleted, the newest.
+pub fn Cabinet.first_to_open(self) -> LeagueId {
+  if @leagues.has(@last_changed) { return @last_changed }
+  @leagues.keys().max() else @last_changed
 }

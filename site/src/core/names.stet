@@ -1,6 +1,7 @@
 // What the teams are called.
 import json { Json }
 import unicode
+import ./rules { max_teams }
 import ./sheet { TeamId }
 
 const max_name_length = 40
@@ -28,6 +29,20 @@ pub fn read(typed: Str, taken: [Name]) -> Name fails BadName {
   name
 }
 
+// Reads a league's teams, one from each line that isn't blank.
+pub fn read_list(typed: Str) -> List<Name> fails BadName {
+  lines = typed.lines().filter(line => not unicode.trim(line).is_empty())
+  if not (2 <= lines.size <= max_teams) {
+    fail BadName { advice: "A league needs from 2 to {max_teams}, and this has {lines.size}." }
+  }
+
+  var teams = List<Name>()
+  for line in lines { teams.push(read(line, teams)) }
+  teams
+}
+
+expect read_list("Owls\r\n\r\nHawks") == ["Owls", "Hawks"]
+expect read_list(each("Owls", List.filled_by(25, n => "Team {n}").join("\n"))) fails BadName { .. }
 expect read("  Owls ", ["Hawks"]) == "Owls"
 expect read(" ", []) fails BadName { advice: "A name can't be blank." }
 expect read("ÉLANS", ["Élans"]) fails BadName { advice: "The name Élans is already in use." }

@@ -45,3 +45,14 @@
 }
 
 .league span { overflow: hidden; text-overflow: ellipsis; white-space: nowrap; line-height: 1.35 }
+
+.gold { background: var(--gold); color: #12382b; font-weight: 600 }
+.gold:enabled:hover { background: #f7da8c }
+
+@media (width < 40rem) {
+  .titles { flex-basis: 8rem }
+  .league { font-size: 1.05rem }
+  .labeled { flex: 1 1 100% }
+  .labeled .tool:not(.icon) { flex: 1 1 auto; padding-inline: 0.5rem }
+  .labeled .tool:not(.icon) :global(svg) { display: none }
+}

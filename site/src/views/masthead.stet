@@ -1,57 +1,20 @@
 // The bar along the top, with the list of leagues and the tools for the open one.
 import icons { Icon }
+import widgets/dialog
 import widgets/menus
 import ../office
-import ./roster { TeamsDialog }
-import ./rulebook { RulesDialog }
-import ./withdraw { WithdrawDialog }
-
-type Tool = teams | rules | withdraw
+import ./dialogs
 
 pub view Masthead() {
-  var tool: Tool? = none
-
   <header class="masthead">
     <img src="/favicon.svg" alt="" width="40" height="40"/>
     <div class="titles">
       <p>"Intramural cross table"</p>
       <LeagueMenu/>
     </div>
-    <div class="tools">
-      <button
-        class="tool icon"
-        aria-label="Undo"
-        data-tip="Undo"
-        disabled={not office.history.can_undo()}
-        on.click={office.step_back()}
-      >
-        <Icon name={icons.undo_2}/>
-      </button>
-      <button
-        class="tool icon"
-        aria-label="Redo"
-        data-tip="Redo"
-        disabled={not office.history.can_redo()}
-        on.click={office.step_forward()}
-      >
-        <Icon name={icons.redo_2}/>
-      </button>
-      <button class="tool" on.click={@tool = :teams}><Icon name={icons.users}/>"Teams"</button>
-      <button class="tool" on.click={@tool = :rules}>
-        <Icon name={icons.list_ordered}/>"Rules"
-      </button>
-      <button class="tool" on.click={@tool = :withdraw}>
-        <Icon name={icons.user_minus}/>"Withdraw"
-      </button>
-    </div>
+    <UndoButtons/>
+    if office.has_league { <Tools/> }
   </header>
-  if @tool is some(tool) {
-    match tool {
-      :teams => <TeamsDialog on.close={@tool = none}/>
-      :rules => <RulesDialog on.close={@tool = none}/>
-      :withdraw => <WithdrawDialog on.close={@tool = none}/>
-    }
-  }
 }
 
 view LeagueMenu() {
@@ -67,4 +30,61 @@ view LeagueMenu() {
       </menus.RadioItem>
     }
   </menus.Menu>
+}
+
+view UndoButtons() {
+  <div class="tools">
+    <button
+      class="tool icon"
+      aria-label="Undo"
+      data-tip="Undo"
+      disabled={not office.history.can_undo()}
+      on.click={office.step_back()}
+    >
+      <Icon name={icons.undo_2}/>
+    </button>
+    <button
+      class="tool icon"
+      aria-label="Redo"
+      data-tip="Redo"
+      disabled={not office.history.can_redo()}
+      on.click={office.step_forward()}
+    >
+      <Icon name={icons.redo_2}/>
+    </button>
+  </div>
+}
+
+view Tools() {
+  <div class="tools labeled">
+    <button class="tool" on.click={dialogs.open(:teams)}><Icon name={icons.users}/>"Teams"</button>
+    <button class="tool" on.click={dialogs.open(:rules)}>
+      <Icon name={icons.list_ordered}/>"Rules"
+    </button>
+    <button class="tool" on.click={dialogs.open(:withdraw)}>
+      <Icon name={icons.user_minus}/>"Withdraw"
+    </button>
+    <button class="tool gold" on.click={dialogs.open(:new_league)}>
+      <Icon name={icons.plus}/>"New league"
+    </button>
+    <menus.Menu class="tool icon" aria-label="More">
+      view label() { <Icon name={icons.ellipsis}/> }
+      <menus.MenuItem on.click={delete_league()}>
+        <Icon name={icons.trash_2}/>"Delete this league"
+      </menus.MenuItem>
+    </menus.Menu>
+  </div>
+}
+
+action delete_league() {
+  skip if running
+
+  if await dialog.confirm(
+    "Delete {office.current.title}?",
+    detail: "Its teams and results go with it.",
+    accept: "Delete",
+    is_destructive: true,
+  ) {
+    office.delete_league()
+  }
 }

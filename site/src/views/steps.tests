@@ -37,3 +37,10 @@ pub fn open_league(tab: BrowserTab, item: Str) {
   tab.click(css(".league"))
   tab.click(item)
 }
+
+pub fn create_league(tab: BrowserTab, title: Str, teams: Str) {
+  tab.click("New league")
+  tab.type("League name", title)
+  tab.type("Teams, one on each line", teams)
+  tab.click("Create league")
+}
