@@ -155,3 +155,8 @@ html:has(.in-pencil), html:has(.in-pencil) body {
   text-transform: uppercase;
   rotate: -1.5deg;
 }
+
+@media print {
+  :root { --desk: white; --gutter: 0px; print-color-adjust: exact }
+  .panel { break-inside: avoid }
+}

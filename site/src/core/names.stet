@@ -41,6 +41,18 @@ pub fn read_list(typed: Str) -> List<Name> fails BadName {
   teams
 }
 
+// This name, with a number after it if it's taken.
+pub fn unlike(name: Name, taken: [Name]) -> Name {
+  var free = copy name, number = 1
+  while taken.has(free) {
+    number += 1
+    free = "{name} ({number})"
+  }
+
+  free
+}
+
+expect unlike("Cup", []) == "Cup" and unlike("Cup", ["Cup (2)", "Cup"]) == "Cup (3)"
 expect read_list("Owls\r\n\r\nHawks") == ["Owls", "Hawks"]
 expect read_list(each("Owls", List.filled_by(25, n => "Team {n}").join("\n"))) fails BadName { .. }
 expect read("  Owls ", ["Hawks"]) == "Owls"

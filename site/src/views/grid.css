@@ -155,3 +155,12 @@ th.current { background: var(--secondary) }
   tbody th :global(.team-name) { white-space: normal; line-height: 1.15 }
   .square, .diagonal { height: 2.75rem }
 }
+
+@media print {
+  .readout, .square input { display: none }
+  .cross-scroll { overflow: visible }
+  .square, .diagonal { min-width: 0; height: 1.9rem; font-size: 0.8rem }
+  /* Paper can't scroll, so a large league is shrunk to fit. */
+  .cross:has(tr:nth-child(11)) { zoom: 0.65 }
+  .cross:has(tr:nth-child(17)) { zoom: 0.48 }
+}

@@ -56,3 +56,9 @@
   .labeled .tool:not(.icon) { flex: 1 1 auto; padding-inline: 0.5rem }
   .labeled .tool:not(.icon) :global(svg) { display: none }
 }
+
+@media print {
+  .masthead { background: none; color: black }
+  .titles p { color: inherit }
+  .tools, .league :global(svg) { display: none }
+}

@@ -4,6 +4,7 @@ import widgets/dialog
 import widgets/menus
 import ../office
 import ./dialogs
+import ./files
 
 pub view Masthead() {
   <header class="masthead">
@@ -69,6 +70,9 @@ view Tools() {
     </button>
     <menus.Menu class="tool icon" aria-label="More">
       view label() { <Icon name={icons.ellipsis}/> }
+      <menus.MenuItem on.click={Window.print()}><Icon name={icons.printer}/>"Print"</menus.MenuItem>
+      <menus.MenuItem on.click={files.download_standings()}><Icon name={icons.sheet}/>"Download official standings (CSV)"</menus.MenuItem>
+      <menus.MenuItem on.click={files.download_backup()}><Icon name={icons.download}/>"Download a backup"</menus.MenuItem>
       <menus.MenuItem on.click={delete_league()}>
         <Icon name={icons.trash_2}/>"Delete this league"
       </menus.MenuItem>

@@ -1,8 +1,10 @@
 // Starting a league from a list of its teams.
+import uploads
 import widgets/dialog
 import ../core/league { League }
 import ../core/names
 import ../office
+import ./files
 
 pub view NewLeagueDialog(on.close) {
   var title = ""
@@ -27,6 +29,12 @@ pub view NewLeagueDialog(on.close) {
     on.close()
   }
 
+  action restore(file: File) {
+    skip if running
+
+    if await files.open_backup(file) { await on.close() } else { @advice = "That file isn't a backup from this page." }
+  }
+
   <dialog.AlertDialog aria-labelledby="new-title" on.close={on.close()}>
     <h2 id="new-title">"Start a league"</h2>
     <form on.submit={create()}>
@@ -48,6 +56,9 @@ pub view NewLeagueDialog(on.close) {
       }
       if not @advice.is_empty() { <p class="danger" role="alert">{@advice}</p> }
       <footer>
+        <uploads.FileButton class="ghost" style.margin-inline-end="auto" accept=".json" multiple={false} on.files={for file in value { restore(file) }}>
+          "Open a backup"
+        </uploads.FileButton>
         <button type="button" on.click={on.close()}>"Cancel"</button>
         <button class="primary">"Create league"</button>
       </footer>

@@ -37,3 +37,7 @@ li button:first-child { border-radius: 7px 0 0 7px }
 li button:last-child { border-radius: 0 7px 7px 0 }
 li button:hover { background: var(--accent) }
 li button[aria-pressed=true] { background: var(--primary); color: var(--primary-foreground) }
+
+@media print {
+  .picks { display: none }
+}

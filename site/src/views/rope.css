@@ -45,3 +45,7 @@ text.followed { fill: var(--foreground); font-weight: 700 }
 }
 
 .ends button:is(:hover, [aria-current=true]) { background: var(--accent) }
+
+@media print {
+  svg { flex: 0 1 auto; min-width: 0 }
+}

@@ -14,6 +14,7 @@ pub view Rope(place: Place) {
       viewBox="0 0 {@rope.width} {@rope.height}"
       width={@rope.width}
       height={@rope.height}
+      preserveAspectRatio="none"
       role="img"
       aria-label="How the tie comes apart"
     >

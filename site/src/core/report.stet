@@ -1,0 +1,25 @@
+// The official standings, for a spreadsheet.
+import csv
+import ./league { League }
+import ./lines
+import ./ranking
+import ./rules { Figure }
+
+const figures: List<(Text, Figure)> = [
+  ("Played", :games), ("Won", :wins), ("Lost", :losses), ("Tied", :ties), ("Forfeited", :forfeits),
+  ("Scored", :scored), ("Allowed", :allowed), ("Points", :points),
+]
+
+pub fn standings_csv(league: League) -> Text {
+  season = league.official
+  var writer = csv.Writer.for_people(',')
+  writer.write_row(["Place", "Team"] + figures.map(it => it.0) + ["Playoffs", "Reason"])
+  for place in ranking.standings(season) {
+    line = lines.line(season, league.names, place)
+    totals = figures.map(it => "{season.overall(place.team, it.1)}")
+    writer.write_row([line.rank, line.name] + totals + [line.outlook.label, line.reason])
+  }
+
+  // Without this mark, Excel garbles accented names.
+  "\u{feff}{writer.take_text()}"
+}

@@ -1,0 +1,29 @@
+// Taking a league out of the browser, and bringing one back.
+import browser
+import json
+import widgets/toasts
+import ../core/league { League }
+import ../core/names
+import ../core/report
+import ../office
+
+pub fn download_standings() {
+  Files.download(
+    File([report.standings_csv(office.current)], "{office.current.title} standings.csv")
+  )
+}
+
+pub fn download_backup() {
+  Files.download(File([json.encode(office.current)], "{office.current.title}.json"))
+}
+
+// A backup is added beside the other leagues, so an old one can't overwrite newer scores. Returns
+// false if the file isn't a backup.
+pub fn open_backup(file: File) -> Bool {
+  text = await Files.read_text(file) else return false
+  var restored = json.try_decode<League>(text) else return false
+  restored.apply(:retitle(names.unlike(restored.title, office.titles_except(none))))
+  toasts.show("Opened {restored.title}.", kind: :success)
+  office.add_league(restored)
+  true
+}

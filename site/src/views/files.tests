@@ -1,0 +1,41 @@
+import test_tabs { css, open_tab }
+import ../core/samples
+import ./steps { column }
+
+with test_tabs
+
+test "the downloaded standings are the official ones, even from the pencil's side" {
+  tab = open_tab("/")
+  tab.click("Pencil")
+  tab.click("Late Additions to beat Thesis Defense")
+  tab.click("More")
+  tab.click("Download official standings (CSV)")
+  rows = tab.downloads()[0].body.utf8_lossy().replace("\"", "").lines()
+  expect rows.size == 9
+  expect rows[1].starts_with("1,Goal Diggers,6,5,0,1,0,14,4,16,Clinched,Alone on 16 points")
+  expect rows[8].starts_with("8,Late Additions,5,0,4,1,1,4,18,0,Eliminated,")
+}
+
+test "a backup opens beside the league that it came from" {
+  tab = open_tab("/")
+  steps.enter(tab, steps.dorm, steps.goal, "1-0")
+  tab.click("More")
+  tab.click("Download a backup")
+  tab.click("Undo")
+  tab.add_file("backup.json", "application/json", tab.downloads()[0].body)
+  tab.click("New league")
+  tab.type(css("input[type=file]"), "backup.json")
+  expect tab.texts(css(".league")) == ["Co-Rec Soccer (sample) (2)"]
+  expect column(tab, "points") == "16 11 11 8 8 8 1 0"
+  steps.open_league(tab, "Co-Rec Soccer (sample)")
+  expect column(tab, "points") == "16 11 8 8 8 8 1 0"
+}
+
+test "a file that isn't a backup, or that lists a team twice, is refused" {
+  doubled = json.encode(samples.soccer()).replace(`"teams":[0,1`, `"teams":[1,1`)
+  tab = open_tab("/")
+  tab.add_file("odd.json", "application/json", each("\{}", doubled).bytes)
+  tab.click("New league")
+  tab.type(css("input[type=file]"), "odd.json")
+  expect tab.is_visible("That file isn't a backup from this page.")
+}
