@@ -14,10 +14,14 @@ html, body { background: var(--desk) }
   html { scroll-behavior: smooth }
 }
 
-main { padding: 1rem var(--gutter) 3rem }
+.page { display: flex; flex-direction: column; min-height: 100dvh }
+
+main { flex: 1; padding: 1rem var(--gutter) 3rem }
 
 .desk {
+  --square-size: 3.2rem;
   display: grid;
+  align-content: start;
   grid-template-columns: minmax(0, 1fr);
   gap: 1rem;
 }
@@ -26,6 +30,7 @@ main { padding: 1rem var(--gutter) 3rem }
 
 @media (width >= 68rem) {
   .desk { grid-template-columns: minmax(0, 11fr) minmax(0, 9fr) }
+  .desk.many-teams { --square-size: 2.7rem; grid-template-columns: minmax(0, 1fr) 30rem }
 }
 
 .panel {
@@ -128,7 +133,7 @@ main { padding: 1rem var(--gutter) 3rem }
   border: 1px dashed var(--primary-text);
 }
 
-html:has(.in-pencil), html:has(.in-pencil) body {
+main.in-pencil {
   --graph-line: light-dark(#3a5bbf26, #9db4ff1c);
   background:
     linear-gradient(var(--graph-line) 1px, transparent 0) 0 0 / 16px 16px,

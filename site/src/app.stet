@@ -10,7 +10,7 @@ import ./views/standings { Standings }
 import ./views/why { Why }
 
 view Page() {
-  <div on.keydown={keys.press(event)}>
+  <div class="page" on.keydown={keys.press(event)}>
     <Masthead/>
     if office.has_league { <Desk/> } else { <NoLeague/> }
     <Dialogs/>
@@ -21,7 +21,11 @@ view Page() {
 }
 
 view Desk() {
-  <main class="desk" class.in-pencil={office.basis is :what_if}>
+  <main
+    class="desk"
+    class.many-teams={office.current.official.teams.size > 9}
+    class.in-pencil={office.basis is :what_if}
+  >
     if office.is_save_unreadable {
       <p class="alert warning" role="alert">
         "The leagues that were saved in this browser couldn't be read, so these are the samples."

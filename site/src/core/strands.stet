@@ -62,7 +62,7 @@ fn caption(season: Season, place: Place, stage: Int) -> Text? {
   }
 
   if place.is_tied() and stage == place.tiebreaks().size + 1 {
-    "Level on every tiebreaker"
+    "Nothing separates them"
   } else {
     none
   }

@@ -14,7 +14,6 @@ test "strands run together until they separate, and end at their own rows" {
 test "teams that stay tied stay in one bundle" {
   season = samples.volleyball().official
   drawn = rope(season, ranking.standings(season)[1..4])
-  expect drawn.labels.map(label => label.text)
-    == ["3 teams on 6 points", "Level on every tiebreaker"]
+  expect drawn.labels.map(label => label.text) == ["3 teams on 6 points", "Nothing separates them"]
   expect drawn.strands[0].path() == "M0 60 H160 C195 60 195 60 230 60 H420 C455 60 455 22 490 22"
 }

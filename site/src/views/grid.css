@@ -72,12 +72,13 @@ th.current { background: var(--secondary) }
 }
 
 .square, .diagonal {
-  min-width: 3.4rem;
-  height: 3.1rem;
+  min-width: var(--square-size);
+  height: var(--square-size);
 }
 
 .square {
   position: relative;
+  padding-inline: 5px;
   outline-offset: -2px;
   background: var(--fill);
   color: var(--ink);
@@ -106,6 +107,9 @@ th.current { background: var(--secondary) }
   text-align: center;
   cursor: cell;
 }
+
+/* The field lies over the result, where its caret would look like part of the score. */
+.shown:not([hidden], :empty) + input { caret-color: transparent }
 
 .source-open {
   --fill: none;
@@ -153,7 +157,6 @@ th.current { background: var(--secondary) }
   .cross-scroll { scroll-padding-left: 7.5rem }
   tbody th { max-width: 7rem; padding: 0 4px 0 0; font-size: 0.75rem }
   tbody th :global(.team-name) { white-space: normal; line-height: 1.15 }
-  .square, .diagonal { height: 2.75rem }
 }
 
 @media print {

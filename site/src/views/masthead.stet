@@ -71,8 +71,12 @@ view Tools() {
     <menus.Menu class="tool icon" aria-label="More">
       view label() { <Icon name={icons.ellipsis}/> }
       <menus.MenuItem on.click={Window.print()}><Icon name={icons.printer}/>"Print"</menus.MenuItem>
-      <menus.MenuItem on.click={files.download_standings()}><Icon name={icons.sheet}/>"Download official standings (CSV)"</menus.MenuItem>
-      <menus.MenuItem on.click={files.download_backup()}><Icon name={icons.download}/>"Download a backup"</menus.MenuItem>
+      <menus.MenuItem on.click={files.download_standings()}>
+        <Icon name={icons.sheet}/>"Download official standings (CSV)"
+      </menus.MenuItem>
+      <menus.MenuItem on.click={files.download_backup()}>
+        <Icon name={icons.download}/>"Download a backup"
+      </menus.MenuItem>
       <menus.MenuItem on.click={delete_league()}>
         <Icon name={icons.trash_2}/>"Delete this league"
       </menus.MenuItem>

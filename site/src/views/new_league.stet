@@ -32,7 +32,11 @@ pub view NewLeagueDialog(on.close) {
   action restore(file: File) {
     skip if running
 
-    if await files.open_backup(file) { await on.close() } else { @advice = "That file isn't a backup from this page." }
+    if await files.open_backup(file) {
+      await on.close()
+    } else {
+      @advice = "That file isn't a backup from this page."
+    }
   }
 
   <dialog.AlertDialog aria-labelledby="new-title" on.close={on.close()}>
@@ -56,7 +60,13 @@ pub view NewLeagueDialog(on.close) {
       }
       if not @advice.is_empty() { <p class="danger" role="alert">{@advice}</p> }
       <footer>
-        <uploads.FileButton class="ghost" style.margin-inline-end="auto" accept=".json" multiple={false} on.files={for file in value { restore(file) }}>
+        <uploads.FileButton
+          class="ghost"
+          style.margin-inline-end="auto"
+          accept=".json"
+          multiple={false}
+          on.files={for file in value { restore(file) }}
+        >
           "Open a backup"
         </uploads.FileButton>
         <button type="button" on.click={on.close()}>"Cancel"</button>

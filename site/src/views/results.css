@@ -24,3 +24,7 @@
 .basis :global([role=tab][aria-selected=true]) { background: var(--primary); color: var(--primary-foreground) }
 
 .panel :global([role=tabpanel]) { margin: 0; padding: 0 }
+
+@media print {
+  .basis :global([aria-selected=false]) { display: none }
+}

@@ -15,7 +15,7 @@ path {
   fill: none;
   stroke: light-dark(oklch(0.52 0.14 var(--hue)), oklch(0.72 0.14 var(--hue)));
   stroke-width: 3;
-  opacity: 0.45;
+  opacity: 0.55;
   transition: d 0.4s, opacity 0.2s;
 }
 
@@ -24,15 +24,7 @@ path.followed { stroke-width: 5; opacity: 1 }
 text { fill: var(--muted-foreground); font-size: 13px }
 text.followed { fill: var(--foreground); font-weight: 700 }
 
-/* The names stay in view while a long rope scrolls under them. */
-.ends {
-  position: sticky;
-  right: 0;
-  flex: none;
-  max-width: 42%;
-  padding-inline: 0.3rem;
-  background: var(--muted);
-}
+.ends { flex: none; max-width: 16rem; padding-inline: 0.3rem }
 
 .ends button {
   display: flex;
@@ -47,5 +39,5 @@ text.followed { fill: var(--foreground); font-weight: 700 }
 .ends button:is(:hover, [aria-current=true]) { background: var(--accent) }
 
 @media print {
-  svg { flex: 0 1 auto; min-width: 0 }
+  .rope { zoom: 0.55 }
 }

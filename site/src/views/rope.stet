@@ -14,7 +14,6 @@ pub view Rope(place: Place) {
       viewBox="0 0 {@rope.width} {@rope.height}"
       width={@rope.width}
       height={@rope.height}
-      preserveAspectRatio="none"
       role="img"
       aria-label="How the tie comes apart"
     >

@@ -7,6 +7,11 @@ import ../office
 pub fn hue(team: TeamId) -> Int { (team.floor_mod(360) * 137 + 145) % 360 }
 
 fn initials(name: Str) -> Text {
+  // Numbered teams go by their numbers, since "T1" would read as a tie for first.
+  if name.cut_last(' ').1 is some(last) and last.size <= 2 and last.to_int() is not none {
+    return last
+  }
+
   var letters = ""
   for word in name.words() {
     for first in word.chars {
@@ -19,6 +24,7 @@ fn initials(name: Str) -> Text {
 }
 
 expect initials("the élan vital") == "TÉ" and initials("Owls") == "O"
+expect initials("Team 12") == "12"
 
 pub view Crest(team: TeamId) {
   <span

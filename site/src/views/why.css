@@ -68,3 +68,9 @@ h3 {
 .tried li { margin: 0.1rem 0 }
 .decider { color: var(--primary-text); font-weight: 700 }
 .stays-tied { margin: 0.5rem 0 0; color: var(--warning); font-weight: 700 }
+
+@media (width < 40rem) {
+  .pass { padding: 0.6rem 0.4rem }
+  .small-table :global(.team-name) { max-width: 4.2rem; font-size: 0.75rem; line-height: 1.15; white-space: normal }
+  .score { min-width: 2.3rem; font-size: 0.8rem }
+}
