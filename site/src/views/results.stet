@@ -26,8 +26,9 @@ pub view Results() {
       </tabs.Tabs>
     </header>
     <tabs.Panel id="basis">
-      // The key stops a half-typed score from being carried into ink, or into another league.
-      <CrossTable key={(office.league_id, office.basis)}/>
+      // The key stops the cursor and a half-typed score from being carried into ink or another
+      // league, or left on a team that has gone.
+      <CrossTable key={(office.league_id, office.basis, office.current.official.teams.size)}/>
       if office.basis is :what_if { <Picks/> }
     </tabs.Panel>
   </section>

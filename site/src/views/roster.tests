@@ -50,3 +50,14 @@ test "removing a team asks first, and takes its games with it" {
   tab.click("Done")
   expect column(tab, "points") == "13 8 8 7 5 5 1"
 }
+
+test "the grid's cursor doesn't stay on a team that has been removed" {
+  tab = open_tab("/")
+  tab.click("Late Additions against Net Profits")
+  expect not tab.is_disabled("Canceled")
+  tab.click("Teams")
+  tab.click("Remove Late Additions")
+  tab.click("Remove")
+  tab.click("Done")
+  expect tab.has_text(css(".readout"), "Pick a cell") and tab.is_disabled("Canceled")
+}
