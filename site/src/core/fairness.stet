@@ -204,6 +204,15 @@ proof fn order_changes_no_count(
       it => merit(season, group, measure, it) > own,
       it => merit(moved, mixed, measure, it) > own,
     )
+    filter_same(
+      mixed,
+      it => merit(season, group, measure, it) == own,
+      it => merit(moved, mixed, measure, it) == merit(moved, mixed, measure, team),
+    )
+    prove is_permutation(
+      same_as(season, group, measure, team),
+      same_as(moved, mixed, measure, team),
+    )
     order_changes_no_count(
       season,
       moved,

@@ -41,6 +41,11 @@ pub fn League.apply(edit self, change: Change) {
     identical(@official, old @official)
   }
 
+  // A result that's typed in as official is kept, if both of its teams are playing.
+  claim if change is :record(row, column, outcome) and (old self).can_play(row, column) {
+    @official.results.get(row, column) == outcome
+  }
+
   // The only way for a result to become official is to be typed in as one.
   claim every a: TeamId {
     every b: TeamId {
@@ -84,13 +89,11 @@ pub spec fn Change.is_about(self, a: TeamId, b: TeamId) -> Bool {
 
 pub fn League.has(self, team: TeamId) -> Bool { @official.teams.has(team) }
 
-fn League.can_play(self, row: TeamId, column: TeamId) -> Bool {
+pub fn League.can_play(self, row: TeamId, column: TeamId) -> Bool {
   row != column and @has(row) and @has(column) and not @official.is_closed(row, column)
 }
 
 fn League.record(edit self, row: TeamId, column: TeamId, outcome: Outcome?) {
-  claim if (old self).can_play(row, column) { @official.results.get(row, column) == outcome }
-
   if not @can_play(row, column) { return }
   @official.results.set(row, column, outcome)
   if outcome is not none { @penciled.set(row, column, none) }
@@ -126,6 +129,8 @@ fn League.remove_team(edit self, team: TeamId) {
 
 // A copy of the season, in which the penciled games have been played.
 pub fn League.what_if(self) -> Season {
+  claim identical(result, Season { ..@official, results: result.results })
+
   // A pencil mark only ever fills a game that's still to be played.
   claim every a: TeamId {
     every b: TeamId {
