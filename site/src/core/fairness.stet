@@ -44,8 +44,6 @@ pub proof fn more_points_always_rank_higher(season: Season, a: TeamId, b: TeamId
   require season.overall(a, :points) > season.overall(b, :points)
   claim place(season, a).rank < place(season, b).rank
 
-  prove separates(season, season.contenders(), :points)
-
   the_better_team_stays_ahead(season, season.contenders(), :points, a, b)
 }
 
@@ -53,7 +51,6 @@ pub proof fn row_order_changes_no_rank(season: Season, moved: Season, team: Team
   require is_reordered(season, moved)
   claim place(season, team).rank == place(moved, team).rank
 
-  permutation_filter(season.teams, moved.teams, it => not season.withdrawn.has(it))
   order_changes_no_count(season, moved, season.contenders(), moved.contenders(), team)
 }
 
@@ -157,11 +154,8 @@ proof fn order_changes_no_split(
 
   prove every team in group {
     merit(season, group, measure, team) == merit(moved, mixed, measure, team)
-  } by {
-    order_changes_no_merit(season, moved, group, mixed, measure, team)
   }
 
-  permutation_has_same_items(group, mixed)
   prove have_all_met(season, group) == have_all_met(moved, mixed)
 }
 
@@ -190,6 +184,8 @@ proof fn order_changes_no_count(
 
   order_changes_no_decider(season, moved, group, mixed)
   if decider(season, group) is some(measure) {
+    // The induction ends because a decider always splits somebody off.
+    prove same_as(season, group, measure, team).size < group.size
     prove every other: TeamId {
       merit(season, group, measure, other) == merit(moved, mixed, measure, other)
     } by {

@@ -108,6 +108,5 @@ pub fn standings(season: Season) -> List<Place> {
   spec by_row = places
   prove by_row.map(it => it.team) == season.contenders()
   places.sort_by(it => it.rank)
-  proof permutation_map(places, by_row, it => it.team)
   places
 }
