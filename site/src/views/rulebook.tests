@@ -20,6 +20,7 @@ test "with the tiebreakers taken away, teams stay tied" {
   tab.click("Rules")
   for measure in Rules {}.tiebreakers { tab.click("Remove {measure.label}") }
   tab.click("Add Most wins")
+  expect tab.has_text(css(".news"), "Net Profits would be tied for a playoff spot.")
   tab.click("Save rules")
   expect ranked(tab) == "1 Goal, 2 Office, T3 Bio, T3 Net, T3 Thesis, 6 Dorm, 7 Chem, 8 Late"
 }

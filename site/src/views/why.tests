@@ -53,3 +53,13 @@ test "the rope labels each split, and follows the team that's chosen" {
   expect tab.texts(css(".rope text.followed")) == ["4 teams on 8 points", "Head-to-head points: 3"]
   expect (tab.attribute(css("path.followed"), "d") else "").ends_with(" 1010 154")
 }
+
+test "a what-if tie shows the penciled game that settles it" {
+  tab = open_tab("/")
+  tab.click("Pencil")
+  tab.click("Bio Hazards to beat Office Hours")
+  tab.click("Explain Office Hours")
+  expect tab.is_visible("Why Office Hours would be 3rd")
+  expect tab.texts(css(".pass .source-penciled")) == ["1–0", "0–1"]
+  expect tab.texts(css(".pass td.value")) == ["3", "0"]
+}
