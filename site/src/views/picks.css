@@ -33,6 +33,7 @@ li button {
   font-size: 0.8rem;
 }
 
+li :global(.team-name) { max-height: 2.3em; line-height: 1.15; text-align: start; white-space: normal }
 li button:first-child { border-radius: 7px 0 0 7px }
 li button:last-child { border-radius: 0 7px 7px 0 }
 li button:hover { background: var(--accent) }
