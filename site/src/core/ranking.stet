@@ -1,10 +1,11 @@
 // Puts teams in order. A group of teams is split by the first measure that tells any of them apart,
 // and each part then starts again from the top of the list, as a group of its own.
-import ./rules { Measure }
+import ./rules { Figure, Measure }
 import ./season { Season }
 import ./sheet { TeamId }
 
 part fairness
+part tiebreakers
 
 // A group that a team was in, and the measure that split it.
 pub data Round { group: List<TeamId>, measure: Measure }
@@ -73,6 +74,16 @@ pub fn decider(season: Season, group: [TeamId]) -> Measure? {
   claim (result is none)
     == (not separates(season, group, :points)
       and every measure in season.rules.tiebreakers { not separates(season, group, measure) })
+  claim if result is some(measure) { separates(season, group, measure) }
+
+  // Points come first, and then no tiebreaker is passed over for one that's later in the list.
+  spec list = season.rules.tiebreakers
+  claim (result is some(:points)) == separates(season, group, :points)
+  claim if result is some(measure) and measure != :points {
+    any at in 0..list.size {
+      list[at] == measure and every earlier in 0..at { not separates(season, group, list[earlier]) }
+    }
+  }
 
   if separates(season, group, :points) { return :points }
   season.rules.tiebreakers.first_where(measure => separates(season, group, measure))

@@ -91,3 +91,23 @@ fn Rules.points(self, verdict: Verdict) -> Points {
     :no_game => 0
   }
 }
+
+pub proof fn a_score_is_worth_what_the_rules_say(rules: Rules, ours: Score, theirs: Score) {
+  spec game = Outcome.played(ours, theirs)
+  claim rules.worth(game, :points)
+    == if ours > theirs { rules.win } else if ours == theirs { rules.tie } else { rules.loss }
+  claim rules.worth(game, :scored) == ours and rules.worth(game, :allowed) == theirs
+  claim rules.worth(game, :difference) == ours - theirs
+  claim rules.worth(game, :wins) == Int(ours > theirs) and rules.worth(game, :forfeits) == 0
+}
+
+pub proof fn a_forfeit_is_worth_what_the_rules_say(rules: Rules, game: Outcome) {
+  require game is :forfeit_win | :forfeit_loss | :double_forfeit
+
+  spec is_won = game is :forfeit_win
+  claim rules.worth(game, :points) == if is_won { rules.win } else { rules.forfeit }
+  claim rules.worth(game, :scored) == if is_won { rules.forfeit_score } else { 0 }
+  claim rules.worth(game, :allowed) == if is_won { 0 } else { rules.forfeit_score }
+  claim rules.worth(game, :difference) == rules.worth(game, :scored) - rules.worth(game, :allowed)
+  claim rules.worth(game, :wins) == Int(is_won) and rules.worth(game, :forfeits) == Int(not is_won)
+}
