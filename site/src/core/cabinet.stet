@@ -21,12 +21,26 @@ pub fn with_samples() -> Cabinet {
 }
 
 pub fn Cabinet.add(edit self, league: League) {
+  // A new league never takes the place of one that's there.
+  claim not (old @leagues).has(@last_changed) and identical(@leagues.get(@last_changed), league)
+  claim keeps_the_others(old self, self, @last_changed)
+
+  // A save that was edited by hand may have lost its count.
+  while @leagues.has(@next_id) { @next_id += 1 }
   @leagues[@next_id] = league
   @last_changed = @next_id
   @next_id += 1
 }
 
 pub fn Cabinet.apply(edit self, id: LeagueId, change: Change) {
+  claim if (old @leagues).get(id) is some(was) {
+    identical(@leagues.get(id), was.after(change))
+  } else {
+    identical(self, old self)
+  }
+
+  claim keeps_the_others(old self, self, id)
+
   edit league = @leagues.get(id) else return
   before = copy league
   league.apply(change)
@@ -34,8 +48,16 @@ pub fn Cabinet.apply(edit self, id: LeagueId, change: Change) {
 }
 
 pub fn Cabinet.delete(edit self, id: LeagueId) {
+  claim not @leagues.has(id) and keeps_the_others(old self, self, id)
+
   @leagues.retain((other, _) => other != id)
   @last_changed = id
+}
+
+pub spec fn keeps_the_others(before: Cabinet, after: Cabinet, id: LeagueId) -> Bool {
+  every other: LeagueId {
+    other == id or identical(after.leagues.get(other), before.leagues.get(other))
+  }
 }
 
 // The league that was changed last or, if that was deleted, the newest.

@@ -2,6 +2,7 @@
 import json { Json }
 import ./names { Name, Names }
 import ./outcome { Outcome }
+import ./ranking
 import ./rules { Rules, max_teams }
 import ./season { Season, Withdrawal }
 import ./sheet { Sheet, TeamId, is_same_game }
@@ -46,6 +47,18 @@ pub fn League.apply(edit self, change: Change) {
     @official.results.get(row, column) == outcome
   }
 
+  // One that's typed for a team that has withdrawn, or isn't in the league, changes nothing.
+  claim if change is :record(row, column, _) and not (old self).can_play(row, column) {
+    identical(self, old self)
+  }
+
+  // A pencil mark is kept too, if its game is still to be played.
+  claim if change is :pencil(row, column, outcome)
+      and (old self).can_play(row, column)
+      and @official.results.get(row, column) is none {
+    @penciled.get(row, column) == outcome
+  }
+
   // The only way for a result to become official is to be typed in as one.
   claim every a: TeamId {
     every b: TeamId {
@@ -64,6 +77,9 @@ pub fn League.apply(edit self, change: Change) {
     }
   }
 
+  // No change reaches a part of the official season that it isn't about.
+  claim change.does_just_its_job(old @official, @official)
+
   match change {
     :record(row, column, outcome) => @record(row, column, outcome)
     :pencil(row, column, outcome) => @pencil(row, column, outcome)
@@ -79,6 +95,13 @@ pub fn League.apply(edit self, change: Change) {
   }
 }
 
+// A copy of the league, with a change made to it.
+pub fn League.after(self, change: Change) -> League {
+  var changed = copy self
+  changed.apply(change)
+  changed
+}
+
 pub spec fn Change.is_about(self, a: TeamId, b: TeamId) -> Bool {
   match self {
     :record(row, column, _) => is_same_game(a, b, row, column)
@@ -87,9 +110,41 @@ pub spec fn Change.is_about(self, a: TeamId, b: TeamId) -> Bool {
   }
 }
 
+// What a change does to the teams, the withdrawals and the rules, and all that it leaves alone.
+pub spec fn Change.does_just_its_job(self, before: Season, after: Season) -> Bool {
+  match self {
+    :record(_, _, _) => identical(after, Season { ..before, results: after.results })
+    :withdraw(team, how) if before.teams.has(team) => sets_withdrawal(before, after, team, how)
+    :reinstate(team) => sets_withdrawal(before, after, team, none)
+    :reorder(_) => ranking.is_reordered(before, after)
+    :set_rules(rules) => identical(after, Season { ..before, rules })
+    :add_team(_) => identical(after, Season { ..before, teams: after.teams })
+      and after.teams.size == min(before.teams.size + 1, max_teams)
+      and before.teams.is_prefix_of(after.teams)
+    :remove_team(team) => after.teams == before.teams.filter(other => other != team)
+      and sets_withdrawal(
+        Season { ..before, teams: after.teams, results: after.results },
+        after,
+        team,
+        none,
+      )
+    else => identical(after, before)
+  }
+}
+
+// The seasons differ at most in this team's withdrawal, which is now `how`.
+spec fn sets_withdrawal(before: Season, after: Season, team: TeamId, how: Withdrawal?) -> Bool {
+  identical(after, Season { ..before, withdrawn: after.withdrawn }) and every it: TeamId {
+    after.withdrawn.get(it) == if it == team { how } else { before.withdrawn.get(it) }
+  }
+}
+
 pub fn League.has(self, team: TeamId) -> Bool { @official.teams.has(team) }
 
 pub fn League.can_play(self, row: TeamId, column: TeamId) -> Bool {
+  claim result
+    == (row != column and @official.contenders().has(row) and @official.contenders().has(column))
+
   row != column and @has(row) and @has(column) and not @official.is_closed(row, column)
 }
 

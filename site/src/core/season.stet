@@ -26,7 +26,13 @@ pub data Season is Json {
 }
 
 // The teams that haven't withdrawn.
-pub fn Season.contenders(self) -> List<TeamId> { @teams.filter(team => not @withdrawn.has(team)) }
+pub fn Season.contenders(self) -> List<TeamId> {
+  claim every team: TeamId {
+    result.has(team) == (@teams.has(team) and not @withdrawn.has(team))
+  }
+
+  @teams.filter(team => not @withdrawn.has(team))
+}
 
 // Whether a withdrawal has taken this game out of the teams' hands.
 pub fn Season.is_closed(self, row: TeamId, column: TeamId) -> Bool {
