@@ -76,13 +76,18 @@ pub fn step_back() {
   var restored = copy @saved.value
   changed = restored.last_changed
   if not @history.undo(edit restored) { return }
-  @saved.set(restored)
+  restore(restored)
   open(if restored.leagues.has(changed) { changed } else { restored.first_to_open() })
 }
 
 pub fn step_forward() {
   var restored = copy @saved.value
   if not @history.redo(edit restored) { return }
-  @saved.set(restored)
+  restore(restored)
   open(restored.first_to_open())
+}
+
+// Undoing a new league doesn't free its id, since another tab may still have it open.
+fn restore(restored: Cabinet) {
+  @saved.set(Cabinet { ..restored, next_id: @saved.value.next_id })
 }

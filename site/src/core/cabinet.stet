@@ -24,6 +24,7 @@ pub fn Cabinet.add(edit self, league: League) {
   // A new league never takes the place of one that's there.
   claim not (old @leagues).has(@last_changed) and identical(@leagues.get(@last_changed), league)
   claim keeps_the_others(old self, self, @last_changed)
+  claim old @next_id <= @last_changed < @next_id
 
   // A save that was edited by hand may have lost its count.
   while @leagues.has(@next_id) { @next_id += 1 }
@@ -39,7 +40,7 @@ pub fn Cabinet.apply(edit self, id: LeagueId, change: Change) {
     identical(self, old self)
   }
 
-  claim keeps_the_others(old self, self, id)
+  claim keeps_the_others(old self, self, id) and @next_id == old @next_id
 
   edit league = @leagues.get(id) else return
   before = copy league
@@ -48,7 +49,7 @@ pub fn Cabinet.apply(edit self, id: LeagueId, change: Change) {
 }
 
 pub fn Cabinet.delete(edit self, id: LeagueId) {
-  claim not @leagues.has(id) and keeps_the_others(old self, self, id)
+  claim not @leagues.has(id) and keeps_the_others(old self, self, id) and @next_id == old @next_id
 
   @leagues.retain((other, _) => other != id)
   @last_changed = id

@@ -45,3 +45,13 @@ test "Undo can't erase what another tab has saved" {
   enter(other, bio, dorm, "8-0")
   expect one.is_disabled("Undo")
 }
+
+test "Ctrl+Z can't switch leagues under an open dialog" {
+  tab = open_tab("/")
+  enter(tab, bio, chem, "9-0")
+  open_league(tab, "Open Volleyball (sample)")
+  tab.click(each("Rules", "Withdraw"))
+  tab.press_in("Cancel", "ctrl+z")
+  tab.click("Cancel")
+  expect tab.texts(css(".league")) == ["Open Volleyball (sample)"]
+}

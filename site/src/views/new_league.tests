@@ -40,3 +40,16 @@ test "deleting every league leaves a way to start one, and can be undone" {
   tab.click("Undo")
   expect column(tab, "points") == "16 11 8 8 8 8 1 0"
 }
+
+test "a tab that's left on an undone league can't delete the next one that's made" {
+  one = open_tab("/")
+  create_league(one, "Dodgeball", "Ants\nBees")
+  other = open_tab("/")
+  other.click("More")
+  other.click("Delete this league")
+  one.click("Undo")
+  create_league(one, "Kickball", "Owls\nHawks")
+  expect other.is_visible("Delete Dodgeball?")
+  other.click("Delete")
+  expect ranked(one) == "T1 Owls, T1 Hawks"
+}
