@@ -5,6 +5,7 @@ import ./season { Season }
 import ./sheet { TeamId }
 
 part fairness
+part numbering
 part tiebreakers
 
 // A group that a team was in, and the measure that split it.
@@ -91,12 +92,17 @@ pub fn decider(season: Season, group: [TeamId]) -> Measure? {
 
 // Follows one team down through smaller and smaller groups.
 pub fn place(season: Season, team: TeamId) -> Place {
+  claim terminates
+  claim never panics
   claim result.team == team
   claim result.rank == 1 + count_ahead(season, season.contenders(), team)
   claim result.level == left_level(season, season.contenders(), team)
 
   var group = season.contenders(), rank = 1, rounds = List<Round>()
   while decider(season, group) is some(measure) {
+    decreases group.size
+    invariant rounds.size + group.size <= season.teams.size
+    invariant 1 <= rank and rank + group.size <= season.teams.size + 1
     invariant rank + count_ahead(season, group, team)
       == 1 + count_ahead(season, season.contenders(), team)
     invariant left_level(season, group, team) == left_level(season, season.contenders(), team)

@@ -1,0 +1,212 @@
+// Proofs that a rank is a count of the teams above, and that the standings' rows agree with it.
+part of ranking
+
+// The same as `place(season, team).rank`.
+pub spec fn rank_of(season: Season, team: TeamId) -> Int {
+  1 + count_ahead(season, season.contenders(), team)
+}
+
+// So ranks run 1, 2, 2, 4, and a team is tied exactly when another has its rank.
+pub proof fn a_rank_counts_the_teams_above(season: Season, team: TeamId) {
+  require season.contenders().has(team)
+
+  spec own = place(season, team)
+  claim own.rank == 1 + season.contenders().count(it => rank_of(season, it) < own.rank)
+  claim own.level.size == season.contenders().count(it => rank_of(season, it) == own.rank)
+
+  all = season.contenders()
+  counts_match(season, all, team)
+  count_same(
+    all,
+    it => rank_of(season, it) < own.rank,
+    it => count_ahead(season, all, it) < count_ahead(season, all, team),
+  )
+  count_same(
+    all,
+    it => rank_of(season, it) == own.rank,
+    it => count_ahead(season, all, it) == count_ahead(season, all, team),
+  )
+}
+
+// Three teams that are tied for 2nd take up 2nd, 3rd and 4th, and nobody else has one of those.
+pub proof fn ties_do_not_overlap(season: Season, a: TeamId, b: TeamId) {
+  require season.contenders().has(a) and season.contenders().has(b)
+
+  spec one = place(season, a)
+  spec other = place(season, b)
+  claim if one.rank < other.rank { one.rank + one.level.size <= other.rank }
+  claim if one.rank == other.rank { one.level.size == other.level.size }
+  claim 1 <= one.rank <= one.rank + one.level.size - 1 <= season.contenders().size
+
+  a_rank_counts_the_teams_above(season, a)
+  a_rank_counts_the_teams_above(season, b)
+  all = season.contenders()
+  separate_counts_fit(
+    all,
+    it => rank_of(season, it) < one.rank,
+    it => rank_of(season, it) == one.rank,
+    _ => true,
+  )
+  if one.rank < other.rank {
+    separate_counts_fit(
+      all,
+      it => rank_of(season, it) < one.rank,
+      it => rank_of(season, it) == one.rank,
+      it => rank_of(season, it) < other.rank,
+    )
+  }
+
+  if one.rank == other.rank {
+    count_same(all, it => rank_of(season, it) == one.rank, it => rank_of(season, it) == other.rank)
+  }
+}
+
+// Each row of the standings has one of the teams that take up that position.
+pub proof fn each_row_is_inside_its_tie(season: Season, at: Int) {
+  require 0 <= at < standings(season).size
+
+  spec row = standings(season)[at]
+  claim row.rank <= at + 1 < row.rank + row.level.size
+
+  rows = standings(season)
+  teams = rows.map(it => it.team)
+  all = season.contenders()
+  prove teams.has(row.team)
+  a_rank_counts_the_teams_above(season, row.team)
+  prove every i in 0..rows.size { rank_of(season, teams[i]) == rows[i].rank }
+  a_sorted_item_follows_the_lower_ones(teams, it => rank_of(season, it), at, row.rank)
+  permutation_filter(teams, all, it => rank_of(season, it) < row.rank)
+  permutation_filter(teams, all, it => rank_of(season, it) == row.rank)
+  own = place(season, row.team)
+  prove own.rank == row.rank and own.level.size == row.level.size
+  count_same(all, it => rank_of(season, it) == row.rank, it => rank_of(season, it) == own.rank)
+  count_same(all, it => rank_of(season, it) < row.rank, it => rank_of(season, it) < own.rank)
+  prove row.level.size == teams.count(it => rank_of(season, it) == row.rank)
+  prove row.rank == 1 + teams.count(it => rank_of(season, it) < row.rank)
+}
+
+proof fn a_sorted_item_follows_the_lower_ones(
+  teams: [TeamId],
+  key: fn(TeamId) -> Int,
+  at: Int,
+  own: Int,
+) {
+  require 0 <= at < teams.size and own == key(teams[at])
+  require every i in 1..teams.size { key(teams[i - 1]) <= key(teams[i]) }
+
+  spec lower = teams.count(it => key(it) < own)
+  claim lower <= at < lower + teams.count(it => key(it) == own)
+
+  prove every i in at..teams.size { own <= key(teams[i]) }
+  prove every back in 0..=at { key(teams[at - back]) <= own }
+  prove every i in 0..=at { key(teams[i]) <= own } by { prove key(teams[at - (at - i)]) <= own }
+  count_join(teams[..at], teams[at..], it => key(it) < own)
+  count_join(teams[..at + 1], teams[at + 1..], it => key(it) < own)
+  count_join(teams[..at + 1], teams[at + 1..], it => key(it) == own)
+  counts_add_up(teams[..at + 1], it => key(it) < own, it => key(it) == own, _ => true)
+}
+
+proof fn counts_match(season: Season, group: [TeamId], team: TeamId) {
+  require group.has(team)
+  decreases group.size
+
+  spec ahead = count_ahead(season, group, team)
+  claim ahead == group.count(it => count_ahead(season, group, it) < ahead)
+  claim left_level(season, group, team).size
+    == group.count(it => count_ahead(season, group, it) == ahead)
+
+  if decider(season, group) is some(measure) {
+    own = merit(season, group, measure, team)
+    same = same_as(season, group, measure, team)
+    inner = count_ahead(season, same, team)
+    prove same.size < group.size
+    counts_match(season, same, team)
+    prove every it in group {
+      if merit(season, group, measure, it) == own {
+        count_ahead(season, group, it) - ahead == count_ahead(season, same, it) - inner
+      } else if merit(season, group, measure, it) > own {
+        count_ahead(season, group, it) < ahead
+      } else {
+        count_ahead(season, group, it) > ahead
+      }
+    } by {
+      one_split(season, group, measure, team, it)
+    }
+
+    count_of_a_part(
+      group,
+      it => merit(season, group, measure, it) == own,
+      it => count_ahead(season, same, it) < inner,
+      it => merit(season, group, measure, it) > own,
+      it => count_ahead(season, group, it) < ahead,
+    )
+    count_of_a_part(
+      group,
+      it => merit(season, group, measure, it) == own,
+      it => count_ahead(season, same, it) == inner,
+      _ => false,
+      it => count_ahead(season, group, it) == ahead,
+    )
+  }
+}
+
+// How one split places `other`, as seen from `team`.
+proof fn one_split(season: Season, group: [TeamId], measure: Measure, team: TeamId, other: TeamId) {
+  require group.has(team) and group.has(other) and decider(season, group) == measure
+
+  spec lead = merit(season, group, measure, other) - merit(season, group, measure, team)
+  spec gap = count_ahead(season, group, other) - count_ahead(season, group, team)
+  spec same = same_as(season, group, measure, team)
+  claim if lead > 0 { gap < 0 }
+  claim if lead < 0 { gap > 0 }
+  claim if lead == 0 {
+    gap == count_ahead(season, same, other) - count_ahead(season, same, team)
+  }
+
+  if lead > 0 {
+    the_better_team_stays_ahead(season, group, measure, other, team)
+  }
+
+  if lead < 0 {
+    the_better_team_stays_ahead(season, group, measure, team, other)
+  }
+
+  if lead == 0 {
+    (own, theirs) = (merit(season, group, measure, team), merit(season, group, measure, other))
+    filter_same(
+      group,
+      it => merit(season, group, measure, it) == own,
+      it => merit(season, group, measure, it) == theirs,
+    )
+    count_same(
+      group,
+      it => merit(season, group, measure, it) > own,
+      it => merit(season, group, measure, it) > theirs,
+    )
+    prove identical(same, same_as(season, group, measure, other))
+  }
+}
+
+proof fn counts_add_up(
+  teams: [TeamId],
+  one: fn(TeamId) -> Bool,
+  other: fn(TeamId) -> Bool,
+  both: fn(TeamId) -> Bool,
+) {
+  require every team in teams { Int(one(team)) + Int(other(team)) == Int(both(team)) }
+  claim teams.count(one) + teams.count(other) == teams.count(both)
+}
+
+proof fn count_of_a_part(
+  teams: [TeamId],
+  is_in_part: fn(TeamId) -> Bool,
+  inside: fn(TeamId) -> Bool,
+  outside: fn(TeamId) -> Bool,
+  both: fn(TeamId) -> Bool,
+) {
+  require every team in teams {
+    Int(is_in_part(team) and inside(team)) + Int(outside(team)) == Int(both(team))
+  }
+
+  claim teams.filter(is_in_part).count(inside) + teams.count(outside) == teams.count(both)
+}
