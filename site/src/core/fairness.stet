@@ -50,6 +50,7 @@ pub proof fn more_points_always_rank_higher(season: Season, a: TeamId, b: TeamId
 pub proof fn row_order_changes_no_rank(season: Season, moved: Season, team: TeamId) {
   require is_reordered(season, moved)
   claim place(season, team).rank == place(moved, team).rank
+  claim is_permutation(place(season, team).level, place(moved, team).level)
 
   order_changes_no_count(season, moved, season.contenders(), moved.contenders(), team)
 }
@@ -181,6 +182,7 @@ proof fn order_changes_no_count(
   require is_reordered(season, moved) and is_permutation(group, mixed)
   decreases group.size
   claim count_ahead(season, group, team) == count_ahead(moved, mixed, team)
+  claim is_permutation(left_level(season, group, team), left_level(moved, mixed, team))
 
   order_changes_no_decider(season, moved, group, mixed)
   if decider(season, group) is some(measure) {

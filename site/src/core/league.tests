@@ -44,3 +44,9 @@ test "a league reads back as it was saved" (changes: List<Change>) {
   for change in changes { league.apply(change) }
   expect json.try_decode<League>(json.encode(league)) == league
 }
+
+test "reordering follows the list, even one from a tab that missed a change to the teams" {
+  expect trio().after(:reorder([2, 0, 1])).official.teams == [2, 0, 1]
+  expect trio().after(:reorder([7, 1, 1, 0])).official.teams == [1, 0, 2]
+  expect trio().after(:reorder([])) == trio()
+}

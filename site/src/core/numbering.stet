@@ -67,6 +67,7 @@ pub proof fn each_row_is_inside_its_tie(season: Season, at: Int) {
 
   spec row = standings(season)[at]
   claim row.rank <= at + 1 < row.rank + row.level.size
+  claim season.contenders().has(row.team)
 
   rows = standings(season)
   teams = rows.map(it => it.team)

@@ -77,14 +77,32 @@ pub fn Season.overall(self, team: TeamId, figure: Figure) -> Int { @total(team, 
 
 // Each game that's still to be played, once.
 pub fn Season.open_games(self) -> List<(TeamId, TeamId)> {
+  claim result.is_empty() == @is_over()
+
   var games = List<(TeamId, TeamId)>()
   for at, row in @teams {
-    for column in @teams[at + 1..] {
+    invariant games.size <= at * max_teams
+    invariant games.is_empty() == every i in 0..at {
+      every j in i + 1..@teams.size { not @is_open(@teams[i], @teams[j]) }
+    }
+
+    spec found = games.size
+    for done, column in @teams[at + 1..] {
+      invariant found <= games.size <= found + done
+      invariant (games.size == found)
+        == every j in at + 1..at + 1 + done { not @is_open(row, @teams[j]) }
+
       if @is_open(row, column) { games.push((row, column)) }
     }
   }
 
   games
+}
+
+pub spec fn Season.is_over(self) -> Bool {
+  every row in @teams {
+    every column in @teams { not @is_open(row, column) }
+  }
 }
 
 pub proof fn counted_results_agree(season: Season, row: TeamId, column: TeamId) {
