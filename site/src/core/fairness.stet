@@ -48,7 +48,7 @@ pub proof fn more_points_always_rank_higher(season: Season, a: TeamId, b: TeamId
 }
 
 pub proof fn row_order_changes_no_rank(season: Season, moved: Season, team: TeamId) {
-  require is_reordered(season, moved)
+  require has_the_same_games(season, moved)
   claim place(season, team).rank == place(moved, team).rank
   claim is_permutation(place(season, team).level, place(moved, team).level)
 
@@ -58,6 +58,15 @@ pub proof fn row_order_changes_no_rank(season: Season, moved: Season, team: Team
 pub spec fn is_reordered(season: Season, moved: Season) -> Bool {
   is_permutation(season.teams, moved.teams)
     and identical(moved, Season { ..season, teams: moved.teams })
+}
+
+// The seasons differ at most in the order of their rows, and in the order that results were typed.
+pub spec fn has_the_same_games(season: Season, moved: Season) -> Bool {
+  is_permutation(season.teams, moved.teams)
+    and identical(moved, Season { ..season, teams: moved.teams, results: moved.results })
+    and every a: TeamId {
+      every b: TeamId { moved.results.get(a, b) == season.results.get(a, b) }
+    }
 }
 
 proof fn nothing_splits_the_last_group(season: Season, group: [TeamId], team: TeamId) {
@@ -139,7 +148,7 @@ proof fn order_changes_no_merit(
   measure: Measure,
   team: TeamId,
 ) {
-  require is_reordered(season, moved) and is_permutation(group, mixed)
+  require has_the_same_games(season, moved) and is_permutation(group, mixed)
   claim merit(season, group, measure, team) == merit(moved, mixed, measure, team)
 }
 
@@ -150,18 +159,20 @@ proof fn order_changes_no_split(
   mixed: [TeamId],
   measure: Measure,
 ) {
-  require is_reordered(season, moved) and is_permutation(group, mixed)
+  require has_the_same_games(season, moved) and is_permutation(group, mixed)
   claim separates(season, group, measure) == separates(moved, mixed, measure)
 
   prove every team in group {
     merit(season, group, measure, team) == merit(moved, mixed, measure, team)
+  } by {
+    order_changes_no_merit(season, moved, group, mixed, measure, team)
   }
 
   prove have_all_met(season, group) == have_all_met(moved, mixed)
 }
 
 proof fn order_changes_no_decider(season: Season, moved: Season, group: [TeamId], mixed: [TeamId]) {
-  require is_reordered(season, moved) and is_permutation(group, mixed)
+  require has_the_same_games(season, moved) and is_permutation(group, mixed)
   claim decider(season, group) == decider(moved, mixed)
 
   order_changes_no_split(season, moved, group, mixed, :points)
@@ -179,7 +190,7 @@ proof fn order_changes_no_count(
   mixed: [TeamId],
   team: TeamId,
 ) {
-  require is_reordered(season, moved) and is_permutation(group, mixed)
+  require has_the_same_games(season, moved) and is_permutation(group, mixed)
   decreases group.size
   claim count_ahead(season, group, team) == count_ahead(moved, mixed, team)
   claim is_permutation(left_level(season, group, team), left_level(moved, mixed, team))

@@ -52,3 +52,13 @@ pub fn random_outcome(edit dice: random.Rng) -> Outcome {
   if dice.below(6) == 0 { return notation.codes[dice.below(4)] }
   :played(dice.below(2), dice.below(2))
 }
+
+// The same, with points that no sensible league would choose, such as more for a loss than a win.
+pub fn odd_season(seed: Seed) -> Season {
+  var season = random_season(seed), dice = random.new(seed +% 1)
+  season.rules.win = dice.below(7) - 3
+  season.rules.tie = dice.below(7) - 3
+  season.rules.loss = dice.below(7) - 3
+  season.rules.forfeit = dice.below(7) - 3
+  season
+}

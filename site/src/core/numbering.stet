@@ -13,9 +13,17 @@ pub proof fn a_rank_counts_the_teams_above(season: Season, team: TeamId) {
   spec own = place(season, team)
   claim own.rank == 1 + season.contenders().count(it => rank_of(season, it) < own.rank)
   claim own.level.size == season.contenders().count(it => rank_of(season, it) == own.rank)
+  claim own.rank + own.level.size - 1
+    == season.contenders().count(it => rank_of(season, it) <= own.rank)
 
   all = season.contenders()
   counts_match(season, all, team)
+  counts_add_up(
+    all,
+    it => rank_of(season, it) < own.rank,
+    it => rank_of(season, it) == own.rank,
+    it => rank_of(season, it) <= own.rank,
+  )
   count_same(
     all,
     it => rank_of(season, it) < own.rank,

@@ -1,6 +1,6 @@
 import random
-import ./fixtures { Seed, random_outcome, random_season, season_of }
-import ./rules { Rules }
+import ./fixtures { Seed, odd_season, random_outcome, random_season, season_of }
+import ./notation
 
 fn outlooks(season: Season) -> List<Outlook> {
   season.contenders().map(team => outlook(season, ranking.place(season, team)))
@@ -37,5 +37,49 @@ test "a team that has clinched or is eliminated stays so, however the season end
   after = outlooks(ended)
   for at, before in outlooks(season) {
     if before is :clinched | :eliminated { expect after[at] == before }
+  }
+}
+
+const verdicts: List<Outcome> =
+  notation.codes + [Outcome.played(1, 0), :played(0, 0), :played(0, 1)]
+
+// Each way that the games that are left could be won, tied, lost, forfeited or canceled.
+fn endings(season: Season) -> List<Season> {
+  (row, column) = season.open_games().first() else return [season]
+  verdicts.flat_map(verdict => {
+    var later = copy season
+    later.results.set(row, column, verdict)
+    endings(later)
+  })
+}
+
+fn with_two_games_left(take season: Season) -> Season {
+  for at, (row, column) in season.open_games() {
+    if at >= 2 {
+      season.results.set(row, column, verdicts[at % verdicts.size])
+    }
+  }
+
+  season
+}
+
+// The proof would pass if nobody ever clinched early, so this checks the other direction too.
+test "a label is final as soon as points settle it, and holds in every ending" (
+  seed: Seed,
+  is_odd: Bool,
+) {
+  set_time_limit(120s)
+  season = with_two_games_left(if is_odd { odd_season(seed) } else { random_season(seed) })
+  if season.open_games().is_empty() { return }
+
+  (teams, spots, all) = (season.contenders(), season.rules.playoff_spots, endings(season))
+  totals = teams.map(team => all.map(ended => ended.overall(team, :points)).sorted())
+  (fewest, most) = (totals.map(it => it[0]), totals.map(it => it[it.size - 1]))
+  last_labels = all.map(outlooks)
+  for at, label in outlooks(season) {
+    // The team itself is one of those that can reach its lowest total.
+    expect (label is :clinched) == (most.count(points => points >= fewest[at]) <= spots)
+    expect (label is :eliminated) == (fewest.count(points => points > most[at]) >= spots)
+    if label is :clinched | :eliminated { expect last_labels.all(last => last[at] == label) }
   }
 }
