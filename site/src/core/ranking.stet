@@ -6,6 +6,7 @@ import ./sheet { TeamId }
 
 part fairness
 part numbering
+part rounds
 part tiebreakers
 
 // A group that a team was in, and the measure that split it.
@@ -97,12 +98,14 @@ pub fn place(season: Season, team: TeamId) -> Place {
   claim result.team == team
   claim result.rank == 1 + count_ahead(season, season.contenders(), team)
   claim result.level == left_level(season, season.contenders(), team)
+  claim leads_to(season, team, result.rounds, result.level)
 
   var group = season.contenders(), rank = 1, rounds = List<Round>()
   while decider(season, group) is some(measure) {
     decreases group.size
     invariant rounds.size + group.size <= season.teams.size
     invariant 1 <= rank and rank + group.size <= season.teams.size + 1
+    invariant leads_to(season, team, rounds, group)
     invariant rank + count_ahead(season, group, team)
       == 1 + count_ahead(season, season.contenders(), team)
     invariant left_level(season, group, team) == left_level(season, season.contenders(), team)
