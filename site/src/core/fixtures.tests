@@ -1,5 +1,6 @@
 // Seasons for tests, whose teams are known by the letters A, B, C and so on.
 import random
+import ./names { Names }
 import ./notation
 import ./outcome { Outcome }
 import ./rules { Measure, Rules }
@@ -9,6 +10,17 @@ import ./sheet { TeamId }
 pub fn id(letter: u8) -> TeamId { Int(letter - 'A') }
 
 pub fn letter(team: TeamId) -> Text { "{Char(u8(team + 65))}" }
+
+pub fn letters(season: Season) -> Names {
+  var names = Names {}
+  for team in season.teams { names.by_team[team] = letter(team) }
+  names
+}
+
+// Reads back a figure as the page writes it, such as "+2" or "−1".
+pub fn read_figure(text: Str) -> Int {
+  text.replace("−", "-").to_int() else panic("that isn't a figure")
+}
 
 // Each game is written as "AB 3-1", for A beating B.
 pub fn season_of(team_count: Size, games: Str, rules: Rules = Rules {}) -> Season {
@@ -54,11 +66,19 @@ pub fn random_outcome(edit dice: random.Rng) -> Outcome {
 }
 
 // The same, with points that no sensible league would choose, such as more for a loss than a win.
-pub fn odd_season(seed: Seed) -> Season {
+fn odd_season(seed: Seed) -> Season {
   var season = random_season(seed), dice = random.new(seed +% 1)
   season.rules.win = dice.below(7) - 3
   season.rules.tie = dice.below(7) - 3
   season.rules.loss = dice.below(7) - 3
   season.rules.forfeit = dice.below(7) - 3
   season
+}
+
+pub fn any_season(seed: Seed) -> Season {
+  if seed % 3 == 0 { odd_season(seed) } else { random_season(seed) }
+}
+
+pub fn level_on_points(season: Season, team: TeamId) -> List<TeamId> {
+  season.contenders().filter(it => season.overall(it, :points) == season.overall(team, :points))
 }

@@ -1,5 +1,5 @@
 import random
-import ./fixtures { Seed, odd_season, random_outcome, random_season, season_of }
+import ./fixtures { Seed, any_season, random_outcome, random_season, season_of }
 import ./notation
 
 fn outlooks(season: Season) -> List<Outlook> {
@@ -64,12 +64,9 @@ fn with_two_games_left(take season: Season) -> Season {
 }
 
 // The proof would pass if nobody ever clinched early, so this checks the other direction too.
-test "a label is final as soon as points settle it, and holds in every ending" (
-  seed: Seed,
-  is_odd: Bool,
-) {
+test "a label is final as soon as points settle it, and holds in every ending" (seed: Seed) {
   set_time_limit(120s)
-  season = with_two_games_left(if is_odd { odd_season(seed) } else { random_season(seed) })
+  season = with_two_games_left(any_season(seed))
   if season.open_games().is_empty() { return }
 
   (teams, spots, all) = (season.contenders(), season.rules.playoff_spots, endings(season))

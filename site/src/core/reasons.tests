@@ -1,5 +1,7 @@
+import ./fixtures { Seed, any_season, id, letters, level_on_points, read_figure }
 import ./league { League }
 import ./outcome { Outcome }
+import ./rules { Measure }
 import ./samples
 
 fn reasons(league: League) -> List<Text> {
@@ -38,4 +40,81 @@ test "a team in the middle of a split is told of both sides" {
   league.apply(:record(2, 0, Outcome.played(1, 0)))
   expect reasons(league)[1]
     == "One of 3 teams on 3 points. Behind Ants but ahead of Bees on head-to-head difference."
+}
+
+// Whether a phrase such as "A, B and C" or "4 teams" means just these teams.
+fn means(phrase: Str, teams: [TeamId]) -> Bool {
+  if phrase.strip_suffix(" teams") is some(count) { return read_figure(count) == teams.size }
+  phrase.words().list().filter(word => word != "and").map(word => id(word[0])) == teams
+}
+
+// Checks a step such as "behind A but ahead of B on most wins", and returns how many teams it
+// puts ahead, and which it leaves level.
+fn follow(season: Season, group: [TeamId], team: TeamId, told: Str) -> (Int, List<TeamId>) {
+  (sides, label) = told.cut_text(" on ")
+  measure = Measure.all.first_where(it => label == it.label.lower_ascii()) else panic("no measure")
+  expect ranking.decider(season, group) == measure
+
+  (behind, ahead) = sides.cut_text("ahead of ")
+  own = ranking.merit(season, group, measure, team)
+  better = group.filter(it => ranking.merit(season, group, measure, it) > own)
+  worse = group.filter(it => ranking.merit(season, group, measure, it) < own)
+  expect means(behind.replace("behind ", "").replace(" but ", ""), better)
+  expect means(ahead else "", worse)
+  (better.size, group.filter(it => not better.has(it) and not worse.has(it)))
+}
+
+test "a captain who follows a tie's reason arrives at the team's rank" (seed: Seed) {
+  season = any_season(seed)
+  for place in ranking.standings(season) {
+    (team, points) = (place.team, season.overall(place.team, :points))
+    var group = level_on_points(season, team)
+    if group.size == 1 { continue }
+
+    told =
+      reason(season, letters(season), place).replace("Behind", "behind").replace("Ahead", "ahead")
+    parts = "{told} ".replace(", then ", ". ")
+    var clauses = parts.split_text(". ").list().filter(it => not it.is_empty())
+    expect clauses.remove(0) == "One of {group.size} teams on {wording.points(points)}"
+
+    var rank = 1 + season.contenders().count(it => season.overall(it, :points) > points)
+    var still_level = ""
+    for clause in clauses {
+      if clause.strip_prefix("Still level with ") is some(rest) {
+        still_level = rest.replace(" after every tiebreaker", "")
+      } else {
+        (passed_by, left) = follow(season, group, team, clause)
+        rank += passed_by
+        group = left
+      }
+    }
+
+    expect rank == place.rank
+    expect means(still_level, group.filter(it => it != team))
+  }
+}
+
+test "a team that's alone is told its gap to the row below or, if it's last, above" (seed: Seed) {
+  season = any_season(seed)
+  places = ranking.standings(season)
+  points = places.map(place => season.overall(place.team, :points))
+  for at, place in places {
+    if level_on_points(season, place.team).size > 1 { continue }
+    margin = if at + 1 < places.size {
+      ", {points[at] - points[at + 1]} clear of the next team"
+    } else if at > 0 {
+      ", {points[at - 1] - points[at]} behind the team above"
+    } else {
+      ""
+    }
+
+    expect reason(season, letters(season), place)
+      == "Alone on {wording.points(points[at])}{margin}."
+  }
+}
+
+test "the generated seasons have ties that start again, and ties that only partly break" {
+  places = List.filled_by(300, seed => any_season(u32(seed))).flat_map(ranking.standings)
+  expect places.count(place => place.tiebreaks().size >= 2) >= 10
+  expect places.count(place => place.is_tied() and not place.tiebreaks().is_empty()) >= 10
 }
