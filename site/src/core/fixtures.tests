@@ -1,5 +1,6 @@
 // Seasons for tests, whose teams are known by the letters A, B, C and so on.
 import random
+import ./league { League }
 import ./names { Names }
 import ./notation
 import ./outcome { Outcome }
@@ -81,4 +82,16 @@ pub fn any_season(seed: Seed) -> Season {
 
 pub fn level_on_points(season: Season, team: TeamId) -> List<TeamId> {
   season.contenders().filter(it => season.overall(it, :points) == season.overall(team, :points))
+}
+
+// A league whose official season is this one.
+pub fn league_of(season: Season) -> League {
+  var league = League("Test league", letters(season).by_team.values())
+  league.apply(:set_rules(season.rules))
+  for (row, column) in league.official.open_games() {
+    league.apply(:record(row, column, season.results.get(row, column)))
+  }
+
+  for team, how in season.withdrawn { league.apply(:withdraw(team, how)) }
+  league
 }

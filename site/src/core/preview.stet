@@ -11,17 +11,33 @@ pub Shift is fields.Fields
 
 // There's one for each team that's ranked both before and after, in the new order.
 pub fn shifts(league: League, change: Change) -> List<Shift> {
-  var changed = copy league
-  changed.apply(change)
-  (before, after) = (ranking.standings(league.official), ranking.standings(changed.official))
-  after.filter_map(place => {
-    was = try before.first_where(other => other.team == place.team)
+  // `Cabinet.apply` claims that confirming the change saves this same league.
+  spec confirmed = league.after(change)
+  claim result.map(shift => shift.after.team)
+    == ranking.standings(confirmed.official)
+      .map(it => it.team)
+      .filter(team => league.official.contenders().has(team))
+  claim every shift in result { shift.is_true_of(league, confirmed) }
+
+  changed = league.after(change)
+  after = ranking.standings(changed.official)
+  staying = after.filter(place => league.official.contenders().has(place.team))
+  staying.map(place => {
+    was = ranking.place(league.official, place.team)
     Shift {
       before: lines.line(league.official, league.names, was),
       after: lines.line(changed.official, changed.names, place),
       climb: was.rank - place.rank,
     }
   })
+}
+
+pub spec fn Shift.is_true_of(self, league: League, changed: League) -> Bool {
+  was = ranking.place(league.official, @after.team)
+  now = ranking.place(changed.official, @after.team)
+  @before == lines.line(league.official, league.names, was)
+    and @after == lines.line(changed.official, changed.names, now)
+    and @climb == was.rank - now.rank
 }
 
 // A sentence for each team that would cross the playoff line.
