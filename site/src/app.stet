@@ -12,12 +12,21 @@ import ./views/why { Why }
 view Page() {
   <div class="page" on.keydown={keys.press(event)}>
     <Masthead/>
+    if office.has_save_failed { <NotSaved/> }
     if office.has_league { <Desk/> } else { <NoLeague/> }
     <Dialogs/>
     <dialog.ConfirmDialog/>
     <toasts.ToastList/>
     <tooltips.Tooltips/>
   </div>
+}
+
+// This can't be dismissed, since the grid goes on showing scores that a reload would lose.
+view NotSaved() {
+  <p class="alert danger not-saved" role="alert">
+    "Your latest changes couldn't be saved in this browser, whose storage may be full. "
+    "Download a backup from the ⋯ menu before you close or reload this tab."
+  </p>
 }
 
 view Desk() {

@@ -9,7 +9,12 @@ import ./core/sheet { TeamId }
 import ./core/squares { Basis }
 
 // Undo would wipe out what another tab has saved, so its history ends there.
-live saved = storage.slot("leagues", cabinet.with_samples(), on.outside_change: @history.clear())
+live saved = storage.slot(
+  "leagues",
+  cabinet.with_samples(),
+  shows_notice: false,
+  on.outside_change: @history.clear(),
+)
 
 pub var history = undo.History<Cabinet>.new(max_steps: 200)
 pub var league_id: LeagueId = @saved.value.first_to_open()
@@ -18,6 +23,7 @@ var picked: TeamId? = none
 
 pub live leagues = @saved.value.leagues
 pub live is_save_unreadable = @saved.is_unreadable
+pub live has_save_failed = @saved.has_failed
 pub live has_league = @leagues.has(@league_id)
 pub live current = @leagues.get(@league_id) else League("No league is open", [])
 pub live shown = @basis.season(@current)
@@ -87,7 +93,10 @@ pub fn step_forward() {
   open(restored.first_to_open())
 }
 
-// Undoing a new league doesn't free its id, since another tab may still have it open.
+// Replaces just the leagues that this tab has seen, and never a newer save from another.
 fn restore(restored: Cabinet) {
-  @saved.set(Cabinet { ..restored, next_id: @saved.value.next_id })
+  seen = copy @saved.value
+
+  // Undoing a new league doesn't free its id, since another tab may still have it open.
+  @saved.change(it => if it == seen { it = Cabinet { ..restored, next_id: seen.next_id } })
 }
