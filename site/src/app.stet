@@ -9,6 +9,13 @@ import ./views/results { Results }
 import ./views/standings { Standings }
 import ./views/why { Why }
 
+// These two erase many results at once, so no handler may do them without asking.
+claim before office.delete_league() { dialog.confirm returned true }
+
+claim before office.apply(change) {
+  if change is :remove_team(_) { dialog.confirm returned true }
+}
+
 view Page() {
   <div class="page" on.keydown={keys.press(event)}>
     <Masthead/>

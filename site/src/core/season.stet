@@ -53,6 +53,12 @@ pub fn Season.counted(self, row: TeamId, column: TeamId) -> Outcome? {
   // A withdrawal never touches a game between two other teams.
   claim @is_closed(row, column) or result == @results.get(row, column)
 
+  // A voided team's games count for nobody. Otherwise its results stand, and it forfeits the rest.
+  claim if @withdrawn.get(column) is some(:void_all) { result is none }
+  claim if @withdrawn.get(column) is some(:forfeit_the_rest) and not @withdrawn.has(row) {
+    result == (@results.get(row, column) else Outcome.forfeit_win)
+  }
+
   if row == column or @is_void(row, column) { return none }
   if @results.get(row, column) is some(outcome) { return outcome }
   match (@withdrawn.has(row), @withdrawn.has(column)) {

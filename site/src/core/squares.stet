@@ -17,7 +17,8 @@ pub fn Basis.season(self, league: League) -> Season {
 }
 
 pub fn Basis.entry(self, row: TeamId, column: TeamId, outcome: Outcome?) -> Change {
-  claim if self is :what_if { result is :pencil(_, _, _) }
+  claim if self is :what_if { result == :pencil(row, column, outcome) }
+  claim if self is :official { result == :record(row, column, outcome) }
 
   match self {
     :official => :record(row, column, outcome)
