@@ -178,8 +178,6 @@ proof fn order_changes_no_decider(season: Season, moved: Season, group: [TeamId]
   order_changes_no_split(season, moved, group, mixed, :points)
   prove every measure in season.rules.tiebreakers {
     separates(season, group, measure) == separates(moved, mixed, measure)
-  } by {
-    order_changes_no_split(season, moved, group, mixed, measure)
   }
 }
 

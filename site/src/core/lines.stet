@@ -126,6 +126,5 @@ pub proof fn just_the_teams_that_are_in_are_above_the_line(season: Season, at: I
   if spots < places.size {
     ranking.each_row_is_inside_its_tie(season, spots)
     ranking.ties_do_not_overlap(season, places[at].team, places[spots].team)
-    ranking.ties_do_not_overlap(season, places[spots].team, places[at].team)
   }
 }

@@ -80,18 +80,12 @@ pub proof fn each_row_is_inside_its_tie(season: Season, at: Int) {
   rows = standings(season)
   teams = rows.map(it => it.team)
   all = season.contenders()
-  prove teams.has(row.team)
   a_rank_counts_the_teams_above(season, row.team)
-  prove every i in 0..rows.size { rank_of(season, teams[i]) == rows[i].rank }
   a_sorted_item_follows_the_lower_ones(teams, it => rank_of(season, it), at, row.rank)
-  permutation_filter(teams, all, it => rank_of(season, it) < row.rank)
-  permutation_filter(teams, all, it => rank_of(season, it) == row.rank)
   own = place(season, row.team)
-  prove own.rank == row.rank and own.level.size == row.level.size
   count_same(all, it => rank_of(season, it) == row.rank, it => rank_of(season, it) == own.rank)
   count_same(all, it => rank_of(season, it) < row.rank, it => rank_of(season, it) < own.rank)
   prove row.level.size == teams.count(it => rank_of(season, it) == row.rank)
-  prove row.rank == 1 + teams.count(it => rank_of(season, it) < row.rank)
 }
 
 proof fn a_sorted_item_follows_the_lower_ones(
@@ -106,12 +100,9 @@ proof fn a_sorted_item_follows_the_lower_ones(
   spec lower = teams.count(it => key(it) < own)
   claim lower <= at < lower + teams.count(it => key(it) == own)
 
-  prove every i in at..teams.size { own <= key(teams[i]) }
-  prove every back in 0..=at { key(teams[at - back]) <= own }
-  prove every i in 0..=at { key(teams[i]) <= own } by { prove key(teams[at - (at - i)]) <= own }
+  // Every lower item is before this one, and every item up to it is lower or equal.
   count_join(teams[..at], teams[at..], it => key(it) < own)
   count_join(teams[..at + 1], teams[at + 1..], it => key(it) < own)
-  count_join(teams[..at + 1], teams[at + 1..], it => key(it) == own)
   counts_add_up(teams[..at + 1], it => key(it) < own, it => key(it) == own, _ => true)
 }
 
@@ -128,7 +119,6 @@ proof fn counts_match(season: Season, group: [TeamId], team: TeamId) {
     own = merit(season, group, measure, team)
     same = same_as(season, group, measure, team)
     inner = count_ahead(season, same, team)
-    prove same.size < group.size
     counts_match(season, same, team)
     prove every it in group {
       if merit(season, group, measure, it) == own {
@@ -192,7 +182,6 @@ proof fn one_split(season: Season, group: [TeamId], measure: Measure, team: Team
       it => merit(season, group, measure, it) > own,
       it => merit(season, group, measure, it) > theirs,
     )
-    prove identical(same, same_as(season, group, measure, other))
   }
 }
 

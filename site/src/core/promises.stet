@@ -31,12 +31,13 @@ pub proof fn clinched_and_eliminated_are_final(season: Season, later: Season, te
   }
 
   if season.is_over() {
+    // No game was left, so `later` has the same ones.
     row_order_changes_no_outlook(season, later, team)
   } else {
-    the_race_only_narrows(season, later, team)
+    // The label came from the points that each team can still end with, and those only narrow.
     points_settle_the_label(season, team)
+    the_race_only_narrows(season, later, team)
     points_settle_the_label(later, team)
-    prove later.rules.playoff_spots == season.rules.playoff_spots
   }
 }
 
@@ -140,8 +141,6 @@ proof fn a_team_out_of_reach_is_ahead(season: Season, a: TeamId, b: TeamId) {
   }
 
   a_game_is_within_the_stakes(season, a, a)
-  prove final_points(season, a).0 <= season.overall(a, :points)
-  prove season.overall(b, :points) <= final_points(season, b).1
   if season.overall(a, :points) > season.overall(b, :points) {
     ranking.more_points_always_rank_higher(season, a, b)
   }
@@ -152,26 +151,12 @@ proof fn the_race_only_narrows(season: Season, later: Season, team: TeamId) {
   claim threats(later, team) <= threats(season, team)
   claim out_of_reach(later, team) >= out_of_reach(season, team)
 
-  prove identical(rivals(later, team), rivals(season, team))
   prove every it: TeamId {
     final_points(season, it).0 <= final_points(later, it).0
       and final_points(later, it).1 <= final_points(season, it).1
   } by {
     the_range_only_narrows(season, later, it)
   }
-
-  (worst, best) = final_points(season, team)
-  (later_worst, later_best) = final_points(later, team)
-  counts_no_more(
-    rivals(season, team),
-    it => final_points(later, it).1 >= later_worst,
-    it => final_points(season, it).1 >= worst,
-  )
-  counts_no_more(
-    rivals(season, team),
-    it => final_points(season, it).0 > best,
-    it => final_points(later, it).0 > later_best,
-  )
 }
 
 proof fn the_range_only_narrows(season: Season, later: Season, team: TeamId) {

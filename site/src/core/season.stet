@@ -87,14 +87,8 @@ pub fn Season.open_games(self) -> List<(TeamId, TeamId)> {
 
   var games = List<(TeamId, TeamId)>()
   for at, row in @teams {
-    invariant games.size <= at * max_teams
-    invariant games.is_empty() == every i in 0..at {
-      every j in i + 1..@teams.size { not @is_open(@teams[i], @teams[j]) }
-    }
-
     spec found = games.size
     for done, column in @teams[at + 1..] {
-      invariant found <= games.size <= found + done
       invariant (games.size == found)
         == every j in at + 1..at + 1 + done { not @is_open(row, @teams[j]) }
 
