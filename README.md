@@ -28,26 +28,42 @@ The brief left these open:
 - A forfeit counts as 3–0 and costs a point, and Rules can change both. In a double forfeit, both teams lose that way. A canceled game counts for nobody.
 - Head-to-head is skipped unless all the tied teams have met, which a forfeit counts as and a canceled game doesn't. Rules can turn that off.
 - A tie across the playoff line is shown as one, for the office to settle. The page flips no coin.
-- While games are left, "Clinched" and "Eliminated" go by points alone, so they can come late. They assume that the teams and the rules stay as they are.
+- While games are left, "Clinched" and "Eliminated" go by points alone, so they can come late. They can be lost if a result is corrected, the rules change, or a team joins, leaves, withdraws or is reinstated.
 - A pencil mark can't be promoted. Typing the real result rubs it out.
+
+## When saving goes wrong
+
+- **If the saved leagues can't be read,** the page says so and shows the samples. The first change then saves the samples, after copying the old text to `leagues.unread` in the browser's local storage (a second goes to `leagues.unread.2`). If there's no room for the copy, nothing is replaced. Getting that text back takes the browser's developer tools.
+- **If storage is full,** a warning stays up until a save works. The tab keeps its changes, so they're in a backup and in the next save that works, but a reload loses them. If another tab saves meanwhile, its work is kept, and this tab can't save until its own changes are undone or it's reloaded.
 
 ## The rules that it keeps
 
-These are proved of the code in site/src/core, for calls that return.
+These are proved of the code in site/src/core, for calls that return. Ranking a team is also proved to return.
 
 | Rule | What's proved | Where |
 |-|-|-|
 | A game's two cells agree. | Each cell holds the mirror of the other's result, in ink, in pencil and after a withdrawal. The standings count just what the cells hold, apart from voided games. | sheet, squares |
 | A game counts once. | Entering an unplayed game, even in both of its cells, adds it once to each figure of its two teams, and to nobody else's. | season |
 | Penciled scores stay out of the official standings. | Penciling leaves the official season as it was. No change to a league makes a result official except entering it as one. A pencil mark only ever fills an unplayed game. | league, squares |
-| Teams that are still level are tied. | Two teams share a rank exactly when they end in the same group, and neither points nor any tiebreaker that applies splits that group. Reordering the rows changes no rank. Names can't matter, since the ranking isn't given them. | ranking, fairness |
+| Tiebreakers are taken in order. | A group is split by points, or else by the first tiebreaker that separates it. Each one adds up the figure that it names, at what the rules say a score or a forfeit is worth. Head-to-head counts only the group's own games, and is skipped just when the rules say. | ranking, tiebreakers, rules |
+| Teams that are still level are tied. | Two teams share a rank exactly when they end in the same group, and neither points nor any tiebreaker that applies splits that group. A rank is one more than the number of teams above, and has a "T" exactly when it's shared. | fairness, numbering, lines |
+| Names and row order decide nothing. | Reordering changes only the order of the rows. That changes no rank, "T" or playoff label, and neither moves nor relabels the playoff line. None of those depends on a name. | league, fairness, lines |
 | Nobody is left out or robbed. | Every team that hasn't withdrawn is ranked once, and more points always rank higher. No change to a league loses an official result, except typing over it, erasing it or removing one of its teams. | ranking, fairness, league |
+| A playoff label can be relied on. | "Clinched" and "Eliminated" stay so whatever happens in the games that are left. A team is in, and above the line, exactly when there are spots for it and for all who rank as high. | promises, lines |
+| A place's working is true. | The rounds that its reason is read from begin with every team that's playing, and each starts again with just those still level. A team that a round puts ahead does rank higher. | ranking, rounds |
+| A change does only its own job. | Entering a result leaves the teams, rules and withdrawals alone. Withdrawing or reinstating changes only that team's withdrawal, and saving rules only the rules. Changing, adding or deleting a league leaves the other leagues as they were. | league, cabinet |
+| A preview shows what confirming gives. | For each team that's ranked both before and after, it has the line of the standings that the confirmed change gives, in the new order. | preview, cabinet |
 
-The rest is only tested:
+It's also proved, on Stet's experimental model of a page, that no handler calls for a league to be deleted or a team removed without a yes in a dialog (app.stet).
 
-- That the tiebreakers are taken in order and measure what they say. That's checked on hand-worked ties, and against a second, plainer ranking on generated seasons.
-- What each result is worth, the playoff labels, the wording of reasons, and reading what's typed.
-- All that the page draws and does, including the "T" on a tied rank, which side a typed score goes to, saving, Undo, backups and two tabs at once.
+The proofs stop at those values. The rest is only tested:
+
+- The words and figures in reasons, smaller tables, the rope's labels and a preview's playoff news. They're checked against the ranking on generated seasons of up to seven teams, as the ranking is against a second, plainer one.
+- That "Clinched" and "Eliminated" come as soon as points settle them, which is checked against every ending of two games left.
+- The figures in the standings' columns and in the CSV, the playoff line's words, that rows go where they're dragged, and reading what's typed.
+- All that the page draws and does, including which side a typed score goes to, that a dialog confirms the change that it previewed, saving and its failures, Undo, backups and two tabs at once.
+
+These are checked at run time, and whenever a save or a backup is read: a league has at most 24 teams and lists none twice, and its scores and points are in range.
 
 Printing and dark mode have only been looked at. If two tabs save within a few milliseconds of each other, one change can be lost.
 
