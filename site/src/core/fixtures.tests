@@ -76,8 +76,23 @@ fn odd_season(seed: Seed) -> Season {
   season
 }
 
+// After a few drawn games, ties are large, and often have teams that haven't met or can't be split.
+fn early_season(seed: Seed) -> Season {
+  var season = season_of(7, "", rules: random_season(seed).rules), dice = random.new(seed +% 1)
+  for (row, column) in season.open_games() {
+    goals = dice.below(3)
+    if dice.below(4) == 0 { season.results.set(row, column, Outcome.played(goals, goals)) }
+  }
+
+  season
+}
+
 pub fn any_season(seed: Seed) -> Season {
-  if seed % 3 == 0 { odd_season(seed) } else { random_season(seed) }
+  match seed % 3 {
+    0 => odd_season(seed)
+    1 => early_season(seed)
+    else => random_season(seed)
+  }
 }
 
 pub fn level_on_points(season: Season, team: TeamId) -> List<TeamId> {

@@ -113,8 +113,9 @@ test "a team that's alone is told its gap to the row below or, if it's last, abo
   }
 }
 
-test "the generated seasons have ties that start again, and ties that only partly break" {
+test "the generated seasons have ties that are large, start again or only partly break" {
   places = List.filled_by(300, seed => any_season(u32(seed))).flat_map(ranking.standings)
   expect places.count(place => place.tiebreaks().size >= 2) >= 10
-  expect places.count(place => place.is_tied() and not place.tiebreaks().is_empty()) >= 10
+  expect places.count(place => place.is_tied() and not place.tiebreaks().is_empty()) >= 100
+  expect places.count(place => place.level_on_points().size > most_named + 1) >= 50
 }
