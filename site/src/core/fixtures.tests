@@ -81,7 +81,9 @@ fn early_season(seed: Seed) -> Season {
   var season = season_of(7, "", rules: random_season(seed).rules), dice = random.new(seed +% 1)
   for (row, column) in season.open_games() {
     goals = dice.below(3)
-    if dice.below(4) == 0 { season.results.set(row, column, Outcome.played(goals, goals)) }
+    if dice.below(4) == 0 {
+      season.results.set(row, column, Outcome.played(goals, goals))
+    }
   }
 
   season
