@@ -1,5 +1,5 @@
 import test_tabs { css, open_tab }
-import ./steps { bio, both_cells, chem, dorm, enter, open_league, ranked }
+import ./steps { bio, both_cells, chem, dorm, enter, field, goal, open_league, ranked }
 
 with test_tabs
 
@@ -54,4 +54,13 @@ test "Ctrl+Z can't switch leagues under an open dialog" {
   tab.press_in("Cancel", "ctrl+z")
   tab.click("Cancel")
   expect tab.texts(css(".league")) == ["Open Volleyball (sample)"]
+}
+
+test "undoing a pencil mark from a locked cell leaves the official score before it" {
+  tab = open_tab("/")
+  enter(tab, bio, chem, "9-0")
+  tab.click("Pencil")
+  enter(tab, dorm, goal, "1-0")
+  tab.press_in(field(bio, chem), "ctrl+z")
+  expect both_cells(tab, bio, chem) + both_cells(tab, dorm, goal) == ["9–0", "0–9", "", ""]
 }
