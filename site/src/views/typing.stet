@@ -76,8 +76,11 @@ pub helper cursor() {
   pub fn press(event: KeyEvent) {
     is_typing = not @draft.is_empty()
 
-    // An empty field has no typing to undo, so the page gets its shortcuts.
-    if not is_typing { keys.press(KeyEvent { ..event, in_text_field: false }) }
+    // An empty field has no typing to undo, so the page gets its shortcuts. A locked cell isn't a
+    // text field, so the page takes those by itself.
+    if event.in_text_field and not is_typing {
+      keys.press(KeyEvent { ..event, in_text_field: false })
+    }
 
     match event.key {
       "Enter" => commit()
