@@ -1,5 +1,5 @@
 import test_tabs { css, open_tab }
-import ./steps { column, open_league, ranked }
+import ./steps { add_team, column, open_league, ranked }
 
 with test_tabs
 
@@ -60,4 +60,31 @@ test "the grid's cursor doesn't stay on a team that has been removed" {
   tab.click("Remove")
   tab.click("Done")
   expect tab.has_text(css(".readout"), "Pick a cell") and tab.is_disabled("Canceled")
+}
+
+test "a question about a team that has gone can't remove the next team that joins" {
+  (one, other) = (open_tab("/"), open_tab("/"))
+  for tab in [other, one] {
+    tab.click("Teams")
+    tab.click("Remove Late Additions")
+  }
+
+  one.click("Remove")
+  one.type("New team", "Walk Ons")
+  one.click("Done")
+  expect other.is_visible("Remove Late Additions?")
+  other.click("Remove")
+  expect ranked(one).ends_with("8 Walk")
+}
+
+test "nor can a question about a team that was undone" {
+  (one, other) = (open_tab("/"), open_tab("/"))
+  add_team(one, "Stand Ins")
+  other.click("Teams")
+  other.click("Remove Stand Ins")
+  one.click("Undo")
+  add_team(one, "Walk Ons")
+  expect other.is_visible("Remove Stand Ins?")
+  other.click("Remove")
+  expect ranked(one).ends_with("8 Walk, 9 Late")
 }

@@ -44,3 +44,9 @@ pub fn create_league(tab: BrowserTab, title: Str, teams: Str) {
   tab.type("Teams, one on each line", teams)
   tab.click("Create league")
 }
+
+pub fn add_team(tab: BrowserTab, name: Str) {
+  tab.click("Teams")
+  tab.type("New team", name)
+  tab.click("Done")
+}
