@@ -96,7 +96,5 @@ pub fn step_forward() {
 // Replaces just the leagues that this tab has seen, and never a newer save from another.
 fn restore(restored: Cabinet) {
   seen = copy @saved.value
-
-  // Undoing a new league doesn't free its id, since another tab may still have it open.
-  @saved.change(it => if it == seen { it = Cabinet { ..restored, next_id: seen.next_id } })
+  @saved.change(it => if it == seen { it.restore(restored) })
 }

@@ -55,6 +55,10 @@ pub fn Cabinet.delete(edit self, id: LeagueId) {
   @last_changed = id
 }
 
+// Takes the leagues from a step of Undo or Redo. That frees no id, since another tab may still be
+// using it.
+pub fn Cabinet.restore(edit self, step: Cabinet) { self = Cabinet { ..step, next_id: @next_id } }
+
 pub spec fn keeps_the_others(before: Cabinet, after: Cabinet, id: LeagueId) -> Bool {
   every other: LeagueId {
     other == id or identical(after.leagues.get(other), before.leagues.get(other))
