@@ -57,7 +57,13 @@ pub fn Cabinet.delete(edit self, id: LeagueId) {
 
 // Takes the leagues from a step of Undo or Redo. That frees no id, since another tab may still be
 // using it.
-pub fn Cabinet.restore(edit self, step: Cabinet) { self = Cabinet { ..step, next_id: @next_id } }
+pub fn Cabinet.restore(edit self, take step: Cabinet) {
+  for id, league in @leagues {
+    if edit step.leagues.get(id) is some(restored) { restored.remember_teams_of(league) }
+  }
+
+  self = Cabinet { ..step, next_id: @next_id }
+}
 
 pub spec fn keeps_the_others(before: Cabinet, after: Cabinet, id: LeagueId) -> Bool {
   every other: LeagueId {

@@ -13,6 +13,8 @@ pub type League {
   pub readonly names: Names,
   pub readonly official: Season,
   pub readonly penciled: Sheet,
+  // These ids aren't used again, since another tab may still be asking about one.
+  former_teams: List<TeamId> = [],
 }
 
 pub League is Json
@@ -80,6 +82,11 @@ pub fn League.apply(edit self, change: Change) {
   // No change reaches a part of the official season that it isn't about.
   claim change.does_just_its_job(old @official, @official)
 
+  // No newcomer is ever taken for a team that has gone.
+  claim every team: TeamId {
+    if (old self).has_had(team) { @has_had(team) and ((old self).has(team) or not @has(team)) }
+  }
+
   match change {
     :record(row, column, outcome) => @record(row, column, outcome)
     :pencil(row, column, outcome) => @pencil(row, column, outcome)
@@ -141,6 +148,18 @@ spec fn sets_withdrawal(before: Season, after: Season, team: TeamId, how: Withdr
 
 pub fn League.has(self, team: TeamId) -> Bool { @official.teams.has(team) }
 
+pub fn League.has_had(self, team: TeamId) -> Bool { @has(team) or @former_teams.has(team) }
+
+// Makes sure that no id is freed when this league takes the place of another version of itself.
+pub fn League.remember_teams_of(edit self, replaced: League) {
+  claim identical(self, League { ..old self, former_teams: @former_teams })
+  claim every team: TeamId {
+    if replaced.has_had(team) { @has_had(team) }
+  }
+
+  @former_teams = (replaced.former_teams + replaced.official.teams).filter(team => not @has(team))
+}
+
 pub fn League.can_play(self, row: TeamId, column: TeamId) -> Bool {
   claim result
     == (row != column and @official.contenders().has(row) and @official.contenders().has(column))
@@ -163,7 +182,7 @@ fn League.pencil(edit self, row: TeamId, column: TeamId, outcome: Outcome?) {
 fn League.add_team(edit self, name: Name) {
   if @official.teams.size == max_teams { return }
   var team = 0
-  while @has(team) { team += 1 }
+  while @has_had(team) { team += 1 }
   @official.teams = @official.teams + [team]
   @names.by_team[team] = name
 }
@@ -174,6 +193,8 @@ fn League.reorder(edit self, order: [TeamId]) {
 }
 
 fn League.remove_team(edit self, team: TeamId) {
+  if @has(team) { @former_teams.push(team) }
+
   // allow(slow-guard): There are at most 24 teams.
   @official.teams = @official.teams.filter(other => other != team)
   @official.results.erase_team(team)

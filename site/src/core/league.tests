@@ -36,7 +36,8 @@ test "a new team inherits nothing from one that was removed" {
   league.apply(:withdraw(2, :void_all))
   league.apply(:remove_team(2))
   league.apply(:add_team("Cats"))
-  expect league == trio()
+  expect league.official == Season { teams: [0, 1, 3] } and league.penciled == Sheet()
+  expect league.names.by_team.values() == ["Ants", "Bees", "Cats"]
 }
 
 test "a league reads back as it was saved" (changes: List<Change>) {

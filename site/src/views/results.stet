@@ -28,7 +28,7 @@ pub view Results() {
     <tabs.Panel id="basis">
       // The key stops the cursor and a half-typed score from being carried into ink or another
       // league, or left on a team that has gone.
-      <CrossTable key={(office.league_id, office.basis, office.current.official.teams.size)}/>
+      <CrossTable key={(office.league_id, office.basis, office.current.official.teams)}/>
       if office.basis is :what_if { <Picks/> }
     </tabs.Panel>
   </section>
