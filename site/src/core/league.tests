@@ -51,3 +51,9 @@ test "reordering follows the list, even one from a tab that missed a change to t
   expect trio().after(:reorder([7, 1, 1, 0])).official.teams == [1, 0, 2]
   expect trio().after(:reorder([])) == trio()
 }
+
+test "a new team doesn't get the games of one that was cut from a backup by hand" {
+  backup = json.encode(trio().after(:record(2, 1, Outcome.played(1, 0))))
+  league = json.decode<League>(backup.replace(`"teams":[0,1,2]`, `"teams":[0,1]`))
+  expect league.after(:add_team("Dogs")).official.overall(1, :losses) == 0
+}
