@@ -87,6 +87,11 @@ pub fn League.apply(edit self, change: Change) {
     if (old self).has_had(team) { @has_had(team) and ((old self).has(team) or not @has(team)) }
   }
 
+  // A newcomer has all of its games still to play, and none of them is penciled in.
+  claim every team: TeamId {
+    if @has(team) and not (old self).has(team) { @has_nothing_on(team) }
+  }
+
   match change {
     :record(row, column, outcome) => @record(row, column, outcome)
     :pencil(row, column, outcome) => @pencil(row, column, outcome)
@@ -143,6 +148,12 @@ pub spec fn Change.does_just_its_job(self, before: Season, after: Season) -> Boo
 spec fn sets_withdrawal(before: Season, after: Season, team: TeamId, how: Withdrawal?) -> Bool {
   identical(after, Season { ..before, withdrawn: after.withdrawn }) and every it: TeamId {
     after.withdrawn.get(it) == if it == team { how } else { before.withdrawn.get(it) }
+  }
+}
+
+spec fn League.has_nothing_on(self, team: TeamId) -> Bool {
+  not @official.withdrawn.has(team) and every other: TeamId {
+    @official.results.get(team, other) is none and @penciled.get(team, other) is none
   }
 }
 
