@@ -193,9 +193,14 @@ fn League.pencil(edit self, row: TeamId, column: TeamId, outcome: Outcome?) {
 fn League.add_team(edit self, name: Name) {
   if @official.teams.size == max_teams { return }
   var team = 0
-  while @has_had(team) { team += 1 }
+  while @has_had(team) or @mentions(team) { team += 1 }
   @official.teams = @official.teams + [team]
   @names.by_team[team] = name
+}
+
+// A backup that was edited by hand may mention a team that it doesn't list.
+fn League.mentions(self, team: TeamId) -> Bool {
+  @official.results.mentions(team) or @penciled.mentions(team) or @official.withdrawn.has(team)
 }
 
 fn League.reorder(edit self, order: [TeamId]) {

@@ -57,6 +57,12 @@ pub fn Sheet.set(edit self, row: TeamId, column: TeamId, outcome: Outcome?) {
   }
 }
 
+pub fn Sheet.mentions(self, team: TeamId) -> Bool {
+  claim result or every other: TeamId { @get(team, other) is none }
+
+  @games.any((pair, _) => pair.first == team or pair.second == team)
+}
+
 pub fn Sheet.erase_team(edit self, team: TeamId) {
   claim every a: TeamId {
     every b: TeamId {
