@@ -82,6 +82,24 @@ pub fn League.apply(edit self, change: Change) {
   // No change reaches a part of the official season that it isn't about.
   claim change.does_just_its_job(old @official, @official)
 
+  // Nor does it reach another game's pencil mark, another team's name, or the title.
+  claim every a: TeamId {
+    every b: TeamId {
+      @penciled.get(a, b) == (old @penciled).get(a, b) or change.is_about_the_mark(a, b)
+    }
+  }
+
+  claim every team: TeamId {
+    if @has(team) and (old self).has(team) {
+      @names.of(team) == match change {
+        :rename_team(renamed, name) if renamed == team => name
+        else => (old @names).of(team)
+      }
+    }
+  }
+
+  claim @title == if change is :retitle(title) { title } else { old @title }
+
   // No newcomer is ever taken for a team that has gone.
   claim every team: TeamId {
     if (old self).has_had(team) { @has_had(team) and ((old self).has(team) or not @has(team)) }
@@ -119,6 +137,14 @@ pub spec fn Change.is_about(self, a: TeamId, b: TeamId) -> Bool {
     :record(row, column, _) => is_same_game(a, b, row, column)
     :remove_team(team) => team == a or team == b
     else => false
+  }
+}
+
+pub spec fn Change.is_about_the_mark(self, a: TeamId, b: TeamId) -> Bool {
+  match self {
+    :pencil(row, column, _) => is_same_game(a, b, row, column)
+    :erase_pencil => true
+    else => @is_about(a, b)
   }
 }
 
