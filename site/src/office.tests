@@ -127,3 +127,17 @@ test "Undo can't erase a save that this tab hasn't heard of yet" {
   tab.reload()
   expect three_scores(tab) == ["9–0", "", "7–0"]
 }
+
+// A test can't kill its browser, so it starts another with just what a crash is sure to leave.
+fn after_a_crash(tab: BrowserTab) -> BrowserTab {
+  restarted = open_blank_tab(browser: "restarted")
+  for key in tab.stored_keys(:unsent) { restarted.store(:unsent, key, tab.stored(:unsent, key)) }
+  restarted.visit("/")
+  restarted
+}
+
+test "a score outlasts a crash" {
+  tab = open_tab("/")
+  enter(tab, bio, hours, "4-1")
+  expect both_cells(after_a_crash(tab), bio, hours) == ["4–1", "1–4"]
+}
