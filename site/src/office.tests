@@ -1,7 +1,7 @@
 import json
 import test_tabs { BrowserTab, css, open_blank_tab, open_tab, wait }
 import ./core/outcome { Outcome }
-import ./views/steps { bio, both_cells, chem, enter, hours }
+import ./views/steps { add_team, bio, both_cells, chem, create_league, enter, hours }
 
 with test_tabs
 
@@ -140,4 +140,26 @@ test "a score outlasts a crash" {
   tab = open_tab("/")
   enter(tab, bio, hours, "4-1")
   expect both_cells(after_a_crash(tab), bio, hours) == ["4–1", "1–4"]
+}
+
+test "so does each other kind of change" {
+  set_time_limit(120s)
+  tab = open_tab("/")
+  match each("league", "team", "pencil", "rules", "undo") {
+    "league" => create_league(tab, "Dodgeball", "Ants\nBees")
+    "team" => add_team(tab, "Walk Ons")
+    "pencil" => for button in ["Pencil", "Office Hours to beat Bio Hazards", "Official"] {
+      tab.click(button)
+    }
+    "rules" => for button in ["Rules", "Remove Head-to-head points", "Save rules"] {
+      tab.click(button)
+    }
+    else => {
+      for name in ["Walk Ons", "Stand Ins"] { add_team(tab, name) }
+      tab.click("Undo")
+    }
+  }
+
+  expect after_a_crash(tab).texts(css("main")) == tab.texts(css("main"))
+  expect tab.stored_keys(:local).is_empty()
 }
