@@ -8,10 +8,15 @@ import ./core/ranking
 import ./core/sheet { TeamId }
 import ./core/squares { Basis }
 
-// Undo would wipe out what another tab has saved, so its history ends there.
+// This is where earlier builds saved. It's only read, and stands in until the first change.
+live earlier = storage.slot("leagues", cabinet.with_samples())
+
+// Only `:unsent` keeps the last minute's scores if the browser crashes. Undo would wipe out what
+// another tab has saved, so its history ends there.
 live saved = storage.slot(
   "leagues",
-  cabinet.with_samples(),
+  @earlier.value,
+  area: :unsent,
   shows_notice: false,
   on.outside_change: @history.clear(),
 )
@@ -22,7 +27,10 @@ pub var basis = Basis.official
 var picked: TeamId? = none
 
 pub live leagues = @saved.value.leagues
-pub live is_save_unreadable = @saved.is_unreadable
+
+pub live is_save_unreadable =
+  @saved.is_unreadable or (@saved.found is none and @earlier.is_unreadable)
+
 pub live has_save_failed = @saved.has_failed
 pub live has_league = @leagues.has(@league_id)
 pub live current = @leagues.get(@league_id) else League("No league is open", [])

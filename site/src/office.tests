@@ -8,9 +8,9 @@ with test_tabs
 const not_saved = "couldn't be saved"
 
 fn open_with_save(text: Str) -> BrowserTab {
-  tab = open_blank_tab()
-  tab.store(:local, "leagues", text)
-  tab.visit("/")
+  tab = open_tab("/")
+  tab.store(:unsent, "leagues", text)
+  tab.reload()
   tab
 }
 
@@ -22,33 +22,33 @@ test "a save that can't be read is left alone, and set aside when a score replac
   tab = open_with_save(damaged)
   tab.click("Pencil")
   tab.reload()
-  expect says(tab, "couldn't be read") and tab.stored(:local, "leagues") == damaged
+  expect says(tab, "couldn't be read") and tab.stored(:unsent, "leagues") == damaged
 
   enter(tab, bio, hours, "4-1")
   enter(tab, bio, chem, "9-0")
   tab.reload()
-  expect tab.stored(:local, "leagues.unread") == damaged
+  expect tab.stored(:unsent, "leagues.unread") == damaged
   expect both_cells(tab, bio, hours) == ["4–1", "1–4"] and not says(tab, "couldn't be read")
 }
 
 test "a second save that can't be read doesn't push out the first" {
   tab = open_with_save("the first")
   enter(tab, bio, hours, "4-1")
-  tab.store(:local, "leagues", "the second")
+  tab.store(:unsent, "leagues", "the second")
   enter(tab, bio, hours, "4-2")
-  expect tab.stored(:local, "leagues.unread") == "the first"
-  expect tab.stored(:local, "leagues.unread.2") == "the second"
+  expect tab.stored(:unsent, "leagues.unread") == "the first"
+  expect tab.stored(:unsent, "leagues.unread.2") == "the second"
 }
 
 test "a save that can't be read isn't replaced until there's room to set it aside" {
   tab = open_with_save("a season's scores")
   tab.set_storage_full(true)
   enter(tab, bio, hours, "4-1")
-  expect says(tab, not_saved) and tab.stored(:local, "leagues") == "a season's scores"
+  expect says(tab, not_saved) and tab.stored(:unsent, "leagues") == "a season's scores"
 
   tab.set_storage_full(false)
   enter(tab, bio, chem, "9-0")
-  expect tab.stored(:local, "leagues.unread") == "a season's scores"
+  expect tab.stored(:unsent, "leagues.unread") == "a season's scores"
 }
 
 test "an unreadable save that's too large to copy is kept, though the samples would fit" {
@@ -57,7 +57,7 @@ test "an unreadable save that's too large to copy is kept, though the samples wo
   // A site has about 5 MB.
   tab = open_with_save("x".repeat(3_000_000))
   enter(tab, bio, hours, "4-1")
-  expect says(tab, not_saved) and tab.stored(:local, "leagues")?.size == 3_000_000
+  expect says(tab, not_saved) and tab.stored(:unsent, "leagues")?.size == 3_000_000
 }
 
 // One score has been saved, and then another has found storage full.
@@ -105,24 +105,24 @@ test "a tab with an unsaved score can't write over what another has saved since"
   tab = open_with_unsaved_score()
   tab.set_storage_full(false)
   enter(open_tab("/"), chem, hours, "7-0")
-  theirs = tab.stored(:local, "leagues")
+  theirs = tab.stored(:unsent, "leagues")
   enter(tab, bio, chem, "8-0")
-  expect says(tab, not_saved) and tab.stored(:local, "leagues") == theirs
+  expect says(tab, not_saved) and tab.stored(:unsent, "leagues") == theirs
   tab.click("Undo")
-  expect says(tab, not_saved) and tab.stored(:local, "leagues") == theirs
+  expect says(tab, not_saved) and tab.stored(:unsent, "leagues") == theirs
 
   // With nothing unsaved left, it catches up.
   tab.click("Undo")
-  expect not says(tab, not_saved) and tab.stored(:local, "leagues") == theirs
+  expect not says(tab, not_saved) and tab.stored(:unsent, "leagues") == theirs
   expect three_scores(tab) == ["9–0", "", "7–0"] and tab.is_disabled("Undo")
 }
 
 test "Undo can't erase a save that this tab hasn't heard of yet" {
   tab = open_tab("/")
   enter(tab, bio, chem, "9-0")
-  var newer = json.decode<Cabinet>(tab.stored(:local, "leagues") else "")
+  var newer = json.decode<Cabinet>(tab.stored(:unsent, "leagues") else "")
   newer.apply(newer.last_changed, :record(chem, hours, Outcome.played(7, 0)))
-  tab.store(:local, "leagues", json.encode(newer), is_heard: false)
+  tab.store(:unsent, "leagues", json.encode(newer), is_heard: false)
   tab.click("Undo")
   tab.reload()
   expect three_scores(tab) == ["9–0", "", "7–0"]
@@ -130,9 +130,9 @@ test "Undo can't erase a save that this tab hasn't heard of yet" {
 
 // A test can't kill its browser, so it starts another with just what a crash is sure to leave.
 fn after_a_crash(tab: BrowserTab) -> BrowserTab {
-  restarted = open_blank_tab(browser: "restarted")
+  restarted = open_tab("/", browser: "restarted")
   for key in tab.stored_keys(:unsent) { restarted.store(:unsent, key, tab.stored(:unsent, key)) }
-  restarted.visit("/")
+  restarted.reload()
   restarted
 }
 
@@ -162,4 +162,40 @@ test "so does each other kind of change" {
 
   expect after_a_crash(tab).texts(css("main")) == tab.texts(css("main"))
   expect tab.stored_keys(:local).is_empty()
+}
+
+fn open_with_earlier_save(text: Str) -> BrowserTab {
+  tab = open_blank_tab()
+  tab.store(:local, "leagues", text)
+  tab.visit("/")
+  tab
+}
+
+const earlier_save = `{"leagues":[[2,{"title":"Cup","names":{"by_team":[[0,"A"],[1,"B"],[2,"C"]]},`
+  + `"official":{"teams":[0,1,2],"results":{"games":[[{"first":0,"second":1},{"played":[9,0]}]]}},`
+  + `"penciled":{"games":[]}}]],"last_changed":2,"next_id":3}`
+
+test "leagues that an earlier build saved are carried on, and its copy is left alone" {
+  tab = open_with_earlier_save(earlier_save)
+  enter(tab, 0, 2, "4-1")
+  for opened in [open_tab("/"), after_a_crash(tab)] {
+    expect both_cells(opened, 0, 1) + both_cells(opened, 0, 2) == ["9–0", "0–9", "4–1", "1–4"]
+  }
+
+  expect tab.stored(:local, "leagues") == earlier_save
+}
+
+test "so is a score that an earlier build's tab saves before the first change here" {
+  tab = open_with_earlier_save(earlier_save)
+  tab.store(:local, "leagues", earlier_save.replace("[9,0]", "[8,0]"))
+  enter(tab, 0, 2, "4-1")
+  tab.reload()
+  expect both_cells(tab, 0, 1) + both_cells(tab, 0, 2) == ["8–0", "0–8", "4–1", "1–4"]
+}
+
+test "an earlier build's save that can't be read is reported until a change is saved" {
+  tab = open_with_earlier_save("a season's scores")
+  expect says(tab, "couldn't be read")
+  enter(tab, bio, hours, "4-1")
+  expect not says(tab, "couldn't be read") and tab.stored(:local, "leagues") == "a season's scores"
 }
