@@ -199,3 +199,11 @@ test "an earlier build's save that can't be read is reported until a change is s
   enter(tab, bio, hours, "4-1")
   expect not says(tab, "couldn't be read") and tab.stored(:local, "leagues") == "a season's scores"
 }
+
+test "an open tab's own leagues aren't called samples when the save turns unreadable" {
+  tab = open_tab("/")
+  create_league(tab, "Dodgeball", "Ants\nBees")
+  tab.store(:unsent, "leagues", "not a cabinet")
+  expect tab.texts(css(".league")) == ["Dodgeball"] and says(tab, "couldn't be read")
+  expect not says(tab, "these are the samples")
+}
