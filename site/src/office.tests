@@ -207,3 +207,17 @@ test "an open tab's own leagues aren't called samples when the save turns unread
   expect tab.texts(css(".league")) == ["Dodgeball"] and says(tab, "couldn't be read")
   expect not says(tab, "these are the samples")
 }
+
+test "an unreadable save is always reported, with what's shown in its place" {
+  set_time_limit(120s)
+  (old_text, stand_in) = each(
+    ("junk", "these are the samples"),
+    (earlier_save[..], "this is an older copy"),
+    (`{"leagues":[]}`, "this is an older copy"),
+  )
+  tab = open_with_earlier_save(old_text)
+  tab.store(:unsent, "leagues", "not a cabinet")
+  expect says(tab, "couldn't be read, so {stand_in}.")
+  tab.reload()
+  expect says(tab, "couldn't be read, so {stand_in}.")
+}
