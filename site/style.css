@@ -26,9 +26,8 @@ main { flex: 1; padding: 1rem var(--gutter) 3rem }
   gap: 1rem;
 }
 
-.desk > .alert { grid-column: 1 / -1; margin: 0 }
-
-.not-saved { position: sticky; top: 0; z-index: 10; margin: 0; padding-inline: var(--gutter); border-radius: 0 }
+.page > .alert { margin: 0; padding-inline: var(--gutter); border-radius: 0 }
+.not-saved { position: sticky; top: 0; z-index: 10 }
 
 @media (width >= 68rem) {
   .desk { grid-template-columns: minmax(0, 11fr) minmax(0, 9fr) }

@@ -20,6 +20,7 @@ view Page() {
   <div class="page" on.keydown={keys.press(event)}>
     <Masthead/>
     if office.has_save_failed { <NotSaved/> }
+    if office.is_save_unreadable { <NotRead/> }
     if office.has_league { <Desk/> } else { <NoLeague/> }
     <Dialogs/>
     <dialog.ConfirmDialog/>
@@ -36,17 +37,23 @@ view NotSaved() {
   </p>
 }
 
+view NotRead() {
+  <p class="alert warning" role="alert">
+    "The leagues that were saved in this browser couldn't be read, so "
+    if office.has_own_leagues {
+      "this is an older copy. Download a backup of each league before you close or reload this tab."
+    } else {
+      "these are the samples."
+    }
+  </p>
+}
+
 view Desk() {
   <main
     class="desk"
     class.many-teams={office.current.official.teams.size > 9}
     class.in-pencil={office.basis is :what_if}
   >
-    if office.is_save_unreadable {
-      <p class="alert warning" role="alert">
-        "The leagues that were saved in this browser couldn't be read, so these are the samples."
-      </p>
-    }
     <Results/>
     <Standings/>
     if office.explained is some(place) { <Why place={place}/> }

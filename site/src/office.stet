@@ -31,6 +31,7 @@ pub live leagues = @saved.value.leagues
 pub live is_save_unreadable =
   @saved.is_unreadable or (@saved.found is none and @earlier.is_unreadable)
 
+pub live has_own_leagues = @saved.found is not none or @earlier.found is not none
 pub live has_save_failed = @saved.has_failed
 pub live has_league = @leagues.has(@league_id)
 pub live current = @leagues.get(@league_id) else League("No league is open", [])
