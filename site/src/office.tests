@@ -1,7 +1,7 @@
 import json
 import test_tabs { BrowserTab, css, open_blank_tab, open_tab, wait }
 import ./core/outcome { Outcome }
-import ./views/steps { add_team, bio, both_cells, chem, create_league, enter, hours }
+import ./views/steps { add_team, bio, both_cells, chem, create_league, enter, hours, open_league }
 
 with test_tabs
 
@@ -220,4 +220,21 @@ test "an unreadable save is always reported, with what's shown in its place" {
   expect says(tab, "couldn't be read, so {stand_in}.")
   tab.reload()
   expect says(tab, "couldn't be read, so {stand_in}.")
+}
+
+// The backups of someone who does all that the warning says.
+fn heed_warning(tab: BrowserTab) -> List<League> {
+  for button in tab.texts(css(".not-saved button")) { tab.click(button) }
+  if tab.has_text(css(".not-saved"), "⋯ menu") {
+    tab.click("More")
+    tab.click("Download a backup")
+  }
+
+  tab.downloads().map(file => json.decode<League>(file.text()))
+}
+
+test "heeding the warning keeps an unsaved score, though another league is open" {
+  tab = open_with_unsaved_score()
+  open_league(tab, "Open Volleyball (sample)")
+  expect heed_warning(tab).any(it => it.official.results.get(bio, hours) is some(:played(4, 1)))
 }
