@@ -1,4 +1,5 @@
 import json
+import random
 import test_tabs { BrowserTab, css, open_blank_tab, open_tab, wait }
 import ./core/outcome { Outcome }
 import ./views/steps { add_team, bio, both_cells, chem, create_league, enter, hours, open_league }
@@ -237,4 +238,30 @@ test "heeding the warning keeps an unsaved score, though another league is open"
   tab = open_with_unsaved_score()
   open_league(tab, "Open Volleyball (sample)")
   expect heed_warning(tab).any(it => it.official.results.get(bio, hours) is some(:played(4, 1)))
+}
+
+test "the warning backs up just the leagues that a reload would lose something from" {
+  set_time_limit(120s)
+  var dice = random.new(each(0..4)), expected = cabinet.with_samples()
+  var steps = undo.History<Cabinet>.new()
+  tab = open_tab("/")
+  for at in 0..8 {
+    tab.set_storage_full(at >= 2 and at != 4)
+    match if at == 0 { 0 } else { dice.below(4) } {
+      0 | 1 => {
+        id = expected.leagues.keys()[dice.below(expected.leagues.size)]
+        open_league(tab, expected.leagues[id].title)
+        enter(tab, 0, 1, "{10 + at}-0")
+        steps.change(edit expected, it => it.apply(id, :record(0, 1, Outcome.played(10 + at, 0))))
+      }
+      2 if steps.undo(edit expected) => tab.click("Undo")
+      else => {
+        create_league(tab, "League {at}", "Ants\nBees")
+        steps.change(edit expected, it => it.add(League("League {at}", ["Ants", "Bees"])))
+      }
+    }
+  }
+
+  kept = json.decode<Cabinet>(tab.stored(:unsent, "leagues") else "").leagues.values()
+  expect heed_warning(tab) == expected.leagues.values().filter(league => not kept.has(league))
 }

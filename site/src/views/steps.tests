@@ -1,5 +1,5 @@
 // Steps that the page tests share. They work on the soccer sample, whose teams are in this order.
-import test_tabs { BrowserTab, css }
+import test_tabs { BrowserTab, css, role }
 
 pub const bio = 0
 pub const chem = 1
@@ -35,7 +35,7 @@ pub fn ranked(tab: BrowserTab) -> Text {
 
 pub fn open_league(tab: BrowserTab, item: Str) {
   tab.click(css(".league"))
-  tab.click(item)
+  tab.click(role(:menuitemradio, item))
 }
 
 pub fn create_league(tab: BrowserTab, title: Str, teams: Str) {
