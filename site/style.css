@@ -28,6 +28,7 @@ main { flex: 1; padding: 1rem var(--gutter) 3rem }
 
 .page > .alert { margin: 0; padding-inline: var(--gutter); border-radius: 0 }
 .not-saved { position: sticky; top: 0; z-index: 10 }
+.not-saved button { margin: 0.15rem 0 0.15rem 0.5rem }
 
 @media (width >= 68rem) {
   .desk { grid-template-columns: minmax(0, 11fr) minmax(0, 9fr) }

@@ -3,6 +3,7 @@ import widgets/toasts
 import widgets/tooltips
 import ./office
 import ./views/dialogs { Dialogs }
+import ./views/files
 import ./views/keys
 import ./views/masthead { Masthead }
 import ./views/results { Results }
@@ -33,7 +34,12 @@ view Page() {
 view NotSaved() {
   <p class="alert danger not-saved" role="alert">
     "Your latest changes couldn't be saved in this browser, whose storage may be full. "
-    "Download a backup from the ⋯ menu before you close or reload this tab."
+    "They'll be lost if you close or reload this tab."
+    for id, league in office.unsaved_leagues key id {
+      <button class="small" on.click={files.download_backup(league)}>
+        "Back up {league.title}"
+      </button>
+    }
   </p>
 }
 

@@ -26,6 +26,9 @@ pub var league_id: LeagueId = @saved.value.first_to_open()
 pub var basis = Basis.official
 var picked: TeamId? = none
 
+// While saves are failing, this is what was saved before the first of them.
+var last_saved = Cabinet {}
+
 pub live leagues = @saved.value.leagues
 
 pub live is_save_unreadable =
@@ -33,6 +36,10 @@ pub live is_save_unreadable =
 
 pub live has_own_leagues = @saved.found is not none or @earlier.found is not none
 pub live has_save_failed = @saved.has_failed
+
+pub live unsaved_leagues =
+  @leagues.filter((id, league) => @has_save_failed and @last_saved.leagues.get(id) != league)
+
 pub live has_league = @leagues.has(@league_id)
 pub live current = @leagues.get(@league_id) else League("No league is open", [])
 pub live shown = @basis.season(@current)
@@ -76,15 +83,23 @@ pub fn delete_league() {
   open(@saved.value.first_to_open())
 }
 
-// Makes a change to the newest saved leagues, as one step for Undo.
+// Makes a change as one step for Undo.
 fn save(make_change: pure fn(edit Cabinet)) {
+  before = write(make_change)
+  if before != @saved.value { @history.record(before) }
+}
+
+// Makes a change to the newest saved leagues, and returns what they were.
+fn write(make_change: pure fn(edit Cabinet)) -> ignorable Cabinet {
+  was_saved = not @has_save_failed
   before = @saved.change(it => {
     was = copy it
     make_change(edit it)
     was
   })
 
-  if before != @saved.value { @history.record(before) }
+  if was_saved { @last_saved = before }
+  before
 }
 
 pub fn step_back() {
@@ -105,5 +120,5 @@ pub fn step_forward() {
 // Replaces just the leagues that this tab has seen, and never a newer save from another.
 fn restore(restored: Cabinet) {
   seen = copy @saved.value
-  @saved.change(it => if it == seen { it.restore(restored) })
+  write(it => if it == seen { it.restore(restored) })
 }

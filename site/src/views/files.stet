@@ -13,8 +13,8 @@ pub fn download_standings() {
   )
 }
 
-pub fn download_backup() {
-  Files.download(File([json.encode(office.current)], "{office.current.title}.json"))
+pub fn download_backup(league: League) {
+  Files.download(File([json.encode(league)], "{league.title}.json"))
 }
 
 // A backup is added beside the other leagues, so an old one can't overwrite newer scores. Returns

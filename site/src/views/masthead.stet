@@ -74,7 +74,7 @@ view Tools() {
       <menus.MenuItem on.click={files.download_standings()}>
         <Icon name={icons.sheet}/>"Download official standings (CSV)"
       </menus.MenuItem>
-      <menus.MenuItem on.click={files.download_backup()}>
+      <menus.MenuItem on.click={files.download_backup(office.current)}>
         <Icon name={icons.download}/>"Download a backup"
       </menus.MenuItem>
       <menus.MenuItem on.click={delete_league()}>
