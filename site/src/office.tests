@@ -265,3 +265,9 @@ test "the warning backs up just the leagues that a reload would lose something f
   kept = json.decode<Cabinet>(tab.stored(:unsent, "leagues") else "").leagues.values()
   expect heed_warning(tab) == expected.leagues.values().filter(league => not kept.has(league))
 }
+
+test "the browser asks before dropping a score that couldn't be saved" {
+  tab = open_with_unsaved_score()
+  tab.reload()
+  expect tab.browser_messages() == ["Leave site?"]
+}

@@ -84,3 +84,10 @@ test "two tabs that are typing at once both have their scores kept" {
     expect both_cells(tab, bio, hours) + both_cells(tab, bio, chem) == ["1–0", "0–1", "9–0", "0–9"]
   }
 }
+
+test "the browser asks before dropping a score that shows in both cells but isn't entered" {
+  tab = open_tab("/")
+  tab.type(field(bio, hours), "4-1")
+  tab.reload()
+  expect tab.browser_messages() == ["Leave site?"]
+}
