@@ -8,6 +8,7 @@ import ./views/keys
 import ./views/masthead { Masthead }
 import ./views/results { Results }
 import ./views/standings { Standings }
+import ./views/unsaved { AskBeforeLeaving }
 import ./views/why { Why }
 
 // These two erase many results at once, so no handler may do them without asking.
@@ -32,6 +33,7 @@ view Page() {
 
 // This can't be dismissed, since the grid goes on showing scores that a reload would lose.
 view NotSaved() {
+  <AskBeforeLeaving/>
   <p class="alert danger not-saved" role="alert">
     "Your latest changes couldn't be saved in this browser, whose storage may be full. "
     "They'll be lost if you close or reload this tab."
@@ -48,6 +50,7 @@ view NotRead() {
     "The leagues that were saved in this browser couldn't be read, so "
     if office.has_own_leagues {
       "this is an older copy. Download a backup of each league before you close or reload this tab."
+      <AskBeforeLeaving/>
     } else {
       "these are the samples."
     }

@@ -207,6 +207,8 @@ test "an open tab's own leagues aren't called samples when the save turns unread
   tab.store(:unsent, "leagues", "not a cabinet")
   expect tab.texts(css(".league")) == ["Dodgeball"] and says(tab, "couldn't be read")
   expect not says(tab, "these are the samples")
+  tab.reload()
+  expect tab.browser_messages() == ["Leave site?"]
 }
 
 test "an unreadable save is always reported, with what's shown in its place" {

@@ -5,6 +5,7 @@ import ../core/squares { Square }
 import ../office
 import ./team { Crest, TeamName }
 import ./typing { Spot }
+import ./unsaved { AskBeforeLeaving }
 
 pub view CrossTable() {
   live cursor = typing.cursor()
@@ -51,6 +52,7 @@ pub view CrossTable() {
   </div>
   <Readout cursor={@cursor}/>
   <Codes cursor={@cursor}/>
+  if not @cursor.draft.is_empty() { <AskBeforeLeaving/> }
 }
 
 fn square_at(spot: Spot) -> Square {

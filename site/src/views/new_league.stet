@@ -5,6 +5,7 @@ import ../core/league { League }
 import ../core/names
 import ../office
 import ./files
+import ./unsaved { AskBeforeLeaving }
 
 pub view NewLeagueDialog(on.close) {
   var title = ""
@@ -73,5 +74,6 @@ pub view NewLeagueDialog(on.close) {
         <button class="primary">"Create league"</button>
       </footer>
     </form>
+    if not (@title.is_blank() and @teams.is_blank()) { <AskBeforeLeaving/> }
   </dialog.AlertDialog>
 }

@@ -8,6 +8,7 @@ import ../core/rules { max_teams }
 import ../core/sheet { TeamId }
 import ../office
 import ./team { Crest }
+import ./unsaved { AskBeforeLeaving }
 
 pub view TeamsDialog(on.close) {
   var newcomer = ""
@@ -56,6 +57,7 @@ pub view TeamsDialog(on.close) {
       />
       <button disabled={@is_full}><Icon name={icons.plus}/>"Add team"</button>
     </form>
+    if not @newcomer.is_blank() { <AskBeforeLeaving/> }
     if not @advice.is_empty() { <p class="danger" role="alert">{@advice}</p> }
     <footer>
       // A name that has been typed but not added would otherwise be lost.
@@ -93,6 +95,7 @@ view NameField(name: Str, taken: List<Name>, on.rename: Name, ...input) {
   }
 
   <input value={@draft else name} on.input={@draft = value} on.change={finish()} .../>
+  if @draft is some(draft) and draft != name { <AskBeforeLeaving/> }
 }
 
 fn names_except(team: TeamId?) -> List<Name> {

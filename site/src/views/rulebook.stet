@@ -6,6 +6,7 @@ import ../core/outcome
 import ../core/rules { Measure, Points, Rules, Tiebreakers }
 import ../office
 import ./effect { Effect }
+import ./unsaved { AskBeforeLeaving }
 
 // The rules as they're being typed, when a number may be blank or out of range.
 data Form {
@@ -114,6 +115,7 @@ pub view RulesDialog(on.close) {
         "Save rules"
       </button>
     </footer>
+    if @form != Form(office.current.official.rules) { <AskBeforeLeaving/> }
   </dialog.AlertDialog>
 }
 
