@@ -50,3 +50,13 @@ test "a bad number can't be saved, and Cancel forgets it" {
   tab.click("Rules")
   expect tab.value("Playoff spots") == "4"
 }
+
+test "saving the playoff spots doesn't put back the points that another tab changed" {
+  (one, other) = (open_tab("/"), open_tab("/"))
+  for tab in [other, one] { tab.click("Rules") }
+  one.type("Win", "2")
+  one.click("Save rules")
+  other.type("Playoff spots", "2")
+  other.click("Save rules")
+  expect column(one, "points") == "11 8 7 6 6 6 1 0"
+}
