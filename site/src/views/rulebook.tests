@@ -1,4 +1,4 @@
-import test_tabs { css, open_tab }
+import test_tabs { BrowserTab, css, open_tab }
 import ./steps { column, ranked }
 
 with test_tabs
@@ -59,4 +59,49 @@ test "saving the playoff spots doesn't put back the points that another tab chan
   other.type("Playoff spots", "2")
   other.click("Save rules")
   expect column(one, "points") == "11 8 7 6 6 6 1 0"
+}
+
+const numbers: List<Text> = [
+  "Win",
+  "Tie",
+  "Loss",
+  "Forfeit",
+  "A forfeit's winner scores",
+  "Playoff spots",
+]
+
+const skipping = "Skip head-to-head unless all the tied teams have met"
+
+// Changes the controls whose positions have this bit set, or else those that have it clear.
+fn change_half(tab: BrowserTab, bit: Int, is_set: Bool) {
+  for at, control in numbers + [skipping, "Add Most wins"] {
+    if (at & bit != 0) != is_set { continue }
+    if at < numbers.size { tab.type(control, "{10 + at}") } else { tab.click(control) }
+  }
+}
+
+test "however two tabs share out the rules, the changes of both are kept" {
+  set_time_limit(120s)
+  (bit, is_set) = (each(1, 2, 4), each(true, false))
+  (one, other) = (open_tab("/"), open_tab("/"))
+  for tab in [other, one] { tab.click("Rules") }
+  change_half(other, bit, not is_set)
+  change_half(one, bit, is_set)
+  for tab in [one, other] { tab.click("Save rules") }
+
+  one.click("Rules")
+  expect numbers.map(label => one.value(label)) == ["10", "11", "12", "13", "14", "15"]
+  expect not one.is_checked(skipping) and one.texts(css(".tiebreaker")).last() == "Most wins"
+}
+
+test "a rule that's being typed is left alone, and the rest follow each save in another tab" {
+  (one, other) = (open_tab("/"), open_tab("/"))
+  other.click("Rules")
+  other.type("Tie", "-")
+  for points in ["5", "6"] {
+    one.click("Rules")
+    for label in ["Win", "Tie"] { one.type(label, points) }
+    one.click("Save rules")
+    expect other.value("Win") == points and other.value("Tie") == "-"
+  }
 }
