@@ -35,6 +35,26 @@ fn Form.new(rules: Rules) -> Form {
   }
 }
 
+// This form, after the saved rules have gone from `was` to `now`. What's been changed in it stays.
+fn Form.following(self, was: Form, now: Form) -> Form {
+  Form {
+    win: newest(@win, was.win, now.win),
+    tie: newest(@tie, was.tie, now.tie),
+    loss: newest(@loss, was.loss, now.loss),
+    forfeit: newest(@forfeit, was.forfeit, now.forfeit),
+    forfeit_score: newest(@forfeit_score, was.forfeit_score, now.forfeit_score),
+    playoff_spots: newest(@playoff_spots, was.playoff_spots, now.playoff_spots),
+    tiebreakers: newest(@tiebreakers, was.tiebreakers, now.tiebreakers),
+    waits_for_all_to_meet: newest(
+      @waits_for_all_to_meet, was.waits_for_all_to_meet, now.waits_for_all_to_meet,
+    ),
+  }
+}
+
+fn newest<T: Equal + Copy>(typed: T, was: T, now: T) -> T {
+  if typed == was { now } else { typed }
+}
+
 fn Form.read(self) -> Rules fails BadNumber {
   Rules {
     win: read_points(@win, "win"),
@@ -67,8 +87,18 @@ fn Form.reading(self) -> Reading {
 }
 
 pub view RulesDialog(on.close) {
-  var form = Form(office.current.official.rules)
+  live saved = Form(office.current.official.rules)
+  var form = @saved
+  var followed = @saved
   live reading = @form.reading()
+
+  // Otherwise, saving would put back the rules that another tab has changed meanwhile.
+  task follow_other_tabs {
+    restart on @saved
+
+    @form = @form.following(@followed, @saved)
+    @followed = @saved
+  }
 
   fn save() {
     :valid(chosen) = @reading else return
@@ -115,7 +145,7 @@ pub view RulesDialog(on.close) {
         "Save rules"
       </button>
     </footer>
-    if @form != Form(office.current.official.rules) { <AskBeforeLeaving/> }
+    if @form != @saved { <AskBeforeLeaving/> }
   </dialog.AlertDialog>
 }
 
