@@ -88,3 +88,13 @@ test "nor can a question about a team that was undone" {
   other.click("Remove")
   expect ranked(one).ends_with("8 Walk, 9 Late")
 }
+
+test "a stray click outside doesn't lose a name that's being typed" {
+  tab = open_tab("/")
+  tab.click("Teams")
+  tab.type("New team", "Walk Ons")
+  tab.point_at(css(".roster"), -20.0, 20.0)
+  tab.pointer_down()
+  tab.pointer_up()
+  expect tab.is_visible("New team") and tab.value("New team") == "Walk Ons"
+}
