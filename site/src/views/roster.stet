@@ -27,7 +27,7 @@ pub view TeamsDialog(on.close) {
     true
   }
 
-  <dialog.Dialog class="roster" aria-labelledby="teams-title" on.close={on.close()}>
+  <dialog.AlertDialog class="roster" aria-labelledby="teams-title" on.close={on.close()}>
     <h2 id="teams-title">"League and teams"</h2>
     <label>
       "League name"
@@ -65,7 +65,7 @@ pub view TeamsDialog(on.close) {
         "Done"
       </button>
     </footer>
-  </dialog.Dialog>
+  </dialog.AlertDialog>
 }
 
 view TeamRow(team: TeamId) {
