@@ -39,3 +39,14 @@ test "a file that isn't a backup, or that lists a team twice, is refused" {
   tab.type(css("input[type=file]"), "odd.json")
   expect tab.is_visible("That file isn't a backup from this page.")
 }
+
+test "a spreadsheet is kept from turning a team's name into a date or a number" {
+  tab = open_tab("/")
+  steps.create_league(tab, "Dodgeball", "7-11\n007\nOwls")
+  steps.enter(tab, 0, 2, "FW")
+  tab.click("More")
+  tab.click("Download official standings (CSV)")
+  rows = tab.downloads()[0].text().replace("\"", "").lines()
+  expect rows[1].starts_with("1,'7-11,1,") and rows[2].starts_with("2,'007,0,")
+  expect rows[3].starts_with("3,Owls,1,0,1,0,1,0,3,-1,")
+}
