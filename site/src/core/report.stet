@@ -12,7 +12,7 @@ const figures: List<(Text, Figure)> = [
 
 pub fn standings_csv(league: League) -> Text {
   season = league.official
-  var writer = csv.Writer.for_people(',')
+  var writer = csv.Writer.for_people(',', columns: [:general, :words])
   writer.write_row(["Place", "Team"] + figures.map(it => it.0) + ["Playoffs", "Reason"])
   for place in ranking.standings(season) {
     line = lines.line(season, league.names, place)
