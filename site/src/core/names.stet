@@ -15,14 +15,21 @@ pub fn Names.of(self, team: TeamId) -> Name { @by_team.get(team) else "Unnamed t
 
 pub data BadName { advice: Text }
 
+// Names that read the same have the same key, whatever their case, spacing and invisible marks.
+fn key(name: Str) -> Text {
+  visible = unicode.split_where(name, unicode.is_default_ignorable).join("")
+  unicode.name_key(unicode.words(visible).join(" "))
+}
+
 // Tidies a name that someone typed, and checks that it can't be confused with one that's `taken`.
 pub fn read(typed: Str, taken: [Name]) -> Name fails BadName {
-  name = Name.of(unicode.trim(typed)) else fail BadName { advice: "A name can't be blank." }
+  if key(typed).is_empty() { fail BadName { advice: "A name can't be blank." } }
+  name: Name = unicode.trim(typed)
   if name.char_count() > max_name_length {
     fail BadName { advice: "A name can have at most {max_name_length} characters." }
   }
 
-  if taken.first_where(other => unicode.name_key(other) == unicode.name_key(name)) is some(other) {
+  if taken.first_where(other => key(other) == key(name)) is some(other) {
     fail BadName { advice: "The name {other} is already in use." }
   }
 
@@ -31,7 +38,7 @@ pub fn read(typed: Str, taken: [Name]) -> Name fails BadName {
 
 // Reads a league's teams, one from each line that isn't blank.
 pub fn read_list(typed: Str) -> List<Name> fails BadName {
-  lines = typed.lines().filter(line => not unicode.trim(line).is_empty())
+  lines = typed.lines().filter(line => not key(line).is_empty())
   if not (2 <= lines.size <= max_teams) {
     fail BadName { advice: "A league needs from 2 to {max_teams}, and this has {lines.size}." }
   }
@@ -44,7 +51,7 @@ pub fn read_list(typed: Str) -> List<Name> fails BadName {
 // This name, with a number after it if it's taken.
 pub fn unlike(name: Name, taken: [Name]) -> Name {
   var free = copy name, number = 1
-  while taken.has(free) {
+  while taken.any(other => key(other) == key(free)) {
     number += 1
     free = "{name} ({number})"
   }
