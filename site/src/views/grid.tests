@@ -91,3 +91,9 @@ test "the browser asks before dropping a score that shows in both cells but isn'
   tab.reload()
   expect tab.browser_messages() == ["Leave site?"]
 }
+
+test "two teams from one house can be told apart in the grid's rows" {
+  tab = open_tab("/")
+  steps.create_league(tab, "Greek", "Sigma Alpha Epsilon Gold\nSigma Alpha Epsilon Purple")
+  expect not tab.overflows_horizontally(css(".cross tbody .team-name"))
+}
