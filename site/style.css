@@ -87,10 +87,13 @@ main { flex: 1; padding: 1rem var(--gutter) 3rem }
   vertical-align: middle;
 }
 
+/* Names often differ only at the end, so a long one wraps. */
 .team-name {
-  overflow: hidden;
-  text-overflow: ellipsis;
-  white-space: nowrap;
+  min-width: 0;
+  line-height: 1.15;
+  text-align: start;
+  white-space: normal;
+  overflow-wrap: break-word;
 }
 
 .crest {

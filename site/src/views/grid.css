@@ -48,16 +48,20 @@ thead .team-name {
   max-height: 2.3em;
   margin-top: 4px;
   padding-inline: 8%;
-  white-space: normal;
+  overflow: hidden;
+  text-align: center;
+  text-overflow: ellipsis;
+  overflow-wrap: normal;
 }
 
 tbody th {
   left: 0;
   width: 1%;
-  max-width: 11rem;
   padding: 0 10px 0 5px;
   font-size: 0.875rem;
 }
+
+tbody th :global(.team) { width: max-content; max-width: 10rem }
 
 th.current { background: var(--secondary) }
 
@@ -155,8 +159,8 @@ th.current { background: var(--secondary) }
 
 @media (width < 40rem) {
   .cross-scroll { scroll-padding-left: 7.5rem }
-  tbody th { max-width: 7rem; padding: 0 4px 0 0; font-size: 0.75rem }
-  tbody th :global(.team-name) { white-space: normal; line-height: 1.15 }
+  tbody th { padding: 0 4px 0 0; font-size: 0.75rem }
+  tbody th :global(.team) { max-width: 6.75rem }
 }
 
 @media print {

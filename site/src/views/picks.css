@@ -26,14 +26,14 @@ li {
 li button {
   display: flex;
   align-items: center;
-  height: 2.3rem;
-  padding: 0 0.45rem;
+  height: auto;
+  min-height: 2.3rem;
+  padding: 0.15rem 0.45rem;
   border-radius: 0;
   background: var(--secondary);
   font-size: 0.8rem;
 }
 
-li :global(.team-name) { max-height: 2.3em; line-height: 1.15; text-align: start; white-space: normal }
 li button:first-child { border-radius: 7px 0 0 7px }
 li button:last-child { border-radius: 0 7px 7px 0 }
 li button:hover { background: var(--accent) }

@@ -17,7 +17,7 @@
   gap: 2px 0.6rem;
 }
 
-.who-line button { width: auto; max-width: 100%; padding: 0; background: none }
+.who-line button { width: auto; height: auto; max-width: 100%; padding: 0; background: none }
 .who-line button:hover :global(.team-name) { text-decoration: underline }
 
 @media screen {

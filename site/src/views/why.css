@@ -42,6 +42,7 @@ h3 {
 .small-table :global(td.game) { width: 3rem; padding-inline: 2px }
 .small-table :global(td.value) { width: 4rem; font-size: 1rem; font-weight: 700 }
 .small-table :global(tr:has(.followed) td) { background: var(--secondary) }
+.small-table :global(.team-name) { width: max-content; max-width: 18rem }
 .small-table .opponent { padding-inline: 0; text-align: center }
 
 .score {
@@ -63,6 +64,7 @@ h3 {
   padding-left: 1.5rem;
   color: var(--muted-foreground);
   font-size: 0.82rem;
+  overflow-wrap: anywhere;
 }
 
 .tried li { margin: 0.1rem 0 }
@@ -71,6 +73,6 @@ h3 {
 
 @media (width < 40rem) {
   .pass { padding: 0.6rem 0.4rem }
-  .small-table :global(.team-name) { max-width: 4.2rem; font-size: 0.75rem; line-height: 1.15; white-space: normal }
+  .small-table :global(.team-name) { max-width: 4.2rem; font-size: 0.75rem }
   .score { min-width: 2.3rem; font-size: 0.8rem }
 }
