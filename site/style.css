@@ -27,8 +27,8 @@ main { flex: 1; padding: 1rem var(--gutter) 3rem }
 }
 
 .page > .alert { margin: 0; padding-inline: var(--gutter); border-radius: 0 }
-.not-saved { position: sticky; top: 0; z-index: 10 }
-.not-saved button { margin: 0.15rem 0 0.15rem 0.5rem }
+.not-saved { position: sticky; top: 0; z-index: 10; flex-wrap: wrap; align-items: center }
+.not-saved button { max-width: 100%; white-space: normal; overflow-wrap: anywhere }
 
 @media (width >= 68rem) {
   .desk { grid-template-columns: minmax(0, 11fr) minmax(0, 9fr) }

@@ -242,6 +242,13 @@ test "heeding the warning keeps an unsaved score, though another league is open"
   expect heed_warning(tab).any(it => it.official.results.get(bio, hours) is some(:played(4, 1)))
 }
 
+test "the warning's buttons fit a phone" {
+  tab = open_with_unsaved_score()
+  create_league(tab, "Dodgeball", "Ants\nBees")
+  tab.resize(375, 800)
+  expect tab.count(css(".not-saved button")) == 2 and not tab.overflows_horizontally(css("html"))
+}
+
 test "the warning backs up just the leagues that a reload would lose something from" {
   set_time_limit(120s)
   var dice = random.new(each(0..4)), expected = cabinet.with_samples()
