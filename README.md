@@ -8,16 +8,22 @@ It's written in Stet, whose pages are experimental. This one has been tried only
     stet test           # needs Node 22.15 or later, and Chromium
     stet prove
 
+## Questions for the owner
+
+- **Should a team's games be voided once it has played them all?** That's allowed, with a preview, and can take a playoff spot from a team that has "Clinched". The alternative is to offer only "Forfeit the rest" after some point in the season.
+- **Should the page recover a save that it can't read?** One damaged league makes them all unreadable, and the text that's kept takes developer tools to get back. It could offer that as a download, or open the leagues that still read.
+- **Should two tabs' work be merged after a failed save?** Today the tab that failed offers backups, which open beside the other's leagues, and staff retype the difference.
+
 ## Using it
 
-It opens with two sample leagues. **New league** starts your own, from a list of 2 to 24 teams.
+It opens with two sample leagues. **New league** starts your own, from a list of 2 to 24 teams. Names have to differ by more than case, spacing or invisible marks.
 
-- **Type a result** where two teams meet, with the row's team first: `3-1`, or `FW` (won by forfeit), `FL` (lost by forfeit), `FF` (both forfeited) or `C` (canceled). Enter saves it, Escape drops it, Delete erases the game, the arrows move, and Ctrl+Z undoes.
+- **Type a result** where two teams meet, with the row's team first: `3-1`, or `FW` (won by forfeit), `FL` (lost by forfeit), `FF` (both forfeited) or `C` (canceled). Enter saves it, Escape drops it, Delete or Backspace erases the game, the arrows move, and Ctrl+Z undoes.
 - **Choose a team** in the standings to see its tie come apart, with the smaller table for each pass.
 - **Pencil** lets you type or pick the games that are left, and shows who would reach the playoffs.
 - **Withdraw** previews the standings with a team's games voided, or with the rest of them forfeited. The team can be reinstated.
 - **Rules** has the points, the playoff spots and the order of the tiebreakers, with the same preview.
-- The **⋯** menu prints, and downloads the official standings or a backup. **New league** opens a backup.
+- The **⋯** menu prints, and downloads the official standings or a backup of the open league. **New league** opens a backup. In the standings' file, a name such as 7-11 gets a `'`, so that a spreadsheet won't take it for a date.
 
 ## How teams are ranked
 
@@ -31,10 +37,14 @@ The brief left these open:
 - While games are left, "Clinched" and "Eliminated" go by points alone, so they can come late. They can be lost if a result is corrected, the rules change, or a team joins, leaves, withdraws or is reinstated.
 - A pencil mark can't be promoted. Typing the real result rubs it out.
 
-## When saving goes wrong
+## Saving
 
-- **If the saved leagues can't be read,** the page says so and shows the samples. The first change then saves the samples, after copying the old text to `leagues.unread` in the browser's local storage (a second goes to `leagues.unread.2`). If there's no room for the copy, nothing is replaced. Getting that text back takes the browser's developer tools.
-- **If storage is full,** a warning stays up until a save works. The tab keeps its changes, so they're in a backup and in the next save that works, but a reload loses them. If another tab saves meanwhile, its work is kept, and this tab can't save until its own changes are undone or it's reloaded.
+Each change is saved at once, and outlasts a crash of the browser. The browser asks before a tab is closed or reloaded with anything unsaved, such as a score that hasn't been entered.
+
+- **If the saved leagues can't be read,** the page says so, and shows an older copy if it has one, or else the samples. The first change then saves what's shown, after copying the old text to a key that ends in `leagues.unread` in the browser's local storage (a second goes to `leagues.unread.2`). If there's no room for the copy, nothing is replaced.
+- **If storage is full,** a warning stays up until a save works, and offers a backup of each league with unsaved changes. The tab keeps those for the next save that works, but a reload loses them. If another tab saves meanwhile, its work is kept, and this tab can't save until it's reloaded. Undoing its changes works too, unless one added a team or a league.
+- **If two tabs have Rules open,** each takes the other's saved changes to the rules that it hasn't changed itself. The list of tiebreakers counts as one rule.
+- **Leagues under the plain key `leagues`,** where earlier builds kept them, are carried over at the first change. That copy is left as it was, and what an earlier build saves there afterward isn't read.
 
 ## The rules that it keeps
 
@@ -51,21 +61,22 @@ These are proved of the code in site/src/core, for calls that return. Ranking a 
 | Nobody is left out or robbed. | Every team that hasn't withdrawn is ranked once, and more points always rank higher. No change to a league loses an official result, except typing over it, erasing it or removing one of its teams. | ranking, fairness, league |
 | A playoff label can be relied on. | "Clinched" and "Eliminated" stay so whatever happens in the games that are left. A team is in, and above the line, exactly when there are spots for it and for all who rank as high. | promises, lines |
 | A place's working is true. | The rounds that its reason is read from begin with every team that's playing, and each starts again with just those still level. A team that a round puts ahead does rank higher. | ranking, rounds |
-| A change does only its own job. | Entering a result leaves the teams, rules and withdrawals alone. Withdrawing or reinstating changes only that team's withdrawal, and saving rules only the rules. Changing, adding or deleting a league leaves the other leagues as they were. | league, cabinet |
+| A change does only its own job. | Entering a result leaves the teams, rules and withdrawals alone. Withdrawing or reinstating changes only that team's withdrawal, and saving rules only the rules. A pencil mark changes only with an entry for its own game, with "Erase all pencil", or if one of its teams is removed, and a name only if it's renamed. Changing, adding or deleting a league leaves the other leagues as they were. | league, cabinet |
+| A new team starts afresh. | It has no results, pencil marks or withdrawal, and never gets the id of a team that was removed. | league |
 | A preview shows what confirming gives. | For each team that's ranked both before and after, it has the line of the standings that the confirmed change gives, in the new order. | preview, cabinet |
 
-It's also proved, on Stet's experimental model of a page, that no handler calls for a league to be deleted or a team removed without a yes in a dialog (app.stet).
+It's also proved, on Stet's experimental model of a page, that no handler calls for a league to be deleted or a team removed without a yes in a dialog (app.stet). That the dialog was about that league or team is only tested, and Undo and Redo don't ask.
 
 The proofs stop at those values. The rest is only tested:
 
 - The words and figures in reasons, smaller tables, the rope's labels and a preview's playoff news. They're checked against the ranking on generated seasons of up to seven teams, as the ranking is against a second, plainer one.
 - That "Clinched" and "Eliminated" come as soon as points settle them, which is checked against every ending of two games left.
 - The figures in the standings' columns and in the CSV, the playoff line's words, that rows go where they're dragged, and reading what's typed.
-- All that the page draws and does, including which side a typed score goes to, that a dialog confirms the change that it previewed, saving and its failures, Undo, backups and two tabs at once.
+- All that the page draws and does, including which side a typed score goes to, that a dialog confirms the change that it previewed, saving and its failures, Undo and that it frees no id, backups and two tabs at once.
 
 These are checked at run time, and whenever a save or a backup is read: a league has at most 24 teams and lists none twice, and its scores and points are in range.
 
-Printing and dark mode have only been looked at. If two tabs save within a few milliseconds of each other, one change can be lost.
+A real crash has only been tried by hand, and dark mode and most of printing only looked at. On paper, a wide grid or the table of a tie among a dozen teams relies on the browser to shrink the page. If two tabs save within a few milliseconds of each other, one change can be lost.
 
 ## The code
 
