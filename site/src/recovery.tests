@@ -1,4 +1,9 @@
-import test_tabs { BrowserTab, css, open_tab, role }
+import json
+import random
+import test_tabs { BrowserTab, TabStorageArea, css, open_tab, role }
+import ./core/cabinet { Cabinet }
+import ./core/damage { three_leagues }
+import ./core/league { League }
 import ./views/steps { bio, both_cells, create_league, enter, hours, open_league }
 
 with test_tabs
@@ -78,4 +83,107 @@ test "a save that's cut off can be downloaded, and so can a second that can't be
   tab.reload()
   enter(tab, bio, hours, "4-2")
   expect warnings(tab).is_empty() and download_set_aside(tab) == [cut_off, "the second"]
+}
+
+fn open_with_save(area: TabStorageArea, text: Str) -> BrowserTab {
+  tab = open_tab("/")
+  tab.store(area, "leagues", text)
+  tab.reload()
+  tab
+}
+
+fn backups(tab: BrowserTab) -> List<League> {
+  titles(tab).map(title => {
+    open_league(tab, title)
+    tab.click("More")
+    tab.click("Download a backup")
+    json.decode<League>(last_download(tab))
+  })
+}
+
+type Arrival = reloaded | from_an_earlier_build | while_open
+
+test "whatever the damage, the other leagues open as they were, and the text is kept" {
+  set_time_limit(120s)
+  (arrival, spoiled) = (each(Arrival.all), each(1, 2))
+  var dice = random.new(Int(arrival) * 2 + spoiled), ids: List<Int> = [0, 1, 2]
+  dice.shuffle(edit ids)
+  text = damage.spoil(three_leagues(), ids[..spoiled], edit dice)
+  intact = three_leagues().leagues.filter((id, _) => not ids[..spoiled].has(id)).values()
+
+  tab = open_with_save(if arrival is :from_an_earlier_build { :local } else { :unsent }, text)
+  if arrival is :while_open {
+    tab.store(:unsent, "leagues", json.encode(cabinet.with_samples()))
+    tab.reload()
+    enter(tab, bio, hours, "4-1")
+    tab.store(:unsent, "leagues", text)
+    expect tab.is_disabled("Undo")
+  }
+
+  how_many = if spoiled == 1 { "One league" } else { "2 leagues" }
+  expect tab.has_text(css(".page > .alert"), "{how_many} couldn't be read")
+  expect backups(tab) == intact and download_from_warning(tab) == text
+
+  enter(tab, 0, 1, "9-0")
+  tab.click("Undo")
+  tab.reload()
+  expect warnings(tab).is_empty() and backups(tab) == intact and download_set_aside(tab) == [text]
+}
+
+fn with_last_league_spoiled() -> Text {
+  var dice = random.new(0)
+  damage.spoil(three_leagues(), [2], edit dice)
+}
+
+test "a tab that hasn't heard of the damage still keeps the leagues that read" {
+  tab = open_tab("/")
+  create_league(tab, "Cup", "Ants\nBees")
+  tab.store(:unsent, "leagues", with_last_league_spoiled(), is_heard: false)
+  tab.click("Undo")
+  expect titles(tab) == ["Dodgeball", "Futsal"] and tab.is_disabled("Undo")
+  expect download_set_aside(tab) == [with_last_league_spoiled()]
+}
+
+test "a partly damaged save isn't replaced until there's room to set it aside" {
+  tab = open_with_save(:unsent, with_last_league_spoiled())
+  tab.set_storage_full(true)
+  enter(tab, 0, 1, "9-0")
+  expect tab.texts(css(".not-saved button")) == ["Back up Futsal"]
+  expect download_from_warning(tab) == with_last_league_spoiled()
+  expect saved_text(tab) == with_last_league_spoiled()
+
+  tab.set_storage_full(false)
+  enter(tab, 0, 2, "8-0")
+  tab.reload()
+  expect both_cells(tab, 0, 1) + both_cells(tab, 0, 2) == ["9–0", "0–9", "8–0", "0–8"]
+  expect titles(tab) == ["Dodgeball", "Futsal"]
+  expect download_set_aside(tab) == [with_last_league_spoiled()]
+}
+
+test "with no league that reads, the samples stand in" {
+  var dice = random.new(0)
+  text = damage.spoil(three_leagues(), [0, 1, 2], edit dice)
+  tab = open_with_save(:unsent, text)
+  expect titles(tab) == sample_titles and download_from_warning(tab) == text
+  expect tab.has_text(css(".page > .alert"), "so these are the samples.")
+}
+
+test "damage that's outside every league hides none" {
+  text = json.encode(three_leagues()).replace(`"next_id":3`, `"next_id":"three"`)
+  tab = open_with_save(:unsent, text)
+  expect backups(tab) == three_leagues().leagues.values() and download_from_warning(tab) == text
+  expect tab.has_text(css(".page > .alert"), "every league is here")
+}
+
+test "each text that was set aside is offered, oldest first, even with no league to open" {
+  set_time_limit(120s)
+  tab = open_with_save(:unsent, json.encode(Cabinet {}))
+  expect not tab.is_visible("More")
+  texts = List.filled_by(11, at => "text {at}")
+  tab.store(:local, "leagues.unread", texts[0])
+  for at in 1..11 {
+    tab.store(:unsent, if at == 1 { "leagues.unread" } else { "leagues.unread.{at}" }, texts[at])
+  }
+
+  expect download_set_aside(tab) == texts and warnings(tab).is_empty()
 }
