@@ -41,7 +41,9 @@ The brief left these open:
 
 Each change is saved at once, and outlasts a crash of the browser. The browser asks before a tab is closed or reloaded with anything unsaved, such as a score that hasn't been entered.
 
-- **If the saved leagues can't be read,** the page says so, and shows an older copy if it has one, or else the samples. The first change then saves what's shown, after copying the old text to a key that ends in `leagues.unread` in the browser's local storage (a second goes to `leagues.unread.2`). If there's no room for the copy, nothing is replaced.
+- **If a saved league can't be read,** the others open exactly as they were, and a warning says how many didn't. A league opens whole or not at all, and none is repaired. A tab that's already open shows the same, unless it has unsaved changes, and its Undo ends there.
+- **If no league can be read,** as when the text is cut off, the warning says so, and the page shows an older copy if it has one, or else the samples.
+- **Text that can't be read is kept.** Either warning downloads all of it, unchanged. The first change sets it aside, and then saves what's shown. If there's no room for the copy, nothing is replaced. The **⋯** menu offers each text that has been set aside, oldest first. They're in the browser's local storage, under keys that end in `leagues.unread`, `leagues.unread.2` and so on, and the page never removes them.
 - **If storage is full,** a warning stays up until a save works, and offers a backup of each league with unsaved changes. The tab keeps those for the next save that works, but a reload loses them. If another tab saves meanwhile, its work is kept, and this tab can't save until it's reloaded. Undoing its changes works too, unless one added a team or a league.
 - **If two tabs have Rules open,** each takes the other's saved changes to the rules that it hasn't changed itself. The list of tiebreakers counts as one rule.
 - **Leagues under the plain key `leagues`,** where earlier builds kept them, are carried over at the first change. That copy is left as it was, and what an earlier build saves there afterward isn't read.
@@ -63,6 +65,7 @@ These are proved of the code in site/src/core, for calls that return. Ranking a 
 | A place's working is true. | The rounds that its reason is read from begin with every team that's playing, and each starts again with just those still level. A team that a round puts ahead does rank higher. | ranking, rounds |
 | A change does only its own job. | Entering a result leaves the teams, rules and withdrawals alone. Withdrawing or reinstating changes only that team's withdrawal, and saving rules only the rules. A pencil mark changes only with an entry for its own game, with "Erase all pencil", or if one of its teams is removed, and a name only if it's renamed. Changing, adding or deleting a league leaves the other leagues as they were. | league, cabinet |
 | A new team starts afresh. | It has no results, pencil marks or withdrawal, and never gets the id of a team that was removed. | league |
+| Damage to one league costs no other. | Of the leagues that were read from a damaged save, none is left out or changed, even if their ids clash, and no other is added. Finding and reading them in the text is only tested. | salvage |
 | A preview shows what confirming gives. | For each team that's ranked both before and after, it has the line of the standings that the confirmed change gives, in the new order. | preview, cabinet |
 
 It's also proved, on Stet's experimental model of a page, that no handler calls for a league to be deleted or a team removed without a yes in a dialog (app.stet). That the dialog was about that league or team is only tested, and Undo and Redo don't ask.
@@ -72,7 +75,7 @@ The proofs stop at those values. The rest is only tested:
 - The words and figures in reasons, smaller tables, the rope's labels and a preview's playoff news. They're checked against the ranking on generated seasons of up to seven teams, as the ranking is against a second, plainer one.
 - That "Clinched" and "Eliminated" come as soon as points settle them, which is checked against every ending of two games left.
 - The figures in the standings' columns and in the CSV, the playoff line's words, that rows go where they're dragged, and reading what's typed.
-- All that the page draws and does, including which side a typed score goes to, that a dialog confirms the change that it previewed, saving and its failures, Undo and that it frees no id, backups and two tabs at once.
+- All that the page draws and does, including which side a typed score goes to, that a dialog confirms the change that it previewed, saving and its failures, setting aside and downloading a damaged save, Undo and that it frees no id, backups and two tabs at once.
 
 These are checked at run time, and whenever a save or a backup is read: a league has at most 24 teams and lists none twice, and its scores and points are in range.
 
@@ -80,6 +83,6 @@ A real crash has only been tried by hand, and dark mode and most of printing onl
 
 ## The code
 
-site/src/core has the rules, with no vars or views. site/src/office.stet has the state, and site/src/views draws it.
+site/src/core has the rules, with no vars or views. site/src/office.stet has the state, site/src/recovery.stet finds saved text that can't be read, and site/src/views draws it.
 
 The standings, previews and tiebreak tables are extra/data_table. The page also uses extra/sortable, extra/undo, icons, uploads, and the dialog, menus, shortcuts, tabs, toasts and tooltips widgets. The cross table leaves out extra/data_table/grid, which edits a record's fixed fields, since here the columns are teams and one entry fills two cells. It does move its cursor with that package's `cells`.

@@ -26,8 +26,8 @@ main { flex: 1; padding: 1rem var(--gutter) 3rem }
   gap: 1rem;
 }
 
-.page > .alert { margin: 0; padding-inline: var(--gutter); border-radius: 0 }
-.not-saved { position: sticky; top: 0; z-index: 10; flex-wrap: wrap; align-items: center }
+.page > .alert { flex-wrap: wrap; align-items: center; margin: 0; padding-inline: var(--gutter); border-radius: 0 }
+.not-saved { position: sticky; top: 0; z-index: 10 }
 .not-saved button { max-width: 100%; white-space: normal; overflow-wrap: anywhere }
 
 @media (width >= 68rem) {

@@ -2,6 +2,7 @@ import widgets/dialog
 import widgets/toasts
 import widgets/tooltips
 import ./office
+import ./recovery { Unread }
 import ./views/dialogs { Dialogs }
 import ./views/files
 import ./views/keys
@@ -22,7 +23,7 @@ view Page() {
   <div class="page" on.keydown={keys.press(event)}>
     <Masthead/>
     if office.has_save_failed { <NotSaved/> }
-    if office.is_save_unreadable { <NotRead/> }
+    if recovery.unread is some(unread) { <NotRead unread={unread}/> }
     if office.has_league { <Desk/> } else { <NoLeague/> }
     <Dialogs/>
     <dialog.ConfirmDialog/>
@@ -45,16 +46,33 @@ view NotSaved() {
   </p>
 }
 
-view NotRead() {
+view NotRead(unread: Unread) {
   <p class="alert warning" role="alert">
-    "The leagues that were saved in this browser couldn't be read, so "
-    if office.has_own_leagues {
-      "this is an older copy. Download a backup of each league before you close or reload this tab."
-      <AskBeforeLeaving/>
+    if unread.salvage is some(salvage) {
+      {what_is_missing(salvage.unread_leagues)}
     } else {
-      "these are the samples."
+      "The leagues that were saved in this browser couldn't be read, so "
+      if office.has_own_leagues {
+        "this is an older copy. "
+        "Download a backup of each league before you close or reload this tab."
+        <AskBeforeLeaving/>
+      } else {
+        "these are the samples."
+      }
     }
+    <button class="small" on.click={files.download_unread(unread.text)}>
+      "Download the saved text"
+    </button>
   </p>
+}
+
+fn what_is_missing(leagues: Int) -> Text {
+  if leagues == 0 {
+    return "Part of this browser's save couldn't be read, but every league is here."
+  }
+
+  how_many = if leagues == 1 { "One league" } else { "{leagues} leagues" }
+  "{how_many} couldn't be read from this browser's save. The others are as you left them."
 }
 
 view Desk() {

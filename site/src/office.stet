@@ -7,33 +7,40 @@ import ./core/names { Name }
 import ./core/ranking
 import ./core/sheet { TeamId }
 import ./core/squares { Basis }
+import ./recovery { save_key }
 
 // This is where earlier builds saved. It's only read, and stands in until the first change.
-live earlier = storage.slot("leagues", cabinet.with_samples())
+live earlier = storage.slot(save_key, cabinet.with_samples())
 
 // Only `:unsent` keeps the last minute's scores if the browser crashes. Undo would wipe out what
 // another tab has saved, so its history ends there.
 live saved = storage.slot(
-  "leagues",
+  save_key,
   @earlier.value,
   area: :unsent,
   shows_notice: false,
   on.outside_change: @history.clear(),
 )
 
+// The slots tell of neither a save that they can't read, nor a text that's been set aside.
+live other_tabs = storage.watch(save_key, on.outside_change: {
+  check_save()
+  recovery.check_set_aside()
+})
+
+// The leagues that still read from a damaged save, unless this tab has unsaved changes to show.
+live salvaged = if @saved.has_failed { none } else { recovery.unread?.salvage?.cabinet }
+live in_use = @salvaged else @saved.value
+
 pub var history = undo.History<Cabinet>.new(max_steps: 200)
-pub var league_id: LeagueId = @saved.value.first_to_open()
+pub var league_id: LeagueId = @in_use.first_to_open()
 pub var basis = Basis.official
 var picked: TeamId? = none
 
 // While saves are failing, this is what was saved before the first of them.
 var last_saved = Cabinet {}
 
-pub live leagues = @saved.value.leagues
-
-pub live is_save_unreadable =
-  @saved.is_unreadable or (@saved.found is none and @earlier.is_unreadable)
-
+pub live leagues = @in_use.leagues
 pub live has_own_leagues = @saved.found is not none or @earlier.found is not none
 pub live has_save_failed = @saved.has_failed
 
@@ -74,24 +81,29 @@ pub fn apply(change: Change) {
 
 pub fn add_league(added: League) {
   save(it => it.add(added))
-  open(@saved.value.first_to_open())
+  open(@in_use.first_to_open())
 }
 
 pub fn delete_league() {
   id = @league_id
   save(it => it.delete(id))
-  open(@saved.value.first_to_open())
+  open(@in_use.first_to_open())
 }
 
 // Makes a change as one step for Undo.
 fn save(make_change: pure fn(edit Cabinet)) {
   before = write(make_change)
-  if before != @saved.value { @history.record(before) }
+  if before != @in_use { @history.record(before) }
 }
 
 // Makes a change to the newest saved leagues, and returns what they were.
 fn write(make_change: pure fn(edit Cabinet)) -> ignorable Cabinet {
   was_saved = not @has_save_failed
+  check_save()
+
+  // The slot would go on from an older copy, or from the samples.
+  if @salvaged is some(readable) { @saved.change(it => it = copy readable) }
+
   before = @saved.change(it => {
     was = copy it
     make_change(edit it)
@@ -99,11 +111,22 @@ fn write(make_change: pure fn(edit Cabinet)) -> ignorable Cabinet {
   })
 
   if was_saved { @last_saved = before }
+  if recovery.unread is not none {
+    check_save()
+    recovery.check_set_aside()
+  }
+
   before
 }
 
+// Undo would put older leagues in place of those that still read, so its history ends there.
+fn check_save() {
+  recovery.check_save()
+  if @salvaged is not none { @history.clear() }
+}
+
 pub fn step_back() {
-  var restored = copy @saved.value
+  var restored = copy @in_use
   changed = restored.last_changed
   if not @history.undo(edit restored) { return }
   restore(restored)
@@ -111,7 +134,7 @@ pub fn step_back() {
 }
 
 pub fn step_forward() {
-  var restored = copy @saved.value
+  var restored = copy @in_use
   if not @history.redo(edit restored) { return }
   restore(restored)
   open(restored.first_to_open())
@@ -119,6 +142,6 @@ pub fn step_forward() {
 
 // Replaces just the leagues that this tab has seen, and never a newer save from another.
 fn restore(restored: Cabinet) {
-  seen = copy @saved.value
+  seen = copy @in_use
   write(it => if it == seen { it.restore(restored) })
 }

@@ -1,6 +1,6 @@
 import json
 import random
-import test_tabs { BrowserTab, TabStorageArea, css, open_tab, role }
+import test_tabs { BrowserTab, TabStorageArea, css, open_tab, role, wait }
 import ./core/cabinet { Cabinet }
 import ./core/damage { three_leagues }
 import ./core/league { League }
@@ -40,6 +40,9 @@ fn download_set_aside(tab: BrowserTab) -> List<Text> {
     if not tab.is_visible(item) { break }
     tab.click(item)
     texts.push(last_download(tab))
+
+    // Chromium drops an eleventh download in one second.
+    if texts.size % 5 == 0 { wait(2s) }
   }
 
   tab.press("escape")
@@ -158,6 +161,18 @@ test "a partly damaged save isn't replaced until there's room to set it aside" {
   expect both_cells(tab, 0, 1) + both_cells(tab, 0, 2) == ["9–0", "0–9", "8–0", "0–8"]
   expect titles(tab) == ["Dodgeball", "Futsal"]
   expect download_set_aside(tab) == [with_last_league_spoiled()]
+}
+
+test "a tab with an unsaved score keeps it, and can't write over the leagues that still read" {
+  tab = open_tab("/")
+  tab.set_storage_full(true)
+  enter(tab, bio, hours, "4-1")
+  tab.set_storage_full(false)
+  tab.store(:unsent, "leagues", with_last_league_spoiled())
+  expect both_cells(tab, bio, hours) == ["4–1", "1–4"]
+  enter(tab, bio, hours, "5-1")
+  expect tab.texts(css(".not-saved button")) == ["Back up Co-Rec Soccer (sample)"]
+  expect saved_text(tab) == with_last_league_spoiled()
 }
 
 test "with no league that reads, the samples stand in" {

@@ -17,6 +17,8 @@ pub fn download_backup(league: League) {
   Files.download(File([json.encode(league)], "{league.title}.json"))
 }
 
+pub fn download_unread(text: Str) { Files.download(File([text], "Unreadable save.txt")) }
+
 // A backup is added beside the other leagues, so an old one can't overwrite newer scores. Returns
 // false if the file isn't a backup.
 pub fn open_backup(file: File) -> Bool {

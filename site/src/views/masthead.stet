@@ -3,6 +3,7 @@ import icons { Icon }
 import widgets/dialog
 import widgets/menus
 import ../office
+import ../recovery
 import ./dialogs
 import ./files
 
@@ -14,7 +15,11 @@ pub view Masthead() {
       <LeagueMenu/>
     </div>
     <UndoButtons/>
-    if office.has_league { <Tools/> }
+    if office.has_league {
+      <Tools/>
+    } else if not recovery.set_aside.is_empty() {
+      <div class="tools"><MoreMenu/></div>
+    }
   </header>
 }
 
@@ -68,20 +73,33 @@ view Tools() {
     <button class="tool gold" on.click={dialogs.open(:new_league)}>
       <Icon name={icons.plus}/>"New league"
     </button>
-    <menus.Menu class="tool icon" aria-label="More">
-      view label() { <Icon name={icons.ellipsis}/> }
-      <menus.MenuItem on.click={Window.print()}><Icon name={icons.printer}/>"Print"</menus.MenuItem>
-      <menus.MenuItem on.click={files.download_standings()}>
-        <Icon name={icons.sheet}/>"Download official standings (CSV)"
-      </menus.MenuItem>
-      <menus.MenuItem on.click={files.download_backup(office.current)}>
-        <Icon name={icons.download}/>"Download a backup"
-      </menus.MenuItem>
-      <menus.MenuItem on.click={delete_league()}>
-        <Icon name={icons.trash_2}/>"Delete this league"
-      </menus.MenuItem>
-    </menus.Menu>
+    <MoreMenu/>
   </div>
+}
+
+view MoreMenu() {
+  <menus.Menu class="tool icon" aria-label="More">
+    view label() { <Icon name={icons.ellipsis}/> }
+    if office.has_league { <LeagueItems/> }
+    for at, text in recovery.set_aside key at {
+      <menus.MenuItem on.click={files.download_unread(text)}>
+        <Icon name={icons.life_buoy}/>"Download unreadable save {at + 1}"
+      </menus.MenuItem>
+    }
+  </menus.Menu>
+}
+
+view LeagueItems() {
+  <menus.MenuItem on.click={Window.print()}><Icon name={icons.printer}/>"Print"</menus.MenuItem>
+  <menus.MenuItem on.click={files.download_standings()}>
+    <Icon name={icons.sheet}/>"Download official standings (CSV)"
+  </menus.MenuItem>
+  <menus.MenuItem on.click={files.download_backup(office.current)}>
+    <Icon name={icons.download}/>"Download a backup"
+  </menus.MenuItem>
+  <menus.MenuItem on.click={delete_league()}>
+    <Icon name={icons.trash_2}/>"Delete this league"
+  </menus.MenuItem>
 }
 
 action delete_league() {
