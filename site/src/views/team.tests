@@ -1,4 +1,4 @@
-import test_tabs { css, open_tab }
+import test_tabs { BrowserTab, css, open_tab }
 import ./steps { create_league, enter }
 
 with test_tabs
@@ -26,4 +26,60 @@ test "no name is cut off, in any part of the page or on any screen" {
   }
 
   expect not tab.overflows_horizontally(css("html"))
+}
+
+fn crest_in(tab: BrowserTab, selector: Str) -> Text {
+  tab.attribute(css("{selector} .crest"), "data-initials") else panic("a crest is blank")
+}
+
+fn column_crests(tab: BrowserTab) -> List<Text> {
+  columns = tab.count(css(".cross thead .crest"))
+  List.filled_by(columns, at => crest_in(tab, ".cross thead th:nth-of-type({at + 1})"))
+}
+
+const houses: List<Text> = [
+  "Sigma Alpha Epsilon Gold", "Sigma Alpha Epsilon Purple", "Sigma Chi A", "Sigma Chi B",
+  "Sigma Chi C", "Law School 1", "Med School 1", "Dorm Storm",
+]
+
+test "teams with the same initials have their own crests, whatever their rows" {
+  set_time_limit(120s)
+  tab = open_tab("/")
+  create_league(tab, "Houses", houses.join("\n"))
+  crests: List<Text> = ["SAG", "SAP", "SCA", "SCB", "SCC", "LS1", "MS1", "DS"]
+  expect column_crests(tab) == crests
+
+  // The smaller table's columns have only crests to go by.
+  for at, crest in crests {
+    expect crest_in(tab, ".cross tbody tr:nth-child({at + 1})") == crest
+    expect crest_in(tab, ".small-table th[aria-label='{houses[at]}']") == crest
+  }
+
+  tab.click("Teams")
+  expect crest_in(tab, ".roster li:nth-child(5)") == "SCC"
+  tab.press_in(css(".roster li:nth-child(5) > button:first-child"), "space")
+  for _ in 0..4 { tab.press("up") }
+  tab.press("space")
+  tab.click("Done")
+  tab.click("Withdraw")
+  tab.type(css(".withdraw select"), "Sigma Chi A")
+  tab.click("Confirm withdrawal")
+  expect column_crests(tab) == ["SCC", "SAG", "SAP", "SCA", "SCB", "LS1", "MS1", "DS"]
+}
+
+test "a full league's crests all differ, and their characters fit inside them" {
+  set_time_limit(120s)
+  teams = match each("numbered", "wide") {
+    "numbered" => List.filled_by(24, at => "Sigma Chi {101 + at}")
+    else => List.filled_by(24, at => "West Wing {Char(u8(67 + at))}")
+  }
+
+  tab = open_tab("/")
+  create_league(tab, "Chapters", teams.join("\n"))
+  expect Set.of(column_crests(tab)).size == 24
+  for width in [1366, 375] {
+    tab.resize(width, 800)
+    expect not tab.overflows_horizontally(css(".crest"))
+    expect not tab.overflows_horizontally(css("html"))
+  }
 }
