@@ -2,6 +2,7 @@
 import storage
 import extra/undo
 import ./core/cabinet { Cabinet, LeagueId }
+import ./core/crests
 import ./core/league { Change, League }
 import ./core/names { Name }
 import ./core/ranking
@@ -49,6 +50,11 @@ pub live unsaved_leagues =
 
 pub live has_league = @leagues.has(@league_id)
 pub live current = @leagues.get(@league_id) else League("No league is open", [])
+
+// With this in between, a score doesn't have the crests worked out again.
+live roster = (@current.official.teams, @current.names)
+pub live crest_of = crests.for_teams(@roster.0, @roster.1)
+
 pub live shown = @basis.season(@current)
 pub live official_places = ranking.standings(@current.official)
 pub live places = if @basis is :official { @official_places } else { ranking.standings(@shown) }
