@@ -25,6 +25,16 @@ It opens with two sample leagues. **New league** starts your own, from a list of
 - **Rules** has the points, the playoff spots and the order of the tiebreakers, with the same preview.
 - The **⋯** menu prints, and downloads the official standings or a backup of the open league. **New league** opens a backup. In the standings' file, a name such as 7-11 gets a `'`, so that a spreadsheet won't take it for a date.
 
+## Crests
+
+Each team in a league, withdrawn or not, has a crest of up to three characters that reads like no other. It gets the first of these that no other team has or is trying for:
+
+1. Its first two initials, or the number under 100 that its name ends in: DS for Dorm Storm, and 12 for Team 12.
+2. Those initials and one more character of its name, going through its words from the last: SCA for Sigma Chi A. A closing number of up to three digits is kept whole: LS1 for Law School 1, and 101 for Sigma Chi 101. T1 would read as a rank, so it's written 1T.
+3. The lowest number that's free, with such teams taken in the order of their names.
+
+So a crest depends only on the league's names, and can change when a team is added, renamed or removed. Case, invisible marks and a Greek or Cyrillic look-alike don't make two crests differ.
+
 ## How teams are ranked
 
 Teams are ranked on points. A group that's level is split by the first tiebreaker that tells any of its teams apart. Each part then starts again from the top of the list, and its head-to-head figures count only its own games. A group that nothing splits shares a rank, as in 1, T2, T2, 4.
@@ -66,6 +76,7 @@ These are proved of the code in site/src/core, for calls that return. Ranking a 
 | A change does only its own job. | Entering a result leaves the teams, rules and withdrawals alone. Withdrawing or reinstating changes only that team's withdrawal, and saving rules only the rules. A pencil mark changes only with an entry for its own game, with "Erase all pencil", or if one of its teams is removed, and a name only if it's renamed. Changing, adding or deleting a league leaves the other leagues as they were. | league, cabinet |
 | A new team starts afresh. | It has no results, pencil marks or withdrawal, and never gets the id of a team that was removed. | league |
 | Damage to one league costs no other. | Of the leagues that were read from a damaged save, none is left out or changed, even if their ids clash, and no other is added. Finding and reading them in the text is only tested. | salvage |
+| Crests tell teams apart. | Every team has a crest, and no two in a league have the same reading. Which characters read alike, a crest's length and the rule that picks it are only tested. | crests |
 | A preview shows what confirming gives. | For each team that's ranked both before and after, it has the line of the standings that the confirmed change gives, in the new order. | preview, cabinet |
 
 It's also proved, on Stet's experimental model of a page, that no handler calls for a league to be deleted or a team removed without a yes in a dialog (app.stet). That the dialog was about that league or team is only tested, and Undo and Redo don't ask.

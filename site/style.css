@@ -100,15 +100,16 @@ main { flex: 1; padding: 1rem var(--gutter) 3rem }
   display: inline-grid;
   flex: none;
   place-items: center;
-  width: 1.5rem;
+  min-width: 1.5rem;
   height: 1.65rem;
-  padding-bottom: 2px;
+  padding: 0 2px 2px;
   border-radius: 4px 4px 50% 50%;
   background: oklch(0.5 0.13 var(--hue));
   color: white;
   font-size: 0.6rem;
   font-weight: 700;
   line-height: 1;
+  white-space: nowrap;
   print-color-adjust: exact;
 }
 

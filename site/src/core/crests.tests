@@ -9,6 +9,17 @@ fn crests_of(teams: [Name]) -> List<Text> {
   league.official.teams.map(team => crests[team])
 }
 
+test crests_of {
+  ["Ants", "Aces", "Art Nouveau"]                => ["AT", "AC", "AN"]
+  ["Dorm Storm", "Dark Storm"]                   => ["1", "DSA"]
+  ["Blue Jays", "Black Jays"]                    => ["BJU", "BJC"]
+  ["Sigma Chi Gold", "Sigma Chi Green"]          => ["SCO", "SCR"]
+  ["Sigma Chi 101", "Sigma Chi 124"]             => ["101", "124"]
+  ["Team 1", "Squad 1", "Team 2"]                => ["1T", "S1", "2"]
+  ["Alpha Beta", "Αλφα Βήτα"]                    => ["ABE", "ΑΒΉ"]
+  ["Red Sox!", "Red Sox", "Team 1", "🦉", "🦉!"] => ["3", "2", "1", "4", "5"]
+}
+
 // These are few and alike, so that names often share their initials and much else.
 const words: List<Name> = [
   "Sigma", "sigma", "Chi", "Club", "Team", "Gold", "Green", "A", "B", "SC", "1", "2", "12", "101",

@@ -49,7 +49,8 @@ test "teams with the same initials have their own crests, whatever their rows" {
   crests: List<Text> = ["SAG", "SAP", "SCA", "SCB", "SCC", "LS1", "MS1", "DS"]
   expect column_crests(tab) == crests
 
-  // The smaller table's columns have only crests to go by.
+  // Four draws leave all eight in one smaller table, whose columns have only crests to go by.
+  for row in 0..8 by 2 { enter(tab, row, row + 1, "1-1") }
   for at, crest in crests {
     expect crest_in(tab, ".cross tbody tr:nth-child({at + 1})") == crest
     expect crest_in(tab, ".small-table th[aria-label='{houses[at]}']") == crest
