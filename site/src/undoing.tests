@@ -1,5 +1,5 @@
 import test_tabs { BrowserTab, css, open_tab, wait }
-import ./views/steps { bio, both_cells, chem, enter, field, hours, net }
+import ./views/steps { add_team, bio, both_cells, chem, enter, field, hours, net, open_league }
 
 with test_tabs
 
@@ -34,4 +34,65 @@ test "Undo and Redo leave Pencil, and say so, when they reach an official result
   // The keys go on working, though the cell that had the focus went with Pencil's grid.
   tab.press("ctrl+shift+z")
   expect tab.is_visible("Pencil (1)") and not is_in_pencil(tab)
+}
+
+table Edit                | changes_a_result: Bool {
+  correction              | true
+  erasure                 | true
+  score_in_another_league | true
+  voiding                 | true
+  forfeiting              | true
+  team_removed            | true
+  league_deleted          | true
+  pencil_mark             | false
+  team_added              | false
+  new_rules               | false
+}
+
+fn click_all(tab: BrowserTab, buttons: [Str]) {
+  for button in buttons { tab.click(button) }
+}
+
+fn make(tab: BrowserTab, change: Edit) {
+  match change {
+    :correction => enter(tab, bio, chem, "3-3")
+    :erasure => tab.press_in(field(bio, chem), "delete")
+    :score_in_another_league => {
+      enter(tab, bio, hours, "4-1")
+      open_league(tab, "Open Volleyball (sample)")
+    }
+    :voiding | :forfeiting => {
+      tab.click("Withdraw")
+      tab.type(css(".withdraw select"), "Late Additions")
+      if change is :forfeiting { tab.click("Forfeit the rest") }
+      tab.click("Confirm withdrawal")
+    }
+    :team_removed => click_all(tab, ["Teams", "Remove Late Additions", "Remove", "Done"])
+    :league_deleted => click_all(tab, ["More", "Delete this league", "Delete"])
+    :pencil_mark => click_all(tab, ["Pencil", "Office Hours to beat Bio Hazards"])
+    :team_added => add_team(tab, "Walk Ons")
+    :new_rules => click_all(tab, ["Rules", "Remove Head-to-head points", "Save rules"])
+  }
+}
+
+test "whatever is undone or redone, Pencil is left just if an official result changes" {
+  set_time_limit(120s)
+  change = each(Edit.all)
+  tab = open_tab("/")
+  make(tab, change)
+  for button in ["Undo", "Redo"] {
+    tab.click(css("[role=tab]:last-of-type"))
+    wait(1m)
+    expect is_in_pencil(tab) and not says_a_result_changed(tab)
+    tab.click(button)
+    expect (button, is_in_pencil(tab)) == (button, not change.changes_a_result)
+    expect (button, says_a_result_changed(tab)) == (button, change.changes_a_result)
+  }
+}
+
+test "Undo says nothing of Pencil while Official is showing" {
+  tab = open_tab("/")
+  enter(tab, bio, hours, "4-1")
+  tab.click("Undo")
+  expect both_cells(tab, bio, hours) == ["", ""] and not says_a_result_changed(tab)
 }
