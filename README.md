@@ -21,6 +21,7 @@ It opens with two sample leagues. **New league** starts your own, from a list of
 - **Type a result** where two teams meet, with the row's team first: `3-1`, or `FW` (won by forfeit), `FL` (lost by forfeit), `FF` (both forfeited) or `C` (canceled). Enter saves it, Escape drops it, Delete or Backspace erases the game, the arrows move, and Ctrl+Z undoes.
 - **Choose a team** in the standings to see its tie come apart, with the smaller table for each pass.
 - **Pencil** lets you type or pick the games that are left, and shows who would reach the playoffs.
+- **Undo** and **Redo** take one step for each press. If a step changes an official result while Pencil is showing, the page goes to Official and says so. That includes results that come or go with a withdrawal, a team or a league.
 - **Withdraw** previews the standings with a team's games voided, or with the rest of them forfeited. The team can be reinstated.
 - **Rules** has the points, the playoff spots and the order of the tiebreakers, with the same preview.
 - The **⋯** menu prints, and downloads the official standings or a backup of the open league. **New league** opens a backup. In the standings' file, a name such as 7-11 gets a `'`, so that a spreadsheet won't take it for a date.
@@ -77,6 +78,7 @@ These are proved of the code in site/src/core, for calls that return. Ranking a 
 | A new team starts afresh. | It has no results, pencil marks or withdrawal, and never gets the id of a team that was removed. | league |
 | Damage to one league costs no other. | Of the leagues that were read from a damaged save, none is left out or changed, even if their ids clash, and no other is added. Finding and reading them in the text is only tested. | salvage |
 | Crests tell teams apart. | Every team has a crest, and no two in a league have the same reading. Which characters read alike, a crest's length and the rule that picks it are only tested. | crests |
+| Undo notices an official result. | The check that Undo and Redo make finds a change just when some game's official result differs, as entered or as counted, in any league. That the page then leaves Pencil is only tested. | cabinet |
 | A preview shows what confirming gives. | For each team that's ranked both before and after, it has the line of the standings that the confirmed change gives, in the new order. | preview, cabinet |
 
 It's also proved, on Stet's experimental model of a page, that no handler calls for a league to be deleted or a team removed without a yes in a dialog (app.stet). That the dialog was about that league or team is only tested, and Undo and Redo don't ask.

@@ -1,6 +1,7 @@
 // The page's state: the saved leagues, which one is open, and what's worked out from it.
 import storage
 import extra/undo
+import widgets/toasts
 import ./core/cabinet { Cabinet, LeagueId }
 import ./core/crests
 import ./core/league { Change, League }
@@ -149,5 +150,11 @@ pub fn step_forward() {
 // Replaces just the leagues that this tab has seen, and never a newer save from another.
 fn restore(restored: Cabinet) {
   seen = copy @in_use
-  write(it => if it == seen { it.restore(restored) })
+  before = write(it => if it == seen { it.restore(restored) })
+
+  // Someone who's taking back pencil marks can press once too often.
+  if @basis is :what_if and not before.has_same_results(@in_use) {
+    @basis = :official
+    toasts.show("An official result changed, so the page has left Pencil.", kind: :warning, duration: 10s)
+  }
 }

@@ -1,7 +1,9 @@
 // All of an office's leagues, as they're saved in the browser.
 import json { Json }
 import ./league { Change, League }
+import ./outcome { Outcome }
 import ./samples
+import ./sheet { TeamId }
 
 pub type LeagueId = Int
 
@@ -63,6 +65,30 @@ pub fn Cabinet.restore(edit self, take step: Cabinet) {
   }
 
   self = Cabinet { ..step, next_id: @next_id }
+}
+
+pub fn Cabinet.has_same_results(self, other: Cabinet) -> Bool {
+  claim result == every id: LeagueId {
+    every a: TeamId {
+      every b: TeamId { @official_result(id, a, b) == other.official_result(id, a, b) }
+    }
+  }
+
+  @agrees_on_its_games(other) and other.agrees_on_its_games(self)
+}
+
+fn Cabinet.agrees_on_its_games(self, other: Cabinet) -> Bool {
+  @leagues.all((id, league) => {
+    teams = league.official.teams
+    teams.all(a => teams.all(b => @official_result(id, a, b) == other.official_result(id, a, b)))
+  })
+}
+
+// A game's result as it was entered, and as it counts, which a withdrawal can change.
+fn Cabinet.official_result(self, id: LeagueId, a: TeamId, b: TeamId) -> (Outcome?, Outcome?) {
+  league = @leagues.get(id) else return (none, none)
+  if not (league.has(a) and league.has(b)) { return (none, none) }
+  (league.official.results.get(a, b), league.official.counted(a, b))
 }
 
 pub spec fn keeps_the_others(before: Cabinet, after: Cabinet, id: LeagueId) -> Bool {
