@@ -1,4 +1,8 @@
 // Which of the page's dialogs is open.
+import widgets/dialog
+import widgets/toasts
+import ../office
+import ../recovery
 import ./new_league { NewLeagueDialog }
 import ./roster { TeamsDialog }
 import ./rulebook { RulesDialog }
@@ -9,6 +13,35 @@ pub type Kind = new_league | teams | rules | withdraw
 var showing: Kind? = none
 
 pub fn open(kind: Kind) { @showing = kind }
+
+pub action ask_to_delete() {
+  skip if running
+
+  if await dialog.confirm(
+    "Delete {office.current.title}?",
+    detail: "Its teams and results go with it.",
+    accept: "Delete",
+    is_destructive: true,
+  ) {
+    office.delete_league()
+  }
+}
+
+live is_about_the_league = ask_to_delete.running or (@showing is some(kind) and kind != :new_league)
+
+task close_with_the_league {
+  run while @is_about_the_league and not office.has_league
+
+  // A league that can't be read any more has its own warning.
+  if recovery.unread is none {
+    toasts.show("The league was deleted in another tab.", kind: :warning, duration: 10s)
+  }
+
+  // A question goes when the action that asked it is stopped.
+  ask_to_delete.stop()
+  roster.ask_to_remove.stop()
+  @showing = none
+}
 
 pub view Dialogs() {
   kind = @showing else return

@@ -78,7 +78,7 @@ view TeamRow(team: TeamId) {
     taken={names_except(team)}
     on.rename={office.apply(:rename_team(team, value))}
   />
-  <button class="ghost icon" aria-label="Remove {name}" on.click={remove(team)}>
+  <button class="ghost icon" aria-label="Remove {name}" on.click={ask_to_remove(team)}>
     <Icon name={icons.trash_2}/>
   </button>
 }
@@ -108,7 +108,7 @@ fn reorder(move: sortable.Move<TeamId>) {
   office.apply(:reorder(order))
 }
 
-action remove(team: TeamId) {
+pub action ask_to_remove(team: TeamId) {
   skip if running
 
   detail = "Its results are erased too. If it left during the season, use Withdraw instead."
