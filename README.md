@@ -8,23 +8,17 @@ It's written in Stet, whose pages are experimental. This one has been tried only
     stet test           # needs Node 22.15 or later, and Chromium
     stet prove
 
-## Questions for the owner
-
-- **Should a team's games be voided once it has played them all?** That's allowed, with a preview, and can take a playoff spot from a team that has "Clinched". The alternative is to offer only "Forfeit the rest" after some point in the season.
-- **Should the page recover a save that it can't read?** One damaged league makes them all unreadable, and the text that's kept takes developer tools to get back. It could offer that as a download, or open the leagues that still read.
-- **Should two tabs' work be merged after a failed save?** Today the tab that failed offers backups, which open beside the other's leagues, and staff retype the difference.
-
 ## Using it
 
 It opens with two sample leagues. **New league** starts your own, from a list of 2 to 24 teams. Names have to differ by more than case, spacing or invisible marks.
 
-- **Type a result** where two teams meet, with the row's team first: `3-1`, or `FW` (won by forfeit), `FL` (lost by forfeit), `FF` (both forfeited) or `C` (canceled). Enter saves it, Escape drops it, Delete or Backspace erases the game, the arrows move, and Ctrl+Z undoes.
+- **Type a result** where two teams meet, with the row's team first: `3-1`, or `FW` (won by forfeit), `FL` (lost by forfeit), `FF` (both forfeited) or `C` (canceled). Enter saves it, Escape drops it, Delete or Backspace erases the game, the arrows move, Tab visits every cell, and Ctrl+Z undoes.
 - **Choose a team** in the standings to see its tie come apart, with the smaller table for each pass.
 - **Pencil** lets you type or pick the games that are left, and shows who would reach the playoffs.
 - **Undo** and **Redo** take one step for each press. If a step changes an official result while Pencil is showing, the page goes to Official and says so. That includes results that come or go with a withdrawal, a team or a league.
-- **Withdraw** previews the standings with a team's games voided, or with the rest of them forfeited. The team can be reinstated.
+- **Withdraw** previews the standings with a team's games voided, or with the rest of them forfeited. The team can be reinstated. "Void them all" is offered all season, since a team can be thrown out for an ineligible player after its last game. The preview names who would gain and lose a playoff spot, even one that was "Clinched".
 - **Rules** has the points, the playoff spots and the order of the tiebreakers, with the same preview.
-- The **⋯** menu prints, and downloads the official standings or a backup of the open league. **New league** opens a backup. In the standings' file, a name such as 7-11 gets a `'`, so that a spreadsheet won't take it for a date.
+- The **⋯** menu prints, and downloads the official standings or a backup of the open league, and any unreadable save that has been set aside. **New league** opens a backup. In the standings' file, a name such as 7-11 gets a `'`, so that a spreadsheet won't take it for a date.
 
 ## Crests
 
@@ -55,7 +49,7 @@ Each change is saved at once, and outlasts a crash of the browser. The browser a
 - **If a saved league can't be read,** the others open exactly as they were, and a warning says how many didn't. A league opens whole or not at all, and none is repaired. A tab that's already open shows the same, unless it has unsaved changes, and its Undo ends there.
 - **If no league can be read,** as when the text is cut off, the warning says so, and the page shows an older copy if it has one, or else the samples.
 - **Text that can't be read is kept.** Either warning downloads all of it, unchanged. The first change sets it aside, and then saves what's shown. If there's no room for the copy, nothing is replaced. The **⋯** menu offers each text that has been set aside, oldest first. They're in the browser's local storage, under keys that end in `leagues.unread`, `leagues.unread.2` and so on, and the page never removes them.
-- **If storage is full,** a warning stays up until a save works, and offers a backup of each league with unsaved changes. The tab keeps those for the next save that works, but a reload loses them. If another tab saves meanwhile, its work is kept, and this tab can't save until it's reloaded. Undoing its changes works too, unless one added a team or a league.
+- **If storage is full,** a warning stays up until a save works, and offers a backup of each league with unsaved changes. The tab keeps those for the next save that works, but a reload loses them. If another tab saves meanwhile, its work is kept, and this tab can't save until it's reloaded. Undoing its changes works too, unless one added a team or a league. The two tabs' work isn't merged, and the backups open beside the other's leagues.
 - **If two tabs have Rules open,** each takes the other's saved changes to the rules that it hasn't changed itself. The list of tiebreakers counts as one rule.
 - **If another tab deletes the open league,** any dialog or question about it closes, with a message. New league stays open.
 - **Leagues under the plain key `leagues`,** where earlier builds kept them, are carried over at the first change. That copy is left as it was, and what an earlier build saves there afterward isn't read.
@@ -89,7 +83,7 @@ The proofs stop at those values. The rest is only tested:
 - The words and figures in reasons, smaller tables, the rope's labels and a preview's playoff news. They're checked against the ranking on generated seasons of up to seven teams, as the ranking is against a second, plainer one.
 - That "Clinched" and "Eliminated" come as soon as points settle them, which is checked against every ending of two games left.
 - The figures in the standings' columns and in the CSV, the playoff line's words, that rows go where they're dragged, and reading what's typed.
-- All that the page draws and does, including which side a typed score goes to, that a dialog confirms the change that it previewed, saving and its failures, setting aside and downloading a damaged save, Undo and that it frees no id, backups and two tabs at once.
+- All that the page draws and does, including which side a typed score goes to, that a dialog confirms the change that it previewed, saving and its failures, setting aside and downloading a damaged save, Undo and that it frees no id, backups, two tabs at once, and that a dialog closes with its league.
 
 These are checked at run time, and whenever a save or a backup is read: a league has at most 24 teams and lists none twice, and its scores and points are in range.
 
