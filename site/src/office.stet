@@ -155,6 +155,10 @@ fn restore(restored: Cabinet) {
   // Someone who's taking back pencil marks can press once too often.
   if @basis is :what_if and not before.has_same_results(@in_use) {
     @basis = :official
-    toasts.show("An official result changed, so the page has left Pencil.", kind: :warning, duration: 10s)
+    toasts.show(
+      "An official result changed, so the page has left Pencil.",
+      kind: :warning,
+      duration: 10s,
+    )
   }
 }

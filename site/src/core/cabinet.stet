@@ -70,7 +70,9 @@ pub fn Cabinet.restore(edit self, take step: Cabinet) {
 pub fn Cabinet.has_same_results(self, other: Cabinet) -> Bool {
   claim result == every id: LeagueId {
     every a: TeamId {
-      every b: TeamId { @official_result(id, a, b) == other.official_result(id, a, b) }
+      every b: TeamId {
+        @official_result(id, a, b) == other.official_result(id, a, b)
+      }
     }
   }
 
