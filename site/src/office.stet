@@ -118,11 +118,8 @@ fn write(make_change: pure fn(edit Cabinet)) -> ignorable Cabinet {
   })
 
   if was_saved { @last_saved = before }
-  if recovery.unread is not none {
-    check_save()
-    recovery.check_set_aside()
-  }
-
+  recovery.note_own_write()
+  check_save()
   before
 }
 

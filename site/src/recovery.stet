@@ -11,20 +11,36 @@ const set_aside_prefix = "{save_key}.unread"
 
 pub data Unread { text: Text, salvage: Salvage? }
 
+var checked_text: Text? = text_in_use()
+
 // The save that's in use, if it doesn't read as a whole.
-pub var unread: Unread? = find_unread()
+pub var unread: Unread? = unread_in(@checked_text)
 
 // These are oldest first.
 pub var set_aside: List<Text> = find_set_aside()
 
-pub fn check_save() { @unread = find_unread() }
+pub fn check_save() {
+  text = text_in_use()
+  if text == @checked_text { return }
+  @unread = unread_in(text)
+  @checked_text = text
+}
+
+// What this tab writes can be read, so a long save needn't be read again after each score.
+pub fn note_own_write() {
+  if @unread is none { @checked_text = text_in_use() } else { check_set_aside() }
+}
 
 pub fn check_set_aside() { @set_aside = find_set_aside() }
 
 fn is_readable(text: Str) -> Bool { json.try_decode<Cabinet>(text) is not none }
 
-fn find_unread() -> Unread? {
-  text = try (Storage.get(:unsent, save_key) else Storage.get(:local, save_key))
+fn text_in_use() -> Text? {
+  Storage.get(:unsent, save_key) else Storage.get(:local, save_key)
+}
+
+fn unread_in(saved: Text?) -> Unread? {
+  text = try saved
   if is_readable(text) { return none }
   Unread { text, salvage: salvage.read(text) }
 }
