@@ -51,7 +51,7 @@ Each change is saved at once, and outlasts a crash of the browser. The browser a
 - **Text that can't be read is kept.** Either warning downloads all of it, unchanged. The first change sets it aside, and then saves what's shown. If there's no room for the copy, nothing is replaced. The **⋯** menu offers each text that has been set aside, oldest first. They're in the browser's local storage, under keys that end in `leagues.unread`, `leagues.unread.2` and so on, and the page never removes them.
 - **If storage is full,** a warning stays up until a save works, and offers a backup of each league with unsaved changes. The tab keeps those for the next save that works, but a reload loses them. If another tab saves meanwhile, its work is kept, and this tab can't save until it's reloaded. Undoing its changes works too, unless one added a team or a league. The two tabs' work isn't merged, and the backups open beside the other's leagues.
 - **If two tabs have Rules open,** each takes the other's saved changes to the rules that it hasn't changed itself. The list of tiebreakers counts as one rule.
-- **If another tab deletes the open league,** any dialog or question about it closes, with a message. New league stays open.
+- **If another tab deletes the open league,** its Teams, Rules or Withdraw dialog closes, with a message, and so does a question about removing a team. New league stays open. So does the question about deleting that league, where a yes deletes nothing more.
 - **Leagues under the plain key `leagues`,** where earlier builds kept them, are carried over at the first change. That copy is left as it was, and what an earlier build saves there afterward isn't read.
 
 ## The rules that it keeps

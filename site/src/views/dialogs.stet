@@ -1,5 +1,4 @@
 // Which of the page's dialogs is open.
-import widgets/dialog
 import widgets/toasts
 import ../office
 import ../recovery
@@ -14,20 +13,7 @@ var showing: Kind? = none
 
 pub fn open(kind: Kind) { @showing = kind }
 
-pub action ask_to_delete() {
-  skip if running
-
-  if await dialog.confirm(
-    "Delete {office.current.title}?",
-    detail: "Its teams and results go with it.",
-    accept: "Delete",
-    is_destructive: true,
-  ) {
-    office.delete_league()
-  }
-}
-
-live is_about_the_league = ask_to_delete.running or (@showing is some(kind) and kind != :new_league)
+live is_about_the_league = @showing is some(kind) and kind != :new_league
 
 task close_with_the_league {
   run while @is_about_the_league and not office.has_league
@@ -37,8 +23,7 @@ task close_with_the_league {
     toasts.show("The league was deleted in another tab.", kind: :warning, duration: 10s)
   }
 
-  // A question goes when the action that asked it is stopped.
-  ask_to_delete.stop()
+  // This takes away a question that Teams was asking.
   roster.ask_to_remove.stop()
   @showing = none
 }

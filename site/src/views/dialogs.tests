@@ -36,16 +36,10 @@ test "New league stays open, with its typing, when another tab deletes the leagu
   expect one.value("League name") == "Cup" and not says_deleted(one)
 }
 
-// Each way to have a dialog or a question open about a league.
-const ways_in: List<List<Text>> = [
-  ["Teams"],
-  ["Rules"],
-  ["Withdraw"],
-  ["Teams", "Remove Bees"],
-  ["More", "Delete this league"],
-]
+// Each way to have a dialog open that changes a league.
+const ways_in: List<List<Text>> = [["Teams"], ["Rules"], ["Withdraw"], ["Teams", "Remove Bees"]]
 
-test "nothing that's about a league outlives it, or comes back with it" {
+test "no dialog that changes a league outlives it, or comes back with it" {
   set_time_limit(120s)
   (buttons, is_undone) = (ways_in[each(0..ways_in.size)], each(false, true))
   other = open_tab("/")

@@ -1,5 +1,6 @@
 // The bar along the top, with the list of leagues and the tools for the open one.
 import icons { Icon }
+import widgets/dialog
 import widgets/menus
 import ../office
 import ../recovery
@@ -96,7 +97,20 @@ view LeagueItems() {
   <menus.MenuItem on.click={files.download_backup(office.current)}>
     <Icon name={icons.download}/>"Download a backup"
   </menus.MenuItem>
-  <menus.MenuItem on.click={dialogs.ask_to_delete()}>
+  <menus.MenuItem on.click={delete_league()}>
     <Icon name={icons.trash_2}/>"Delete this league"
   </menus.MenuItem>
+}
+
+action delete_league() {
+  skip if running
+
+  if await dialog.confirm(
+    "Delete {office.current.title}?",
+    detail: "Its teams and results go with it.",
+    accept: "Delete",
+    is_destructive: true,
+  ) {
+    office.delete_league()
+  }
 }
