@@ -46,7 +46,7 @@ The brief left these open:
 
 Each change is saved at once, and outlasts a crash of the browser. The browser asks before a tab is closed or reloaded with anything unsaved, such as a score that hasn't been entered.
 
-- **If a saved league can't be read,** the others open exactly as they were, and a warning says how many didn't. A league opens whole or not at all, and none is repaired. Damage that leaves a valid league, such as a changed score or a missing list of results, can't be noticed. A tab that's already open shows the same, unless it has unsaved changes, and its Undo ends there.
+- **If a saved league can't be read,** the others open exactly as they were, and a warning says how many didn't. A tab that's already open shows the same, unless it has unsaved changes, and its Undo ends there. A league opens whole or not at all, and none is repaired. Damage that leaves a valid league, such as a changed score or a missing list of results, isn't noticed.
 - **If no league can be read,** as when the text is cut off, the warning says so, and the page shows an older copy if it has one, or else the samples.
 - **Text that can't be read is kept.** Either warning downloads all of it, unchanged. The first change sets it aside, and then saves what's shown. If there's no room for the copy, nothing is replaced. The **⋯** menu offers each text that has been set aside, oldest first. They're in the browser's local storage, under keys that end in `leagues.unread`, `leagues.unread.2` and so on, and the page never removes them.
 - **If storage is full,** a warning stays up until a save works, and offers a backup of each league with unsaved changes. The tab keeps those for the next save that works, but a reload loses them. If another tab saves meanwhile, its work is kept, and this tab can't save until it's reloaded. Undoing its changes works too, unless one added a team or a league. The two tabs' work isn't merged, and the backups open beside the other's leagues.
