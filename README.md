@@ -13,11 +13,11 @@ It's written in Stet, whose pages are experimental. This one has been tried only
 It opens with two sample leagues. **New league** starts your own, from a list of 2 to 24 teams. Names have to differ by more than case, spacing or invisible marks.
 
 - **Type a result** where two teams meet, with the row's team first: `3-1`, or `FW` (won by forfeit), `FL` (lost by forfeit), `FF` (both forfeited) or `C` (canceled). Enter saves it, Escape drops it, Delete or Backspace erases the game, the arrows move, Tab visits every cell, and Ctrl+Z undoes.
-- **Choose a team** in the standings to see its tie come apart, with the smaller table for each pass.
+- **Choose a team** in the standings to see its tie come apart, with the smaller table for each pass. On a narrow screen the diagram is squeezed to fit beside the names, and the chosen team's splits are listed under it.
 - **Pencil** lets you type or pick the games that are left, and shows who would reach the playoffs.
 - **Undo** and **Redo** take one step for each press. If a step changes an official result while Pencil is showing, the page goes to Official and says so. That includes results that come or go with a withdrawal, a team or a league.
-- **Withdraw** previews the standings with a team's games voided, or with the rest of them forfeited. The team can be reinstated. "Void them all" is offered all season, since a team can be thrown out for an ineligible player after its last game. The preview names who would gain and lose a playoff spot, even one that was "Clinched".
-- **Rules** has the points, the playoff spots and the order of the tiebreakers, with the same preview.
+- **Withdraw** previews the standings with a team's games voided, or with the rest of them forfeited. The team can be reinstated. "Void them all" is offered all season, since a team can be thrown out for an ineligible player after its last game. The preview names who would gain and lose a playoff spot, even one that was "Clinched", and who would lose or regain eligibility.
+- **Rules** has the points, what teams are ranked by, the playoff spots, who is eligible for them and the order of the tiebreakers, with the same preview.
 - The **⋯** menu prints, and downloads the official standings or a backup of the open league, and any unreadable save that has been set aside. **New league** opens a backup. In the standings' file, a name such as 7-11 gets a `'`, so that a spreadsheet won't take it for a date.
 
 ## Crests
@@ -32,15 +32,31 @@ So a crest depends only on the league's names, and can change when a team is add
 
 ## How teams are ranked
 
-Teams are ranked on points. A group that's level is split by the first tiebreaker that tells any of its teams apart. Each part then starts again from the top of the list, and its head-to-head figures count only its own games. A group that nothing splits shares a rank, as in 1, T2, T2, 4.
+Teams are ranked on total points or, if Rules says so, on points per game. A group that's level is split by the first tiebreaker that tells any of its teams apart. Each part then starts again from the top of the list, and its head-to-head figures count only its own games. A group that nothing splits shares a rank, as in 1, T2, T2, 4.
 
 The brief left these open:
 
 - A forfeit counts as 3–0 and costs a point, and Rules can change both. In a double forfeit, both teams lose that way. A canceled game counts for nobody.
-- Head-to-head is skipped unless all the tied teams have met, which a forfeit counts as and a canceled game doesn't. Rules can turn that off.
+- Head-to-head is skipped unless all the tied teams have met, which a forfeit counts as and a canceled game doesn't. Rules can turn that off. A team's reason says when it was skipped, and names two teams that haven't met. It says "at first" if a smaller group then used it. A tie that's settled before head-to-head comes up hasn't skipped it.
 - A tie across the playoff line is shown as one, for the office to settle. The page flips no coin.
-- While games are left, "Clinched" and "Eliminated" go by points alone, so they can come late. They can be lost if a result is corrected, the rules change, or a team joins, leaves, withdraws or is reinstated.
 - A pencil mark can't be promoted. Typing the real result rubs it out.
+
+With **points per game:**
+
+- A team's points are divided by its GP, so forfeits count as games, and canceled or voided games don't. With no games, an average is 0.
+- Every tiebreaker but Fewest forfeits is an average too, over the games that it counts. For head-to-head, those are the group's own.
+- Averages are compared exactly, and shown to three decimals, with halves rounded away from zero. A gap is worked out before it's rounded.
+- The standings and previews gain a PPG column, and the downloaded standings a "Points per game" one. A reason gives the team's own average for each split, and then those of the teams that it names. For more than three, it gives the nearest.
+
+## Who reaches the playoffs
+
+Rules can ask for up to 23 games, and allow from 0 to 23 forfeits. By default it needs none, and has no limit. A team is **ineligible** when it has more forfeits than allowed, or its GP plus its games left is less than the games needed. A double forfeit counts against both teams, and a voided one against neither. That always follows the current results.
+
+- An ineligible team keeps its rank, its games count, and it takes part in tiebreakers. Its reason adds each cause, with the figures.
+- Spots go down the standings to eligible teams only, and any left over stay empty. Only eligible teams count in a tie for a spot.
+- The line is drawn just under the last rank that has a team in, or at the top if none has. With no row below it, there's no line. So an ineligible team can be above it, and a preview says only that such a team "would be ineligible".
+- While games are left, each team's best and worst finish is taken on its own, in the figure that ranks the league, allowing for any game being forfeited or canceled. A team is *safe* if no ending can make it ineligible. One that's in has **clinched** when it's safe, and fewer eligible rivals than there are spots could reach its worst finish. An eligible one that's out is **eliminated** when at least as many safe rivals as there are spots are sure to beat its best.
+- Those two labels leave tiebreakers out, so they can come late. They can be lost if a result is corrected, the rules change, or a team joins, leaves, withdraws or is reinstated. An eliminated team can also become ineligible.
 
 ## Saving
 
@@ -52,6 +68,7 @@ Each change is saved at once, and outlasts a crash of the browser. The browser a
 - **If storage is full,** a warning stays up until a save works, and offers a backup of each league with unsaved changes. The tab keeps those for the next save that works, but a reload loses them. If another tab saves meanwhile, its work is kept, and this tab can't save until it's reloaded. Undoing its changes works too, unless one added a team or a league. The two tabs' work isn't merged, and the backups open beside the other's leagues.
 - **If two tabs have Rules open,** each takes the other's saved changes to the rules that it hasn't changed itself. The list of tiebreakers counts as one rule.
 - **If another tab deletes the open league,** its Teams, Rules or Withdraw dialog closes, with a message, and so does a question about removing a team. New league stays open. So does the question about deleting that league, where a yes deletes nothing more.
+- **Saves and backups from earlier builds** open ranked by total points, with everyone eligible.
 - **Leagues under the plain key `leagues`,** where earlier builds kept them, are carried over at the first change. That copy is left as it was, and what an earlier build saves there afterward isn't read.
 
 ## The rules that it keeps
