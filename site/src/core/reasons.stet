@@ -4,6 +4,7 @@ import ./ranking { Place, Round }
 import ./season { Season }
 import ./sheet { TeamId }
 import ./wording
+import ./workings
 
 // More teams than this are counted, and not named.
 const most_named = 3
@@ -25,7 +26,20 @@ pub fn reason(season: Season, names: Names, place: Place) -> Text {
     sentences.push("Still level with {some_teams(names, others)} after every tiebreaker.")
   }
 
+  if skipping(season, names, place) is some(sentence) { sentences.push(sentence) }
   sentences.join(" ")
+}
+
+// Why head-to-head was skipped, if any of the team's passes got to it and did skip it.
+fn skipping(season: Season, names: Names, place: Place) -> Text? {
+  measure = try season.rules.tiebreakers.first_where(it => it.is_head_to_head())
+  reached = workings.passes(season, place).filter(pass => pass.tried(season).has(measure))
+  skipped = reached.filter(pass => ranking.is_skipped(season, pass.teams, measure))
+
+  // Each pass is part of the one before, so two strangers in the last were in them all.
+  (a, b) = try workings.strangers(season, (try skipped.last()).teams)
+  when = if skipped.size < reached.size { " at first" } else { "" }
+  "Head-to-head was skipped{when} because {names.of(a)} and {names.of(b)} haven't met."
 }
 
 // How far a team leads the next one down or, if it's last, trails the next one up.

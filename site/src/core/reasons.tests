@@ -1,7 +1,7 @@
-import ./fixtures { Seed, any_season, id, letters, level_on_points, read_figure }
+import ./fixtures { Seed, any_season, id, letters, level_on_points, read_figure, season_of }
 import ./league { League }
 import ./outcome { Outcome }
-import ./rules { Measure }
+import ./rules { Measure, Rules }
 import ./samples
 
 fn reasons(league: League) -> List<Text> {
@@ -42,6 +42,54 @@ test "a team in the middle of a split is told of both sides" {
     == "One of 3 teams on 3 points. Behind Ants but ahead of Bees on head-to-head difference."
 }
 
+fn reason_for(season: Season, team: u8) -> Text {
+  reason(season, letters(season), ranking.place(season, id(team)))
+}
+
+test "a reason says that head-to-head was skipped, and who hasn't met" {
+  expect reason_for(season_of(3, "AC 2-0, BC 1-0, AB C"), 'B')
+    == "One of 2 teams on 3 points. Behind A on overall difference. "
+      + "Head-to-head was skipped because A and B haven't met."
+}
+
+test "head-to-head that's used once the strangers have separated was only skipped at first" {
+  season = season_of(4, "AB 1-0, BD 2-0, CD 3-0")
+  expect reason_for(season, 'A')
+    == "One of 3 teams on 3 points. Behind C on overall difference, "
+      + "then ahead of B on head-to-head points. "
+      + "Head-to-head was skipped at first because C and A haven't met."
+  expect reason_for(season, 'C').ends_with("was skipped because C and A haven't met.")
+}
+
+test "head-to-head isn't called skipped if it doesn't wait, isn't listed or never came up" {
+  rules = each(
+    Rules { waits_for_all_to_meet: false },
+    Rules { tiebreakers: [:difference] },
+    Rules { tiebreakers: [:difference, :head_to_head_points] },
+  )
+  expect reason_for(season_of(3, "AC 2-0, BC 1-0, AB C", rules: rules), 'B')
+    == "One of 2 teams on 3 points. Behind A on overall difference."
+}
+
+test "a reason tells of a skip just when its working does, and names two who haven't met" (
+  seed: Seed,
+) {
+  season = any_season(seed)
+  for place in ranking.standings(season) {
+    skips = workings.passes(season, place).filter(
+      pass => pass.tried(season)
+        .any(measure => pass.finding(season, letters(season), measure).starts_with("skipped"))
+    )
+    cause = reason(season, letters(season), place).cut_text(" because ").1
+    expect (cause is none) == skips.is_empty()
+    if cause is some(pair) {
+      (a, b) = (id(pair[0]), id(pair["A and ".size]))
+      expect a != b and season.counted(a, b) is none | some(:canceled)
+      expect skips.all(pass => pass.teams.has(a) and pass.teams.has(b))
+    }
+  }
+}
+
 // Whether a phrase such as "A, B and C" or "4 teams" means just these teams.
 fn means(phrase: Str, teams: [TeamId]) -> Bool {
   if phrase.strip_suffix(" teams") is some(count) { return read_figure(count) == teams.size }
@@ -80,6 +128,7 @@ test "a captain who follows a tie's reason arrives at the team's rank" (seed: Se
     var rank = 1 + season.contenders().count(it => season.overall(it, :points) > points)
     var still_level = ""
     for clause in clauses {
+      if clause.starts_with("Head-to-head was skipped") { continue }
       if clause.strip_prefix("Still level with ") is some(rest) {
         still_level = rest.replace(" after every tiebreaker", "")
       } else {

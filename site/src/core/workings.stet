@@ -42,7 +42,7 @@ pub fn Pass.finding(self, season: Season, names: Names, measure: Measure) -> Tex
 }
 
 // Two of these teams that haven't met.
-fn strangers(season: Season, teams: [TeamId]) -> (TeamId, TeamId)? {
+pub fn strangers(season: Season, teams: [TeamId]) -> (TeamId, TeamId)? {
   for a in teams {
     if teams.first_where(b => not ranking.have_all_met(season, [a, b])) is some(b) { return (a, b) }
   }
