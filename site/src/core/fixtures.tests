@@ -4,7 +4,7 @@ import ./league { League }
 import ./names { Names }
 import ./notation
 import ./outcome { Outcome }
-import ./rules { Measure, Rules }
+import ./rules { Measure, RankBy, Rules }
 import ./season { Season, Withdrawal }
 import ./sheet { TeamId }
 
@@ -97,8 +97,30 @@ pub fn any_season(seed: Seed) -> Season {
   }
 }
 
+pub fn ranked_by(take season: Season, rank_by: RankBy) -> Season {
+  season.rules.rank_by = rank_by
+  season
+}
+
+// A total as the league compares it. Fractions this small are equal as floats just when they're
+// equal, so this checks the program's own averages by other means.
+pub fn as_ranked(season: Season, total: Int, games: Int) -> F64 {
+  if season.rules.rank_by is :total_points { return F64(total) }
+  if games == 0 { 0.0 } else { F64(total) / F64(games) }
+}
+
+pub fn points_of(season: Season, team: TeamId) -> F64 {
+  as_ranked(season, season.overall(team, :points), season.overall(team, :games))
+}
+
 pub fn level_on_points(season: Season, team: TeamId) -> List<TeamId> {
-  season.contenders().filter(it => season.overall(it, :points) == season.overall(team, :points))
+  season.contenders().filter(it => points_of(season, it) == points_of(season, team))
+}
+
+// A's games with C and D were rained off, so it's unbeaten but has fewer points than B.
+pub fn rain() -> Season {
+  games = "AB 1-0, AE 2-0, BC 2-1, BD 3-0, BE 1-0, CD 1-0, CE 1-1, DE 2-2, AC C, AD C"
+  season_of(5, games, rules: Rules { playoff_spots: 1 })
 }
 
 // A league whose official season is this one.

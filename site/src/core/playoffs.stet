@@ -43,29 +43,35 @@ fn rivals(season: Season, team: TeamId) -> List<TeamId> {
   season.contenders().filter(other => other != team)
 }
 
-// How many rivals are sure to end with more points than this team.
+// How many rivals are sure to beat this team's best finish.
 fn out_of_reach(season: Season, team: TeamId) -> Int {
-  best = final_points(season, team).1
-  rivals(season, team).count(rival => final_points(season, rival).0 > best)
+  best = finishes(season, team).1
+  rivals(season, team).count(rival => finishes(season, rival).0 > best)
 }
 
-// How many rivals could end with at least as many.
+// How many rivals could reach its worst.
 fn threats(season: Season, team: TeamId) -> Int {
-  worst = final_points(season, team).0
-  rivals(season, team).count(rival => final_points(season, rival).1 >= worst)
+  worst = finishes(season, team).0
+  rivals(season, team).count(rival => finishes(season, rival).1 >= worst)
 }
 
-// The fewest and the most points that a team can end with.
-fn final_points(season: Season, team: TeamId) -> (Int, Int) {
+// The lowest and the highest standing that a team can end with. Each comes from having all of its
+// games that are left canceled, or else all of them end the same way.
+fn finishes(season: Season, team: TeamId) -> (Int, Int) {
   (least, most) = stakes(season.rules)
-  games_left = season.teams.count(other => season.is_open(team, other))
-  points = season.overall(team, :points)
-  (points + games_left * least, points + games_left * most)
+  (points, games) = (season.overall(team, :points), season.overall(team, :games))
+  left = season.games_left(team)
+  now = season.rules.standing(points, games)
+  (
+    min(now, season.rules.standing(points + left * least, games + left)),
+    max(now, season.rules.standing(points + left * most, games + left)),
+  )
 }
 
-// The fewest and the most points that one game can give. It may still be canceled, for 0.
+// The fewest and the most points that a game can give, if it isn't canceled.
 fn stakes(rules: Rules) -> (Points, Points) {
-  all: [Points; 5] = [rules.win, rules.tie, rules.loss, rules.forfeit, 0]
-  sorted = all.sorted()
-  (sorted[0], sorted[sorted.size - 1])
+  (
+    min(min(rules.win, rules.tie), min(rules.loss, rules.forfeit)),
+    max(max(rules.win, rules.tie), max(rules.loss, rules.forfeit)),
+  )
 }

@@ -1,6 +1,9 @@
 import random
-import ./fixtures { Seed, any_season, random_outcome, random_season, season_of }
+import ./fixtures {
+  Seed, any_season, points_of, random_outcome, random_season, ranked_by, season_of,
+}
 import ./notation
+import ./rules { RankBy }
 
 fn outlooks(season: Season) -> List<Outlook> {
   season.contenders().map(team => outlook(season, ranking.place(season, team)))
@@ -22,13 +25,21 @@ test "a leader hasn't clinched while a forfeit could cost it the lead" {
   expect outlooks(season_of(4, games, rules: Rules { ..rules, forfeit: 0 }))[0] == :clinched
 }
 
+test "an average isn't safe while a forfeit could pull it down" {
+  // A has 6 points from 2 games, and would average 5 from 3 by forfeiting. B has finished on 2.
+  games = "AB 1-0, AC 1-0, BC 1-0, BD 1-0, CD 1-0"
+  rules = Rules { playoff_spots: 1, rank_by: :points_per_game }
+  expect outlooks(season_of(4, games, rules: rules))[0] == :in_for_now
+  expect outlooks(season_of(4, "{games}, AD C", rules: rules))[0] == :clinched
+}
+
 test "no more teams are in than there are spots" (seed: Seed) {
   season = random_season(seed)
   expect outlooks(season).count(it => it is :clinched | :in_for_now) <= season.rules.playoff_spots
 }
 
 test "a team that has clinched or is eliminated stays so, however the season ends" (seed: Seed) {
-  season = random_season(seed)
+  season = ranked_by(random_season(seed), each(RankBy.total_points, RankBy.points_per_game))
   var ended = copy season, dice = random.new(seed)
   for (row, column) in season.open_games() {
     ended.results.set(row, column, random_outcome(edit dice))
@@ -66,11 +77,12 @@ fn with_two_games_left(take season: Season) -> Season {
 // The proof would pass if nobody ever clinched early, so this checks the other direction too.
 test "a label is final as soon as points settle it, and holds in every ending" (seed: Seed) {
   set_time_limit(120s)
-  season = with_two_games_left(any_season(seed))
+  rank_by = each(RankBy.total_points, RankBy.points_per_game)
+  season = with_two_games_left(ranked_by(any_season(seed), rank_by))
   if season.open_games().is_empty() { return }
 
   (teams, spots, all) = (season.contenders(), season.rules.playoff_spots, endings(season))
-  totals = teams.map(team => all.map(ended => ended.overall(team, :points)).sorted())
+  totals = teams.map(team => all.map(ended => points_of(ended, team)).sorted())
   (fewest, most) = (totals.map(it => it[0]), totals.map(it => it[it.size - 1]))
   last_labels = all.map(outlooks)
   for at, label in outlooks(season) {

@@ -58,23 +58,23 @@ pub proof fn row_order_changes_no_outlook(season: Season, moved: Season, team: T
 
   ranking.row_order_changes_no_rank(season, moved, team)
   prove season.is_over() == moved.is_over()
-  prove every it: TeamId { final_points(season, it) == final_points(moved, it) } by {
-    order_changes_no_final_points(season, moved, it)
+  prove every it: TeamId { finishes(season, it) == finishes(moved, it) } by {
+    order_changes_no_finishes(season, moved, it)
   }
 
-  (worst, best) = final_points(season, team)
+  (worst, best) = finishes(season, team)
   prove is_permutation(rivals(season, team), rivals(moved, team))
   same_counts(
     rivals(season, team),
     rivals(moved, team),
-    it => final_points(season, it).0 > best,
-    it => final_points(moved, it).0 > final_points(moved, team).1,
+    it => finishes(season, it).0 > best,
+    it => finishes(moved, it).0 > finishes(moved, team).1,
   )
   same_counts(
     rivals(season, team),
     rivals(moved, team),
-    it => final_points(season, it).1 >= worst,
-    it => final_points(moved, it).1 >= final_points(moved, team).0,
+    it => finishes(season, it).1 >= worst,
+    it => finishes(moved, it).1 >= finishes(moved, team).0,
   )
 }
 
@@ -106,12 +106,12 @@ proof fn the_ranges_bound_the_rank(season: Season, team: TeamId) {
   claim own.rank > out_of_reach(season, team)
   claim own.rank + own.level.size - 1 <= 1 + threats(season, team)
 
-  (worst, best) = final_points(season, team)
+  (worst, best) = finishes(season, team)
   all = season.contenders()
   ranking.a_rank_counts_the_teams_above(season, team)
   prove every it in all {
-    (if final_points(season, it).0 > best { ranking.rank_of(season, it) < own.rank })
-      and (if final_points(season, it).1 < worst { ranking.rank_of(season, it) > own.rank })
+    (if finishes(season, it).0 > best { ranking.rank_of(season, it) < own.rank })
+      and (if finishes(season, it).1 < worst { ranking.rank_of(season, it) > own.rank })
   } by {
     a_team_out_of_reach_is_ahead(season, it, team)
     a_team_out_of_reach_is_ahead(season, team, it)
@@ -119,24 +119,24 @@ proof fn the_ranges_bound_the_rank(season: Season, team: TeamId) {
 
   counts_no_more(
     all,
-    it => final_points(season, it).0 > best,
+    it => finishes(season, it).0 > best,
     it => ranking.rank_of(season, it) < own.rank,
   )
   counts_no_more(
     all,
     it => ranking.rank_of(season, it) <= own.rank,
-    it => final_points(season, it).1 >= worst,
+    it => finishes(season, it).1 >= worst,
   )
   prove season.teams.count(it => it == team) == 1
   filtering_adds_none(season.teams, it => not season.withdrawn.has(it), it => it == team)
   prove all.count(it => it == team) <= 1
-  leaving_out_a_team(all, team, it => final_points(season, it).0 > best)
-  leaving_out_a_team(all, team, it => final_points(season, it).1 >= worst)
+  leaving_out_a_team(all, team, it => finishes(season, it).0 > best)
+  leaving_out_a_team(all, team, it => finishes(season, it).1 >= worst)
 }
 
 proof fn a_team_out_of_reach_is_ahead(season: Season, a: TeamId, b: TeamId) {
   require season.contenders().has(a) and season.contenders().has(b)
-  claim if final_points(season, a).0 > final_points(season, b).1 {
+  claim if finishes(season, a).0 > finishes(season, b).1 {
     ranking.rank_of(season, a) < ranking.rank_of(season, b)
   }
 
@@ -152,8 +152,8 @@ proof fn the_race_only_narrows(season: Season, later: Season, team: TeamId) {
   claim out_of_reach(later, team) >= out_of_reach(season, team)
 
   prove every it: TeamId {
-    final_points(season, it).0 <= final_points(later, it).0
-      and final_points(later, it).1 <= final_points(season, it).1
+    finishes(season, it).0 <= finishes(later, it).0
+      and finishes(later, it).1 <= finishes(season, it).1
   } by {
     the_range_only_narrows(season, later, it)
   }
@@ -161,8 +161,8 @@ proof fn the_race_only_narrows(season: Season, later: Season, team: TeamId) {
 
 proof fn the_range_only_narrows(season: Season, later: Season, team: TeamId) {
   require plays_on(season, later)
-  claim final_points(season, team).0 <= final_points(later, team).0
-  claim final_points(later, team).1 <= final_points(season, team).1
+  claim finishes(season, team).0 <= finishes(later, team).0
+  claim finishes(later, team).1 <= finishes(season, team).1
 
   (least, most) = stakes(season.rules)
   prove every it in season.teams {
@@ -210,9 +210,9 @@ proof fn a_game_is_within_the_stakes(season: Season, team: TeamId, opponent: Tea
   claim stakes(season.rules).0 <= season.worth(team, opponent, :points) <= stakes(season.rules).1
 }
 
-proof fn order_changes_no_final_points(season: Season, moved: Season, team: TeamId) {
+proof fn order_changes_no_finishes(season: Season, moved: Season, team: TeamId) {
   require ranking.has_the_same_games(season, moved)
-  claim final_points(season, team) == final_points(moved, team)
+  claim finishes(season, team) == finishes(moved, team)
 
   same_counts(
     season.teams,

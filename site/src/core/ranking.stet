@@ -1,5 +1,6 @@
 // Puts teams in order. A group of teams is split by the first measure that tells any of them apart,
 // and each part then starts again from the top of the list, as a group of its own.
+import ./average
 import ./rules { Figure, Measure }
 import ./season { Season }
 import ./sheet { TeamId }
@@ -25,20 +26,20 @@ pub fn Place.is_tied(self) -> Bool { @level.size > 1 }
 
 pub fn Place.tiebreaks(self) -> List<Round> { @rounds.filter(round => round.measure != :points) }
 
-// The teams that have as many points as this one, including itself.
+// The teams that have as many points as this one, or points per game, including itself.
 pub fn Place.level_on_points(self) -> List<TeamId> { @tiebreaks().first()?.group else @level }
 
 pub fn Round.merit(self, season: Season, team: TeamId) -> Int {
   merit(season, @group, @measure, team)
 }
 
-// A team's figure by this measure, when it's being compared within `group`.
+// A team's figure by this measure, when it's being compared within `group`. If the rules average
+// the measure, this is in parts of `average.one`.
 pub fn value(season: Season, group: [TeamId], measure: Measure, team: TeamId) -> Int {
-  if measure.is_head_to_head() {
-    season.total(team, group, measure.figure)
-  } else {
-    season.overall(team, measure.figure)
-  }
+  opponents = if measure.is_head_to_head() { group } else { season.teams[..] }
+  total = season.total(team, opponents, measure.figure)
+  if not season.rules.is_averaged(measure) { return total }
+  average.of(total, season.total(team, opponents, :games))
 }
 
 // The same as `value`, but turned so that more is always better.

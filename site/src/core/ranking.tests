@@ -1,6 +1,9 @@
 import random
-import ./fixtures { Seed, id, letter, random_season, season_of }
-import ./rules { Rules }
+import ./fixtures {
+  Seed, any_season, as_ranked, id, letter, rain, random_season, ranked_by, season_of,
+}
+import ./outcome { Outcome }
+import ./rules { RankBy, Rules }
 import ./sheet { Sheet }
 
 fn order(season: Season) -> Text {
@@ -50,6 +53,37 @@ test "fewer is better for forfeits and for scores allowed" {
   expect order(season_of(3, "AC 4-5, BC 0-2", rules: by_allowed)) == "1C 2B 3A"
 }
 
+const per_game = Rules { rank_by: :points_per_game }
+
+test "by points per game, a rainout costs an unbeaten team nothing" {
+  expect order(rain()) == "1B 2A 3C 4E 5D"
+  expect order(ranked_by(rain(), :points_per_game)) == "1A 2B 3C 4E 5D"
+}
+
+test "by points per game, a tiebreaker is an average too" {
+  games = "AC 3-0, BC 2-0, BD 2-0, CD 1-0, AB C, AD C"
+  expect order(season_of(4, games, rules: per_game)) == "1A 2B 3C 4D"
+}
+
+test "a forfeit is a game, and a team with no games averages 0" {
+  // A averages 1, C has 0 from no games, and D has −1.
+  expect order(season_of(5, "AB 1-0, AD FF, BE 1-0", rules: per_game)) == "1B 2A 3C 4E 5D"
+}
+
+test "fewest forfeits is never an average" {
+  rules = Rules { ..per_game, forfeit: 0, tiebreakers: [:fewest_forfeits] }
+  expect order(season_of(4, "AC FL, BC FL, BD 0-1", rules: rules)) == "1C 1D 3A 3B"
+}
+
+test "canceling a game that's left changes no rank" (seed: Seed, rank_by: RankBy) {
+  season = ranked_by(any_season(seed), rank_by)
+  var rained = copy season
+  for (row, column) in season.open_games() {
+    rained.results.set(row, column, Outcome.canceled)
+    expect order(rained) == order(season)
+  }
+}
+
 // The rulebook done by hand: keep a ladder of tied groups, and split one until none will split.
 fn ladder(season: Season) -> List<List<TeamId>> {
   var rungs: List<List<TeamId>> = [season.contenders()], at = 0
@@ -69,33 +103,35 @@ fn split(season: Season, group: [TeamId], measure: Measure) -> List<List<TeamId>
   meetings = group.sum(team => season.total(team, group, :games))
   is_fair = meetings == group.size * (group.size - 1) or not season.rules.waits_for_all_to_meet
   rivals = if is_fair { group } else { group[..0] }
-  scores = Map.of(
-    group,
-    team => (
-      team,
-      match measure {
-        :points => season.overall(team, :points)
-        :head_to_head_points => season.total(team, rivals, :points)
-        :head_to_head_difference => season.total(team, rivals, :difference)
-        :head_to_head_scored => season.total(team, rivals, :scored)
-        :fewest_forfeits => -season.overall(team, :forfeits)
-        :most_wins => season.overall(team, :wins)
-        :difference => season.overall(team, :scored) - season.overall(team, :allowed)
-        :fewest_allowed => -season.overall(team, :allowed)
-        :most_scored => season.overall(team, :scored)
-      },
-    ),
-  )
-  var parts = List<List<TeamId>>()
-  for score in Set.of(scores.values().sorted().reversed()) {
-    parts.push(group.filter(team => scores.get(team) == score))
+  scores = Map.of(group, team => {
+    (total, opponents) = match measure {
+      :points => (season.overall(team, :points), season.teams[..])
+      :head_to_head_points => (season.total(team, rivals, :points), rivals)
+      :head_to_head_difference => (season.total(team, rivals, :difference), rivals)
+      :head_to_head_scored => (season.total(team, rivals, :scored), rivals)
+      :fewest_forfeits => return (team, F64(-season.overall(team, :forfeits)))
+      :most_wins => (season.overall(team, :wins), season.teams[..])
+      :difference =>
+        (season.overall(team, :scored) - season.overall(team, :allowed), season.teams[..])
+      :fewest_allowed => (-season.overall(team, :allowed), season.teams[..])
+      :most_scored => (season.overall(team, :scored), season.teams[..])
+    }
+
+    (team, as_ranked(season, total, season.total(team, opponents, :games)))
+  })
+
+  var parts = List<List<TeamId>>(), rest: List<TeamId> = copy group
+  while not rest.is_empty() {
+    best = rest.filter(team => rest.all(other => scores[other] <= scores[team]))
+    rest.retain(team => not best.has(team))
+    parts.push(best)
   }
 
   parts
 }
 
 test "the standings match the rulebook done by hand" (seed: Seed) {
-  season = random_season(seed)
+  season = ranked_by(random_season(seed), each(RankBy.total_points, RankBy.points_per_game))
   var expected = List<(Int, TeamId, List<TeamId>)>()
   for rung in ladder(season) {
     rank = expected.size + 1
@@ -106,7 +142,7 @@ test "the standings match the rulebook done by hand" (seed: Seed) {
 }
 
 test "a team's rank doesn't depend on its row, or on when it was added" (seed: Seed) {
-  season = random_season(seed)
+  season = ranked_by(random_season(seed), each(RankBy.total_points, RankBy.points_per_game))
   var dice = random.new(seed), new_ids: List<TeamId> = copy season.teams
   dice.shuffle(edit new_ids)
 

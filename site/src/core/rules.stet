@@ -1,5 +1,6 @@
 // A league's rulebook: what each result is worth, and how ties are broken.
 import json { Json }
+import ./average
 import ./outcome { Outcome, Score, Verdict, max_score }
 
 // A grid any wider than this can't be read, and would be a season of over 276 games.
@@ -38,6 +39,13 @@ pub fn Measure.is_less_better(self) -> Bool { self is :fewest_forfeits | :fewest
 // Teams are always compared on points first, so that isn't in the list.
 pub type Tiebreakers = List<Measure> where it.all(a => a != :points and it.count(b => a == b) == 1)
 
+pub table RankBy  | label: Str {
+  total_points    | "Total points"
+  points_per_game | "Points per game"
+}
+
+pub RankBy is Json
+
 pub data Rules is Json {
   win: Points = 3,
   tie: Points = 1,
@@ -51,6 +59,16 @@ pub data Rules is Json {
   ],
   // A table in which some teams have had more games than others favors them.
   waits_for_all_to_meet: Bool = true,
+  rank_by: RankBy = :total_points,
+}
+
+pub fn Rules.is_averaged(self, measure: Measure) -> Bool {
+  @rank_by is :points_per_game and measure != :fewest_forfeits
+}
+
+// The figure that ranks a team which has these points from this many games.
+pub fn Rules.standing(self, points: Int, games: Int) -> Int {
+  if @is_averaged(:points) { average.of(points, games) } else { points }
 }
 
 // What one game adds to a figure, for the team that tells it this way.

@@ -81,6 +81,13 @@ pub fn Season.total(self, team: TeamId, opponents: [TeamId], figure: Figure) -> 
 
 pub fn Season.overall(self, team: TeamId, figure: Figure) -> Int { @total(team, @teams, figure) }
 
+// The figure that ranks a team, which is its points or their average.
+pub fn Season.standing(self, team: TeamId) -> Int {
+  @rules.standing(@overall(team, :points), @overall(team, :games))
+}
+
+pub fn Season.games_left(self, team: TeamId) -> Int { @teams.count(other => @is_open(team, other)) }
+
 // Each game that's still to be played, once.
 pub fn Season.open_games(self) -> List<(TeamId, TeamId)> {
   claim result.is_empty() == @is_over()

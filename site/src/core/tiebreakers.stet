@@ -8,15 +8,23 @@ pub proof fn each_measure_is_what_it_says(
   team: TeamId,
 ) {
   claim merit(season, group, measure, team) == match measure {
-    :points => added_up(season, team, season.teams, :points)
-    :head_to_head_points => added_up(season, team, group, :points)
-    :head_to_head_difference => added_up(season, team, group, :difference)
-    :head_to_head_scored => added_up(season, team, group, :scored)
+    :points => compared(season, team, season.teams, :points)
+    :head_to_head_points => compared(season, team, group, :points)
+    :head_to_head_difference => compared(season, team, group, :difference)
+    :head_to_head_scored => compared(season, team, group, :scored)
     :fewest_forfeits => -added_up(season, team, season.teams, :forfeits)
-    :most_wins => added_up(season, team, season.teams, :wins)
-    :difference => added_up(season, team, season.teams, :difference)
-    :fewest_allowed => -added_up(season, team, season.teams, :allowed)
-    :most_scored => added_up(season, team, season.teams, :scored)
+    :most_wins => compared(season, team, season.teams, :wins)
+    :difference => compared(season, team, season.teams, :difference)
+    :fewest_allowed => -compared(season, team, season.teams, :allowed)
+    :most_scored => compared(season, team, season.teams, :scored)
+  }
+}
+
+pub spec fn compared(season: Season, team: TeamId, opponents: [TeamId], figure: Figure) -> Int {
+  match season.rules.rank_by {
+    :total_points => added_up(season, team, opponents, figure)
+    :points_per_game =>
+      average.of(season.total(team, opponents, figure), season.total(team, opponents, :games))
   }
 }
 
