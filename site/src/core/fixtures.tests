@@ -23,6 +23,33 @@ pub fn read_figure(text: Str) -> Int {
   text.replace("−", "-").to_int() else panic("that isn't a figure")
 }
 
+// A fraction to three decimals, by long division.
+pub fn write_fraction(top: Int, bottom: Int) -> Text {
+  if bottom == 0 { return "0.000" }
+  cut = top.abs() * 1000 / bottom
+  rounded = cut + Int(top.abs() * 1000 % bottom * 2 >= bottom)
+  "{if top < 0 { "−" } else { "" }}{(F64(rounded) / 1000.0).to_fixed(3)}"
+}
+
+// A team's value as the page should write it, when it's compared with these teams.
+pub fn written(season: Season, teams: [TeamId], measure: Measure, team: TeamId) -> Text {
+  opponents = if measure.label.starts_with("Head-to-head") { teams } else { season.teams[..] }
+  total = season.total(team, opponents, measure.figure)
+  plus = if measure.label.ends_with("difference") and total > 0 { "+" } else { "" }
+  if season.rules.rank_by is :total_points or measure is :fewest_forfeits {
+    return "{plus}{total}".replace("-", "−")
+  }
+
+  "{plus}{write_fraction(total, season.total(team, opponents, :games))}"
+}
+
+// A team's points as the page should write them, such as "1 point" or "0.500 points per game".
+pub fn written_points(season: Season, team: TeamId) -> Text {
+  figure = written(season, [], :points, team)
+  if season.rules.rank_by is :points_per_game { return "{figure} points per game" }
+  if figure is "1" | "−1" { "{figure} point" } else { "{figure} points" }
+}
+
 // Each game is written as "AB 3-1", for A beating B.
 pub fn season_of(team_count: Size, games: Str, rules: Rules = Rules {}) -> Season {
   var season = Season { teams: List.filled_by(team_count, at => at), rules }
@@ -95,6 +122,11 @@ pub fn any_season(seed: Seed) -> Season {
     1 => early_season(seed)
     else => random_season(seed)
   }
+}
+
+// A test that calls this runs once for each way of ranking.
+pub fn ranked_each_way(season: Season) -> Season {
+  ranked_by(season, each(RankBy.total_points, RankBy.points_per_game))
 }
 
 pub fn ranked_by(take season: Season, rank_by: RankBy) -> Season {

@@ -1,9 +1,8 @@
 import random
 import ./fixtures {
-  Seed, any_season, points_of, random_outcome, random_season, ranked_by, season_of,
+  Seed, any_season, points_of, random_outcome, random_season, ranked_each_way, season_of,
 }
 import ./notation
-import ./rules { RankBy }
 
 fn outlooks(season: Season) -> List<Outlook> {
   season.contenders().map(team => outlook(season, ranking.place(season, team)))
@@ -39,7 +38,7 @@ test "no more teams are in than there are spots" (seed: Seed) {
 }
 
 test "a team that has clinched or is eliminated stays so, however the season ends" (seed: Seed) {
-  season = ranked_by(random_season(seed), each(RankBy.total_points, RankBy.points_per_game))
+  season = ranked_each_way(random_season(seed))
   var ended = copy season, dice = random.new(seed)
   for (row, column) in season.open_games() {
     ended.results.set(row, column, random_outcome(edit dice))
@@ -77,8 +76,7 @@ fn with_two_games_left(take season: Season) -> Season {
 // The proof would pass if nobody ever clinched early, so this checks the other direction too.
 test "a label is final as soon as points settle it, and holds in every ending" (seed: Seed) {
   set_time_limit(120s)
-  rank_by = each(RankBy.total_points, RankBy.points_per_game)
-  season = with_two_games_left(ranked_by(any_season(seed), rank_by))
+  season = with_two_games_left(ranked_each_way(any_season(seed)))
   if season.open_games().is_empty() { return }
 
   (teams, spots, all) = (season.contenders(), season.rules.playoff_spots, endings(season))

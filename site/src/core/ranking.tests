@@ -1,9 +1,10 @@
 import random
 import ./fixtures {
-  Seed, any_season, as_ranked, id, letter, rain, random_season, ranked_by, season_of,
+  Seed, any_season, as_ranked, id, letter, rain, random_season, ranked_by, ranked_each_way,
+  season_of,
 }
 import ./outcome { Outcome }
-import ./rules { RankBy, Rules }
+import ./rules { Rules }
 import ./sheet { Sheet }
 
 fn order(season: Season) -> Text {
@@ -75,8 +76,8 @@ test "fewest forfeits is never an average" {
   expect order(season_of(4, "AC FL, BC FL, BD 0-1", rules: rules)) == "1C 1D 3A 3B"
 }
 
-test "canceling a game that's left changes no rank" (seed: Seed, rank_by: RankBy) {
-  season = ranked_by(any_season(seed), rank_by)
+test "canceling a game that's left changes no rank" (seed: Seed) {
+  season = ranked_each_way(any_season(seed))
   var rained = copy season
   for (row, column) in season.open_games() {
     rained.results.set(row, column, Outcome.canceled)
@@ -131,7 +132,7 @@ fn split(season: Season, group: [TeamId], measure: Measure) -> List<List<TeamId>
 }
 
 test "the standings match the rulebook done by hand" (seed: Seed) {
-  season = ranked_by(random_season(seed), each(RankBy.total_points, RankBy.points_per_game))
+  season = ranked_each_way(random_season(seed))
   var expected = List<(Int, TeamId, List<TeamId>)>()
   for rung in ladder(season) {
     rank = expected.size + 1
@@ -142,7 +143,7 @@ test "the standings match the rulebook done by hand" (seed: Seed) {
 }
 
 test "a team's rank doesn't depend on its row, or on when it was added" (seed: Seed) {
-  season = ranked_by(random_season(seed), each(RankBy.total_points, RankBy.points_per_game))
+  season = ranked_each_way(random_season(seed))
   var dice = random.new(seed), new_ids: List<TeamId> = copy season.teams
   dice.shuffle(edit new_ids)
 

@@ -10,7 +10,7 @@ import ./workings
 const most_named = 3
 
 pub fn reason(season: Season, names: Names, place: Place) -> Text {
-  points = wording.points(season.overall(place.team, :points))
+  points = wording.standing(season.rules, season.standing(place.team))
   if not place.is_tied() and place.tiebreaks().is_empty() {
     return "Alone on {points}{gap(season, place.team)}."
   }
@@ -44,10 +44,16 @@ fn skipping(season: Season, names: Names, place: Place) -> Text? {
 
 // How far a team leads the next one down or, if it's last, trails the next one up.
 fn gap(season: Season, team: TeamId) -> Text {
-  leads =
-    season.contenders().map(other => season.overall(team, :points) - season.overall(other, :points))
-  if leads.filter(lead => lead > 0).min() is some(lead) { return ", {lead} clear of the next team" }
-  if leads.filter(lead => lead < 0).max() is some(lead) { return ", {-lead} behind the team above" }
+  own = season.standing(team)
+  leads = season.contenders().map(other => own - season.standing(other))
+  if leads.filter(lead => lead > 0).min() is some(lead) {
+    return ", {wording.figure(season.rules, :points, lead)} clear of the next team"
+  }
+
+  if leads.filter(lead => lead < 0).max() is some(lead) {
+    return ", {wording.figure(season.rules, :points, -lead)} behind the team above"
+  }
+
   ""
 }
 
@@ -59,7 +65,31 @@ fn step(season: Season, names: Names, round: Round, team: TeamId) -> Text {
   var sides = List<Text>()
   if not above.is_empty() { sides.push("behind {some_teams(names, above)}") }
   if not below.is_empty() { sides.push("ahead of {some_teams(names, below)}") }
-  "{sides.join(" but ")} on {round.measure.label.lower_ascii()}"
+  told = "{sides.join(" but ")} on {round.measure.label.lower_ascii()}"
+  if not season.rules.is_averaged(round.measure) { return told }
+
+  theirs = averages(season, round, team, above) + averages(season, round, team, below)
+  "{told} ({value_text(season, round, team)} to {wording.listed(theirs)} per game)"
+}
+
+// The averages of the teams on one side of `team`. If they aren't named, it's just the nearest.
+fn averages(season: Season, round: Round, team: TeamId, side: [TeamId]) -> List<Text> {
+  own = round.merit(season, team)
+  nearest = side.min_by(other => (round.merit(season, other) - own).abs()) else return []
+  all = side.map(other => value_text(season, round, other))
+  if Set.of(all).size == 1 { return [all[0]] }
+  if side.size <= most_named { return all }
+
+  beyond = if round.merit(season, nearest) > own { "better" } else { "worse" }
+  ["{value_text(season, round, nearest)} or {beyond}"]
+}
+
+fn value_text(season: Season, round: Round, team: TeamId) -> Text {
+  wording.figure(
+    season.rules,
+    round.measure,
+    ranking.value(season, round.group, round.measure, team),
+  )
 }
 
 pub fn some_teams(names: Names, teams: [TeamId]) -> Text {

@@ -1,4 +1,7 @@
-import ./fixtures { Seed, any_season, id, letters, level_on_points, read_figure, season_of }
+import ./fixtures {
+  Seed, any_season, id, letters, level_on_points, points_of, rain, ranked_by, ranked_each_way,
+  read_figure, season_of, write_fraction, written, written_points,
+}
 import ./league { League }
 import ./outcome { Outcome }
 import ./rules { Measure, Rules }
@@ -74,7 +77,7 @@ test "head-to-head isn't called skipped if it doesn't wait, isn't listed or neve
 test "a reason tells of a skip just when its working does, and names two who haven't met" (
   seed: Seed,
 ) {
-  season = any_season(seed)
+  season = ranked_each_way(any_season(seed))
   for place in ranking.standings(season) {
     skips = workings.passes(season, place).filter(
       pass => pass.tried(season)
@@ -90,6 +93,33 @@ test "a reason tells of a skip just when its working does, and names two who hav
   }
 }
 
+test "by points per game, a gap is rounded only once" {
+  season = ranked_by(rain(), :points_per_game)
+  expect reason_for(season, 'B') == "Alone on 2.250 points per game, 0.917 clear of the next team."
+  expect reason_for(season, 'D') == "Alone on 0.333 points per game, 0.167 behind the team above."
+}
+
+test "by points per game, a reason gives the averages that decided" {
+  games = "AC 3-0, BC 2-0, BD 2-0, CD 1-0, AB C, AD C"
+  season = ranked_by(season_of(4, games), :points_per_game)
+  expect reason_for(season, 'A')
+    == "One of 2 teams on 3.000 points per game. "
+      + "Ahead of B on overall difference (+3.000 to +2.000 per game). "
+      + "Head-to-head was skipped because A and B haven't met."
+}
+
+test "each team that's named has its average, and a crowd has the nearest" {
+  rules = Rules { rank_by: :points_per_game, tiebreakers: [:most_scored] }
+  season = season_of(6, "AF 1-0, BF 3-0, CF 2-0, DF 5-0, EF 4-0", rules: rules)
+  expect reason_for(season, 'A')
+    .ends_with("4 teams on most scored (1.000 to 2.000 or better per game).")
+  expect reason_for(season, 'D')
+    .ends_with("4 teams on most scored (5.000 to 4.000 or worse per game).")
+  expect reason_for(season, 'C').ends_with(
+    "B, D and E but ahead of A on most scored (2.000 to 3.000, 5.000, 4.000 and 1.000 per game)."
+  )
+}
+
 // Whether a phrase such as "A, B and C" or "4 teams" means just these teams.
 fn means(phrase: Str, teams: [TeamId]) -> Bool {
   if phrase.strip_suffix(" teams") is some(count) { return read_figure(count) == teams.size }
@@ -99,7 +129,8 @@ fn means(phrase: Str, teams: [TeamId]) -> Bool {
 // Checks a step such as "behind A but ahead of B on most wins", and returns how many teams it
 // puts ahead, and which it leaves level.
 fn follow(season: Season, group: [TeamId], team: TeamId, told: Str) -> (Int, List<TeamId>) {
-  (sides, label) = told.cut_text(" on ")
+  (words, figures) = told.cut_text(" (")
+  (sides, label) = words.cut_text(" on ")
   measure = Measure.all.first_where(it => label == it.label.lower_ascii()) else panic("no measure")
   expect ranking.decider(season, group) == measure
 
@@ -109,13 +140,22 @@ fn follow(season: Season, group: [TeamId], team: TeamId, told: Str) -> (Int, Lis
   worse = group.filter(it => ranking.merit(season, group, measure, it) < own)
   expect means(behind.replace("behind ", "").replace(" but ", ""), better)
   expect means(ahead else "", worse)
+
+  expect (figures is none) == (season.rules.rank_by is :total_points or measure is :fewest_forfeits)
+  if figures is some(averages) {
+    expect averages.starts_with("{written(season, group, measure, team)} to ")
+    for side in [better, worse].filter(it => it.size <= most_named) {
+      expect side.all(it => averages.contains(" {written(season, group, measure, it)}"))
+    }
+  }
+
   (better.size, group.filter(it => not better.has(it) and not worse.has(it)))
 }
 
 test "a captain who follows a tie's reason arrives at the team's rank" (seed: Seed) {
-  season = any_season(seed)
+  season = ranked_each_way(any_season(seed))
   for place in ranking.standings(season) {
-    (team, points) = (place.team, season.overall(place.team, :points))
+    (team, points) = (place.team, points_of(season, place.team))
     var group = level_on_points(season, team)
     if group.size == 1 { continue }
 
@@ -123,9 +163,9 @@ test "a captain who follows a tie's reason arrives at the team's rank" (seed: Se
       reason(season, letters(season), place).replace("Behind", "behind").replace("Ahead", "ahead")
     parts = "{told} ".replace(", then ", ". ")
     var clauses = parts.split_text(". ").list().filter(it => not it.is_empty())
-    expect clauses.remove(0) == "One of {group.size} teams on {wording.points(points)}"
+    expect clauses.remove(0) == "One of {group.size} teams on {written_points(season, team)}"
 
-    var rank = 1 + season.contenders().count(it => season.overall(it, :points) > points)
+    var rank = 1 + season.contenders().count(it => points_of(season, it) > points)
     var still_level = ""
     for clause in clauses {
       if clause.starts_with("Head-to-head was skipped") { continue }
@@ -143,22 +183,28 @@ test "a captain who follows a tie's reason arrives at the team's rank" (seed: Se
   }
 }
 
+fn lead(season: Season, high: TeamId, low: TeamId) -> Text {
+  (more, fewer) = (season.overall(high, :points), season.overall(low, :points))
+  if season.rules.rank_by is :total_points { return "{more - fewer}" }
+  (a, b) = (max(season.overall(high, :games), 1), max(season.overall(low, :games), 1))
+  write_fraction(more * b - fewer * a, a * b)
+}
+
 test "a team that's alone is told its gap to the row below or, if it's last, above" (seed: Seed) {
-  season = any_season(seed)
+  season = ranked_each_way(any_season(seed))
   places = ranking.standings(season)
-  points = places.map(place => season.overall(place.team, :points))
   for at, place in places {
     if level_on_points(season, place.team).size > 1 { continue }
     margin = if at + 1 < places.size {
-      ", {points[at] - points[at + 1]} clear of the next team"
+      ", {lead(season, place.team, places[at + 1].team)} clear of the next team"
     } else if at > 0 {
-      ", {points[at - 1] - points[at]} behind the team above"
+      ", {lead(season, places[at - 1].team, place.team)} behind the team above"
     } else {
       ""
     }
 
     expect reason(season, letters(season), place)
-      == "Alone on {wording.points(points[at])}{margin}."
+      == "Alone on {written_points(season, place.team)}{margin}."
   }
 }
 

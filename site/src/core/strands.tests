@@ -1,4 +1,4 @@
-import ./fixtures { Seed, any_season, level_on_points }
+import ./fixtures { Seed, any_season, level_on_points, ranked_each_way, written_points }
 import ./samples
 import ./workings
 
@@ -21,7 +21,7 @@ test "teams that stay tied stay in one bundle" {
 }
 
 test "the labels along a strand say what its smaller tables do" (seed: Seed) {
-  season = any_season(seed)
+  season = ranked_each_way(any_season(seed))
   places = ranking.standings(season)
   for place in places {
     tied = level_on_points(season, place.team)
@@ -29,7 +29,7 @@ test "the labels along a strand say what its smaller tables do" (seed: Seed) {
 
     drawn = rope(season, places.filter(it => tied.has(it.team)))
     labels = drawn.labels.filter(label => label.teams.has(place.team)).map(label => label.text)
-    expect labels[0] == "{tied.size} teams on {wording.points(season.overall(place.team, :points))}"
+    expect labels[0] == "{tied.size} teams on {written_points(season, place.team)}"
     expect labels[1..] == workings.passes(season, place).map(pass => {
       measure = pass.decider else return "Nothing separates them"
       "{measure.label}: {pass.value_text(season, measure, place.team)}"

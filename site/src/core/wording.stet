@@ -1,5 +1,6 @@
 // Numbers and lists as they're written in English.
-import ./rules { Figure }
+import ./average
+import ./rules { Measure, Rules }
 
 pub fn ordinal(number: Int) -> Text {
   suffix = match number % 10 {
@@ -22,8 +23,21 @@ pub fn signed(amount: Int) -> Text {
   if amount > 0 { "+{amount}" } else { number(amount) }
 }
 
-pub fn figure(kind: Figure, amount: Int) -> Text {
-  if kind is :difference { signed(amount) } else { number(amount) }
+pub fn decimal(parts: Int) -> Text { average.text(parts).replace("-", "−") }
+
+// A team's value by a measure, which is a total or an average.
+pub fn figure(rules: Rules, measure: Measure, amount: Int) -> Text {
+  digits = if rules.is_averaged(measure) { decimal(amount) } else { number(amount) }
+  if measure.figure is :difference and amount > 0 { "+{digits}" } else { digits }
+}
+
+// What goes after a measure's name or its value, to say that it's an average.
+pub fn per_game(rules: Rules, measure: Measure) -> Str {
+  if rules.is_averaged(measure) { " per game" } else { "" }
+}
+
+pub fn standing(rules: Rules, amount: Int) -> Text {
+  if rules.is_averaged(:points) { "{decimal(amount)} points per game" } else { points(amount) }
 }
 
 pub fn points(amount: Int) -> Text {

@@ -28,7 +28,7 @@ pub fn Pass.tried(self, season: Season) -> List<Measure> {
 }
 
 pub fn Pass.value_text(self, season: Season, measure: Measure, team: TeamId) -> Text {
-  wording.figure(measure.figure, ranking.value(season, @teams, measure, team))
+  wording.figure(season.rules, measure, ranking.value(season, @teams, measure, team))
 }
 
 // What came of trying one tiebreaker.
@@ -38,7 +38,7 @@ pub fn Pass.finding(self, season: Season, names: Names, measure: Measure) -> Tex
     return "skipped, as {names.of(a)} and {names.of(b)} haven't played"
   }
 
-  "level on {@value_text(season, measure, @teams[0])}"
+  "level on {@value_text(season, measure, @teams[0])}{wording.per_game(season.rules, measure)}"
 }
 
 // Two of these teams that haven't met.
@@ -59,8 +59,12 @@ pub fn points_sum(season: Season, team: TeamId) -> Text {
     term(season.overall(team, :losses) - forfeits, "loss", "losses", season.rules.loss),
     term(forfeits, "forfeit", "forfeits", season.rules.forfeit),
   ].filter_map(it => it)
-  if terms.is_empty() { return "No games have counted, so it has 0 points" }
-  "{terms.join(" + ")} = {wording.points(season.overall(team, :points))}"
+  standing = wording.standing(season.rules, season.standing(team))
+  if terms.is_empty() { return "No games have counted, so it has {standing}" }
+
+  sum = "{terms.join(" + ")} = {wording.points(season.overall(team, :points))}"
+  if not season.rules.is_averaged(:points) { return sum }
+  "{sum}, which over {season.overall(team, :games).with_noun("game", "games")} is {standing}"
 }
 
 fn term(count: Int, one: Str, many: Str, worth: Int) -> Text? {

@@ -25,7 +25,8 @@ pub view Why(place: Place) {
       if office.basis is :what_if { <span class="unofficial">"Not official"</span> }
     </header>
     if @passes.is_empty() {
-      <p class="muted">"No other team has that total, so no tiebreaker is needed."</p>
+      figure = if office.shown.rules.is_averaged(:points) { "average" } else { "total" }
+      <p class="muted">"No other team has that {figure}, so no tiebreaker is needed."</p>
     } else if office.shown.teams.all(team => office.shown.overall(team, :games) == 0) {
       <p class="muted">
         "Every team starts level. Once results come in, ties are worked out here."
@@ -48,7 +49,7 @@ view PassCard(number: Int, pass: Pass, team: TeamId) {
     <h3>
       <span class="pass-number">{number}</span>
       if number == 1 {
-        "{pass.teams.size} teams are level on points"
+        "{pass.teams.size} teams are level on points{wording.per_game(office.shown.rules, :points)}"
       } else {
         "Start again with these {pass.teams.size}"
       }
@@ -88,7 +89,7 @@ fn small_columns(pass: Pass) -> List<data_table.Column> {
     columns.push(
       data_table.column(
         "value",
-        measure.heading,
+        "{measure.heading}{wording.per_game(office.shown.rules, measure)}",
         sortable: false,
         numeric: true,
         cell_class: "value",
