@@ -1,5 +1,6 @@
 // The standings as they're shown, a line for each team.
 import fields
+import ./average
 import ./names { Names }
 import ./playoffs { Outlook }
 import ./ranking { Place }
@@ -16,6 +17,7 @@ pub data Line {
   record: Text,
   difference: Text,
   points: Text,
+  per_game: Text,
   outlook: Outlook,
   reason: Text,
 }
@@ -32,14 +34,16 @@ pub fn line(season: Season, names: Names, place: Place) -> Line {
 
   team = place.team
   (wins, losses) = (season.overall(team, :wins), season.overall(team, :losses))
+  (points, games) = (season.overall(team, :points), season.overall(team, :games))
   Line {
     team,
     rank: rank_text(place),
     name: names.of(team),
-    games: season.overall(team, :games),
+    games,
     record: "{wins}–{losses}–{season.overall(team, :ties)}",
     difference: wording.signed(season.overall(team, :difference)),
-    points: wording.number(season.overall(team, :points)),
+    points: wording.number(points),
+    per_game: wording.decimal(average.of(points, games)),
     outlook: playoffs.outlook(season, place),
     reason: reasons.reason(season, names, place),
   }

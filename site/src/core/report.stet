@@ -1,5 +1,6 @@
 // The official standings, for a spreadsheet.
 import csv
+import ./average
 import ./league { League }
 import ./lines
 import ./ranking
@@ -13,10 +14,14 @@ const figures: List<(Text, Figure)> = [
 pub fn standings_csv(league: League) -> Text {
   season = league.official
   var writer = csv.Writer.for_people(',', columns: [:general, :words])
-  writer.write_row(["Place", "Team"] + figures.map(it => it.0) + ["Playoffs", "Reason"])
+  is_averaged = season.rules.is_averaged(:points)
+  var headings = figures.map(it => it.0)
+  if is_averaged { headings.push("Points per game") }
+  writer.write_row(["Place", "Team"] + headings + ["Playoffs", "Reason"])
   for place in ranking.standings(season) {
     line = lines.line(season, league.names, place)
-    totals = figures.map(it => "{season.overall(place.team, it.1)}")
+    var totals = figures.map(it => "{season.overall(place.team, it.1)}")
+    if is_averaged { totals.push(average.text(season.standing(place.team))) }
     writer.write_row([line.rank, line.name] + totals + [line.outlook.label, line.reason])
   }
 

@@ -3,10 +3,10 @@ import extra/data_table
 import ../core/league { Change }
 import ../core/preview { Shift }
 import ../office
-import ./standings { Movement, OutlookBadge }
+import ./standings { Movement, OutlookBadge, average_column }
 import ./team { TeamName }
 
-const columns: List<data_table.Column> = [
+const usual_columns: List<data_table.Column> = [
   data_table.column("after.name", "Team", sortable: false, cell_class: "wrap"),
   data_table.column("after.rank", "Place", sortable: false, numeric: true, cell_class: "rank"),
   data_table.column("after.points", "Pts", sortable: false, numeric: true, cell_class: "points"),
@@ -14,7 +14,9 @@ const columns: List<data_table.Column> = [
 
 pub view Effect(change: Change) {
   live shifts = preview.shifts(office.current, change)
-  live table = data_table.table(@shifts, shift => "{shift.after.team}", columns)
+  live rules = office.current.after(change).official.rules
+  live columns = usual_columns + average_column(@rules, "after.per_game")
+  live table = data_table.table(@shifts, shift => "{shift.after.team}", @columns)
   live news = preview.playoff_news(@shifts)
 
   <div class="preview">
@@ -36,6 +38,7 @@ pub view Effect(change: Change) {
         match field {
           "after.rank" => <FromTo from={shift.before.rank} to={shift.after.rank}/>
           "after.points" => <FromTo from={shift.before.points} to={shift.after.points}/>
+          "after.per_game" => <FromTo from={shift.before.per_game} to={shift.after.per_game}/>
           else => <Who shift={shift}/>
         }
       }

@@ -3,7 +3,7 @@ import icons { Icon }
 import extra/sortable { Sortable }
 import widgets/dialog
 import ../core/outcome
-import ../core/rules { Measure, Points, Rules, Tiebreakers }
+import ../core/rules { Measure, Points, RankBy, Rules, Tiebreakers }
 import ../office
 import ./effect { Effect }
 import ./unsaved { AskBeforeLeaving }
@@ -18,6 +18,7 @@ data Form {
   playoff_spots: Text,
   tiebreakers: List<Measure>,
   waits_for_all_to_meet: Bool,
+  rank_by: RankBy,
 }
 
 data BadNumber { advice: Text }
@@ -32,6 +33,7 @@ fn Form.new(rules: Rules) -> Form {
     playoff_spots: "{rules.playoff_spots}",
     tiebreakers: rules.tiebreakers,
     waits_for_all_to_meet: rules.waits_for_all_to_meet,
+    rank_by: rules.rank_by,
   }
 }
 
@@ -48,6 +50,7 @@ fn Form.following(self, was: Form, now: Form) -> Form {
     waits_for_all_to_meet: newest(
       @waits_for_all_to_meet, was.waits_for_all_to_meet, now.waits_for_all_to_meet,
     ),
+    rank_by: newest(@rank_by, was.rank_by, now.rank_by),
   }
 }
 
@@ -65,6 +68,7 @@ fn Form.read(self) -> Rules fails BadNumber {
     playoff_spots: read_number(@playoff_spots, "Playoff spots", 1, rules.max_teams),
     tiebreakers: Tiebreakers.of(@tiebreakers) else panic("only unused tiebreakers are offered"),
     waits_for_all_to_meet: @waits_for_all_to_meet,
+    rank_by: @rank_by,
   }
 }
 
@@ -128,6 +132,12 @@ pub view RulesDialog(on.close) {
             "Playoff spots" <input inputmode="numeric" value={edit @form.playoff_spots}/>
           </label>
         </div>
+        <label>
+          "Rank by"
+          <select value={edit @form.rank_by}>
+            for choice in RankBy.all { <option value={choice.name}>{choice.label}</option> }
+          </select>
+        </label>
         <TiebreakerList chosen={edit @form.tiebreakers}/>
         <label>
           <input type="checkbox" checked={edit @form.waits_for_all_to_meet}/>

@@ -7,7 +7,8 @@
 
 .standings :global(:is(.cutoff + .figures, .figures:first-child) td) { border-top: 0 }
 .standings :global(td.rank) { width: 2.2rem; font-size: 1.05rem; font-weight: 700 }
-.standings :global(td.points) { font-size: 1.05rem; font-weight: 700 }
+/* The last column is the one that ranks the teams. */
+.standings :global(.figures td:last-child) { font-size: 1.05rem; font-weight: 700 }
 .standings :global(td.who) { width: 100%; max-width: 0 }
 
 .who-line {

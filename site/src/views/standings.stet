@@ -2,12 +2,13 @@
 import extra/data_table
 import ../core/lines { Line }
 import ../core/playoffs { Outlook }
+import ../core/rules { Rules }
 import ../core/season { Withdrawal }
 import ../core/sheet { TeamId }
 import ../office
 import ./team { TeamName }
 
-const columns: List<data_table.Column> = [
+const usual_columns: List<data_table.Column> = [
   data_table.column("rank", "#", sortable: false, cell_class: "rank"),
   data_table.column("name", "Team", sortable: false, cell_class: "who"),
   data_table.column("games", "GP", sortable: false, numeric: true, cell_class: "games"),
@@ -15,6 +16,12 @@ const columns: List<data_table.Column> = [
   data_table.column("difference", "Diff", sortable: false, numeric: true, cell_class: "difference"),
   data_table.column("points", "Pts", sortable: false, numeric: true, cell_class: "points"),
 ]
+
+// The column that's added to a table of standings, if they go by points per game.
+pub fn average_column(rules: Rules, field: Str) -> List<data_table.Column> {
+  if not rules.is_averaged(:points) { return [] }
+  [data_table.column(field, "PPG", sortable: false, numeric: true, cell_class: "per-game")]
+}
 
 pub view Standings() {
   live marks = office.current.pencil_count().with_noun("penciled result", "penciled results")
@@ -56,7 +63,8 @@ view Withdrawn(team: TeamId, how: Withdrawal) {
 
 view StandingsTable() {
   live rows = office.places.map(place => lines.line(office.shown, office.current.names, place))
-  live table = data_table.table(@rows, line => "{line.team}", columns)
+  live columns = usual_columns + average_column(office.shown.rules, "per_game")
+  live table = data_table.table(@rows, line => "{line.team}", @columns)
   live cutoff = lines.cutoff(office.places, office.shown.rules.playoff_spots)
 
   <data_table.Table
@@ -68,7 +76,7 @@ view StandingsTable() {
   >
     view row(index, row) {
       if @cutoff is some(cutoff) and cutoff.above == index {
-        <tr class="cutoff"><td colspan={columns.size}><div>{cutoff.label}</div></td></tr>
+        <tr class="cutoff"><td colspan={@columns.size}><div>{cutoff.label}</div></td></tr>
       }
       <data_table.TableRow table={@table} index={index} row={row} class="figures">
         view cell(line, field) {
@@ -76,7 +84,7 @@ view StandingsTable() {
         }
       </data_table.TableRow>
       <tr class="reason">
-        <td></td><td colspan={columns.size - 1}><p>{row.record.reason}</p></td>
+        <td></td><td colspan={@columns.size - 1}><p>{row.record.reason}</p></td>
       </tr>
     }
   </data_table.Table>

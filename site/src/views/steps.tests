@@ -1,5 +1,10 @@
 // Steps that the page tests share. They work on the soccer sample, whose teams are in this order.
-import test_tabs { BrowserTab, css, role }
+import json
+import test_tabs { BrowserTab, css, open_blank_tab, role }
+import ../core/cabinet { Cabinet }
+import ../core/fixtures { league_of }
+import ../core/names { Name }
+import ../core/season { Season }
 
 pub const bio = 0
 pub const chem = 1
@@ -49,4 +54,33 @@ pub fn add_team(tab: BrowserTab, name: Str) {
   tab.click("Teams")
   tab.type("New team", name)
   tab.click("Done")
+}
+
+const animals: List<Name> = ["Ants", "Bees", "Cats", "Dogs", "Eels"]
+
+// Opens the page on a season of up to five teams, with the Ants for A, the Bees for B and so on.
+pub fn open_season(season: Season) -> BrowserTab {
+  var league = league_of(season), cabinet = Cabinet {}
+  for team in season.teams { league.apply(:rename_team(team, animals[team])) }
+  cabinet.add(league)
+
+  tab = open_blank_tab()
+  tab.store(:local, "leagues", json.encode(cabinet))
+  tab.visit("/")
+  tab
+}
+
+pub fn set_rule(tab: BrowserTab, label: Str, typed: Str) {
+  tab.click("Rules")
+  tab.type(label, typed)
+  tab.click("Save rules")
+}
+
+pub fn labels(tab: BrowserTab) -> Text { tab.texts(css(".standings .outlook")).join(", ") }
+
+pub fn download_standings(tab: BrowserTab) -> List<Text> {
+  tab.click("More")
+  tab.click("Download official standings (CSV)")
+  file = tab.downloads().last() else panic("nothing was downloaded")
+  file.text().replace("\"", "").lines().map(row => copy row)
 }
