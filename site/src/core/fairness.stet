@@ -16,6 +16,15 @@ spec fn count_ahead(season: Season, group: [TeamId], team: TeamId) -> Int {
     + count_ahead(season, same_as(season, group, measure, team), team)
 }
 
+// Which teams those are.
+spec fn left_ahead(season: Season, group: [TeamId], team: TeamId) -> [TeamId] {
+  decreases group.size
+
+  measure = decider(season, group) else return []
+  group.filter(other => merit(season, group, measure, other) > merit(season, group, measure, team))
+    + left_ahead(season, same_as(season, group, measure, team), team)
+}
+
 // The part of a group that is never split from `team`.
 spec fn left_level(season: Season, group: [TeamId], team: TeamId) -> [TeamId] {
   decreases group.size

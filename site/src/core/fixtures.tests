@@ -4,6 +4,7 @@ import ./league { League }
 import ./names { Names }
 import ./notation
 import ./outcome { Outcome }
+import ./ranking
 import ./rules { Measure, RankBy, Rules }
 import ./season { Season, Withdrawal }
 import ./sheet { TeamId }
@@ -132,6 +133,46 @@ pub fn ranked_each_way(season: Season) -> Season {
 pub fn ranked_by(take season: Season, rank_by: RankBy) -> Season {
   season.rules.rank_by = rank_by
   season
+}
+
+// The same season, with limits that often bar some of its teams but not all.
+pub fn with_limits(take season: Season, seed: Seed) -> Season {
+  var dice = random.new(seed +% 2)
+  season.rules.games_needed = max(season.teams.size - 1 - dice.below(4), 0)
+  season.rules.forfeits_allowed = if dice.below(3) == 0 { none } else { dice.below(3) }
+  season
+}
+
+// A test that calls this runs once with everyone eligible, and once with limits.
+pub fn with_or_without_limits(season: Season, seed: Seed) -> Season {
+  if each(false, true) { with_limits(season, seed) } else { season }
+}
+
+// The ticket's rule, read from the grid's cells.
+pub fn may_qualify(season: Season, team: TeamId) -> Bool {
+  others = season.teams.filter(other => other != team and not season.is_void(team, other))
+  cells = others.map(other => season.counted(team, other))
+  forfeits = cells.count(cell => cell is some(:forfeit_loss | :double_forfeit))
+  forfeits <= (season.rules.forfeits_allowed else forfeits)
+    and cells.count(cell => cell is not some(:canceled)) >= season.rules.games_needed
+}
+
+// Hands out the spots by hand, a rank at a time, and says "in", "tied", "out" or "ineligible".
+pub fn spots_by_hand(season: Season) -> Map<TeamId, Text> {
+  places = ranking.standings(season)
+  var left: Int = season.rules.playoff_spots, given = Map<TeamId, Text>()
+  for rank in 1..=places.size {
+    teams = places.filter(place => place.rank == rank).map(place => place.team)
+    wanted = teams.count(team => may_qualify(season, team))
+    side = if wanted <= left { "in" } else if left > 0 { "tied" } else { "out" }
+    for team in teams {
+      given[team] = if may_qualify(season, team) { side } else { "ineligible" }
+    }
+
+    left -= wanted
+  }
+
+  given
 }
 
 // A total as the league compares it. Fractions this small are equal as floats just when they're

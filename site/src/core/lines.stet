@@ -52,14 +52,18 @@ pub fn line(season: Season, names: Names, place: Place) -> Line {
 // The playoff line, which has `above` teams over it.
 pub data Cutoff { above: Int, label: Text }
 
-// The line is never drawn through a tie, where it would seem to choose by the order of the rows.
-pub fn cutoff(places: [Place], spots: Int) -> Cutoff? {
-  first_out = try places.get(spots)
-  above = first_out.rank - 1
-  if above == spots { return Cutoff { above, label: "Playoff line" } }
+// The line is never drawn through a tie, where it would seem to choose by the order of the rows. So
+// it goes under the last rank that has a team in.
+pub fn cutoff(season: Season, places: [Place]) -> Cutoff? {
+  teams_in = places.filter(place => playoffs.share(season, place) is :whole)
+  above = places.count(place => teams_in.any(other => place.rank <= other.rank))
+  if above == places.size { return none }
 
-  left = (spots - above).with_noun("playoff spot", "playoff spots")
-  Cutoff { above, label: "{first_out.level.size} teams tied for {left}" }
+  tied = places.count(place => playoffs.share(season, place) is :part)
+  if tied == 0 { return Cutoff { above, label: "Playoff line" } }
+
+  left = (season.rules.playoff_spots - teams_in.size).with_noun("playoff spot", "playoff spots")
+  Cutoff { above, label: "{tied} teams tied for {left}" }
 }
 
 // How many places a team has gained from one set of standings to another.
@@ -101,7 +105,7 @@ pub proof fn row_order_moves_no_playoff_line(season: Season, moved: Season) {
   require ranking.is_reordered(season, moved)
 
   spec spots = season.rules.playoff_spots
-  claim cutoff(ranking.standings(season), spots) == cutoff(ranking.standings(moved), spots)
+  claim cutoff(season, ranking.standings(season)) == cutoff(moved, ranking.standings(moved))
 
   prove ranking.standings(season).size == ranking.standings(moved).size
   if spots < ranking.standings(season).size {
@@ -123,7 +127,7 @@ pub proof fn just_the_teams_that_are_in_are_above_the_line(season: Season, at: I
   require 0 <= at < ranking.standings(season).size
 
   claim playoffs.outlook(season, places[at]).is_in()
-    == (at < (cutoff(places, spots)?.above else places.size))
+    == (at < (cutoff(season, places)?.above else places.size))
 
   ranking.each_row_is_inside_its_tie(season, at)
   ranking.ties_do_not_overlap(season, places[at].team, places[at].team)

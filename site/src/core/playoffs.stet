@@ -1,4 +1,5 @@
 // Who reaches the playoffs, and how sure that is.
+import ./eligibility { is_eligible, is_safe }
 import ./league { League }
 import ./outcome { Outcome }
 import ./ranking { Place }
@@ -14,28 +15,42 @@ pub table Outlook | label: Str        | what_if_label: Str {
   tied_for_a_spot | "Tied for a spot" | "Tied for a spot"
   out_for_now     | "Out for now"     | "Out for now"
   eliminated      | "Eliminated"      | "Would be out"
+  ineligible      | "Ineligible"      | "Would be ineligible"
 }
 
 pub spec fn Outlook.is_in(self) -> Bool { self is :clinched | :in_for_now }
 
-// A tie that straddles the playoff line is left for the office to settle.
+// What a team has of a playoff spot, as things stand.
+pub type Share = whole | part | nothing | barred
+
+// Spots go down the standings to eligible teams. A tie for the last of them is left for the office
+// to settle.
+pub fn share(season: Season, place: Place) -> Share {
+  if not is_eligible(season, place.team) { return :barred }
+  spots_left = season.rules.playoff_spots - eligible_among(season, place.above)
+  if spots_left <= 0 { return :nothing }
+  if eligible_among(season, place.level) <= spots_left { :whole } else { :part }
+}
+
+fn eligible_among(season: Season, teams: [TeamId]) -> Int {
+  season.contenders().count(team => teams.has(team) and is_eligible(season, team))
+}
+
 pub fn outlook(season: Season, place: Place) -> Outlook {
-  // A team is in if there's room for its whole tie, and out if there's room for none of it.
-  claim result.is_in()
-    == (place.rank <= season.rules.playoff_spots
-      and place.rank + place.level.size - 1 <= season.rules.playoff_spots)
-  claim (result is :out_for_now | :eliminated) == (place.rank > season.rules.playoff_spots)
+  claim result.is_in() == (share(season, place) is :whole)
+  claim (result is :out_for_now | :eliminated) == (share(season, place) is :nothing)
+  claim (result is :ineligible) == not is_eligible(season, place.team)
   claim if season.is_over() { result is not :in_for_now | :out_for_now }
 
-  spots = season.rules.playoff_spots
+  (team, spots) = (place.team, season.rules.playoff_spots)
   is_over = season.open_games().is_empty()
-
-  if place.rank > spots {
-    if is_over or out_of_reach(season, place.team) >= spots { :eliminated } else { :out_for_now }
-  } else if place.rank + place.level.size - 1 <= spots {
-    if is_over or threats(season, place.team) < spots { :clinched } else { :in_for_now }
-  } else {
-    :tied_for_a_spot
+  match share(season, place) {
+    :whole if is_over or (is_safe(season, team) and threats(season, team) < spots) => :clinched
+    :whole => :in_for_now
+    :part => :tied_for_a_spot
+    :nothing if is_over or out_of_reach(season, team) >= spots => :eliminated
+    :nothing => :out_for_now
+    :barred => :ineligible
   }
 }
 
@@ -43,16 +58,17 @@ fn rivals(season: Season, team: TeamId) -> List<TeamId> {
   season.contenders().filter(other => other != team)
 }
 
-// How many rivals are sure to beat this team's best finish.
+// How many safe rivals are sure to beat this team's best finish.
 fn out_of_reach(season: Season, team: TeamId) -> Int {
   best = finishes(season, team).1
-  rivals(season, team).count(rival => finishes(season, rival).0 > best)
+  rivals(season, team).count(rival => finishes(season, rival).0 > best and is_safe(season, rival))
 }
 
-// How many rivals could reach its worst.
+// How many eligible rivals could reach its worst.
 fn threats(season: Season, team: TeamId) -> Int {
   worst = finishes(season, team).0
-  rivals(season, team).count(rival => finishes(season, rival).1 >= worst)
+  rivals(season, team)
+    .count(rival => finishes(season, rival).1 >= worst and is_eligible(season, rival))
 }
 
 // The lowest and the highest standing that a team can end with. Each comes from having all of its

@@ -1,6 +1,7 @@
 import random
 import ./fixtures {
-  Seed, any_season, points_of, random_outcome, random_season, ranked_each_way, season_of,
+  Seed, any_season, may_qualify, points_of, spots_by_hand, with_limits, with_or_without_limits,
+  random_outcome, random_season, ranked_each_way, season_of,
 }
 import ./notation
 
@@ -33,12 +34,37 @@ test "an average isn't safe while a forfeit could pull it down" {
 }
 
 test "no more teams are in than there are spots" (seed: Seed) {
-  season = random_season(seed)
+  season = with_or_without_limits(random_season(seed), seed)
   expect outlooks(season).count(it => it is :clinched | :in_for_now) <= season.rules.playoff_spots
 }
 
+table side(label: Outlook) -> Str {
+  :clinched or :in_for_now    => "in"
+  :tied_for_a_spot            => "tied"
+  :out_for_now or :eliminated => "out"
+  :ineligible                 => "ineligible"
+}
+
+test "spots go to eligible teams as they do by hand, and the limits change no rank" (seed: Seed) {
+  unlimited = ranked_each_way(any_season(seed))
+  season = with_limits(unlimited, seed)
+  expect ranking.standings(season) == ranking.standings(unlimited)
+
+  given = spots_by_hand(season)
+  for at, team in season.contenders() { expect side(outlooks(season)[at]) == given[team] }
+}
+
+// An eliminated team can go on to forfeit, or to be rained off, once too often.
+fn is_kept(promised: Outlook, ended: Season, team: TeamId, last: Outlook) -> Bool {
+  match promised {
+    :clinched | :ineligible => last == promised
+    :eliminated => last == if may_qualify(ended, team) { Outlook.eliminated } else { :ineligible }
+    else => true
+  }
+}
+
 test "a team that has clinched or is eliminated stays so, however the season ends" (seed: Seed) {
-  season = ranked_each_way(random_season(seed))
+  season = with_or_without_limits(ranked_each_way(random_season(seed)), seed)
   var ended = copy season, dice = random.new(seed)
   for (row, column) in season.open_games() {
     ended.results.set(row, column, random_outcome(edit dice))
@@ -46,7 +72,7 @@ test "a team that has clinched or is eliminated stays so, however the season end
 
   after = outlooks(ended)
   for at, before in outlooks(season) {
-    if before is :clinched | :eliminated { expect after[at] == before }
+    expect is_kept(before, ended, season.contenders()[at], after[at])
   }
 }
 
@@ -76,17 +102,35 @@ fn with_two_games_left(take season: Season) -> Season {
 // The proof would pass if nobody ever clinched early, so this checks the other direction too.
 test "a label is final as soon as points settle it, and holds in every ending" (seed: Seed) {
   set_time_limit(120s)
-  season = with_two_games_left(ranked_each_way(any_season(seed)))
+  season = with_two_games_left(with_or_without_limits(ranked_each_way(any_season(seed)), seed))
   if season.open_games().is_empty() { return }
 
   (teams, spots, all) = (season.contenders(), season.rules.playoff_spots, endings(season))
   totals = teams.map(team => all.map(ended => points_of(ended, team)).sorted())
   (fewest, most) = (totals.map(it => it[0]), totals.map(it => it[it.size - 1]))
+  safe = teams.filter(team => all.all(ended => may_qualify(ended, team)))
+  rows = List.filled_by(teams.size, at => at)
   last_labels = all.map(outlooks)
   for at, label in outlooks(season) {
-    // The team itself is one of those that can reach its lowest total.
-    expect (label is :clinched) == (most.count(points => points >= fewest[at]) <= spots)
-    expect (label is :eliminated) == (fewest.count(points => points > most[at]) >= spots)
-    if label is :clinched | :eliminated { expect last_labels.all(last => last[at] == label) }
+    // The team itself is one of those that can reach its lowest finish.
+    reaching = rows.count(row => may_qualify(season, teams[row]) and most[row] >= fewest[at])
+    beyond = rows.count(row => safe.has(teams[row]) and fewest[row] > most[at])
+    expect (label is :clinched) == (safe.has(teams[at]) and reaching <= spots)
+    expect (label is :eliminated) == (may_qualify(season, teams[at]) and beyond >= spots)
+    for ending, ended in all {
+      expect is_kept(label, ended, teams[at], last_labels[ending][at])
+    }
   }
+}
+
+test "the generated limits bar some teams, leave some unsafe, and pass spots down" {
+  seasons = List.filled_by(200, seed => with_limits(any_season(u32(seed)), u32(seed)))
+  expect seasons.count(it => outlooks(it).has(:ineligible) and outlooks(it).has(:clinched)) >= 10
+  expect seasons.count(
+    it => it.contenders().any(team => is_eligible(it, team) != is_safe(it, team))
+  ) >= 50
+  expect seasons.count(
+    it => ranking.standings(it)
+      .any(place => place.rank > it.rules.playoff_spots and share(it, place) is :whole)
+  ) >= 10
 }

@@ -40,15 +40,22 @@ pub spec fn Shift.is_true_of(self, league: League, changed: League) -> Bool {
     and @climb == was.rank - now.rank
 }
 
-// A sentence for each team that would cross the playoff line.
+// A sentence for each team that would cross the playoff line, or lose or regain eligibility.
 pub fn playoff_news(shifts: [Shift]) -> List<Text> {
   shifts
     .filter(shift => arrival(shift.before.outlook) != arrival(shift.after.outlook))
-    .map(shift => "{shift.after.name} would {arrival(shift.after.outlook)}.")
+    .map(shift => "{shift.after.name} would {news(shift.before.outlook, shift.after.outlook)}.")
+}
+
+fn news(before: Outlook, after: Outlook) -> Text {
+  if before is not :ineligible { return arrival(after) }
+  if after is :out_for_now | :eliminated { return "be eligible again" }
+  "be eligible again, and {arrival(after)}"
 }
 
 table arrival(outlook: Outlook) -> Str {
   :clinched or :in_for_now    => "move into a playoff spot"
   :tied_for_a_spot            => "be tied for a playoff spot"
   :out_for_now or :eliminated => "drop below the playoff line"
+  :ineligible                 => "be ineligible"
 }

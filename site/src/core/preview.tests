@@ -1,6 +1,6 @@
-import ./fixtures { Seed, any_season, league_of, letter }
+import ./fixtures { Seed, any_season, league_of, letter, spots_by_hand, with_or_without_limits }
 import ./outcome { Outcome }
-import ./season { Season, Withdrawal }
+import ./season { Withdrawal }
 import ./sheet { TeamId }
 
 fn last_contender(league: League) -> TeamId {
@@ -31,22 +31,30 @@ test "forfeiting the rest is previewed with the figures that typing each forfeit
   }
 }
 
-fn side_of_the_line(season: Season, team: TeamId) -> Text {
-  ranks = ranking.standings(season).map(place => place.rank)
-  (own, spots) = (ranking.place(season, team).rank, season.rules.playoff_spots)
-  if ranks.count(rank => rank <= own) <= spots { return "move into a playoff spot" }
-  if own <= spots { "be tied for a playoff spot" } else { "drop below the playoff line" }
+fn expected_news(was: Str, now: Str) -> Str {
+  match (was, now) {
+    (_, "ineligible") => "be ineligible"
+    ("ineligible", "in") => "be eligible again, and move into a playoff spot"
+    ("ineligible", "tied") => "be eligible again, and be tied for a playoff spot"
+    ("ineligible", _) => "be eligible again"
+    (_, "in") => "move into a playoff spot"
+    (_, "tied") => "be tied for a playoff spot"
+    else => "drop below the playoff line"
+  }
 }
 
-test "the news names just the teams that would change sides" (seed: Seed) {
-  league = league_of(any_season(seed))
-  change = each(
-    Change.withdraw(last_contender(league), Withdrawal.all[seed % 2]),
-    Change.set_rules(any_season(seed +% 1).rules),
-  )
+test "the news names just the teams that would change sides, or eligibility" (seed: Seed) {
+  league = league_of(with_or_without_limits(any_season(seed), seed))
+  change = if each(true, false) {
+    Change.withdraw(last_contender(league), Withdrawal.all[seed % 2])
+  } else {
+    Change.set_rules(with_or_without_limits(any_season(seed +% 1), seed +% 1).rules)
+  }
+
   changed = league.after(change).official
+  (was, now) = (spots_by_hand(league.official), spots_by_hand(changed))
   expected = changed.contenders()
-    .filter(team => side_of_the_line(changed, team) != side_of_the_line(league.official, team))
-    .map(team => "{letter(team)} would {side_of_the_line(changed, team)}.")
+    .filter(team => was[team] != now[team])
+    .map(team => "{letter(team)} would {expected_news(was[team], now[team])}.")
   expect playoff_news(shifts(league, change)).sorted() == expected
 }

@@ -19,6 +19,8 @@ pub data Place {
   rank: Int,
   // The teams that nothing could separate from this one, including itself.
   level: List<TeamId>,
+  // The teams that rank higher.
+  above: List<TeamId>,
   rounds: List<Round>,
 }
 
@@ -99,25 +101,28 @@ pub fn place(season: Season, team: TeamId) -> Place {
   claim result.team == team
   claim result.rank == 1 + count_ahead(season, season.contenders(), team)
   claim result.level == left_level(season, season.contenders(), team)
+  claim result.above == left_ahead(season, season.contenders(), team)
   claim leads_to(season, team, result.rounds, result.level)
 
-  var group = season.contenders(), rank = 1, rounds = List<Round>()
+  var group = season.contenders(), above = List<TeamId>(), rounds = List<Round>()
   while decider(season, group) is some(measure) {
     decreases group.size
     invariant rounds.size + group.size <= season.teams.size
-    invariant 1 <= rank and rank + group.size <= season.teams.size + 1
+    invariant above.size + group.size <= season.teams.size
     invariant leads_to(season, team, rounds, group)
-    invariant rank + count_ahead(season, group, team)
-      == 1 + count_ahead(season, season.contenders(), team)
+    invariant above.size + count_ahead(season, group, team)
+      == count_ahead(season, season.contenders(), team)
+    invariant above + left_ahead(season, group, team)
+      == left_ahead(season, season.contenders(), team)
     invariant left_level(season, group, team) == left_level(season, season.contenders(), team)
 
     own = merit(season, group, measure, team)
     rounds.push(Round { group, measure })
-    rank += group.count(other => merit(season, group, measure, other) > own)
+    above += group.filter(other => merit(season, group, measure, other) > own)
     group = group.filter(other => merit(season, group, measure, other) == own)
   }
 
-  Place { team, rank, level: group, rounds }
+  Place { team, rank: 1 + above.size, level: group, above, rounds }
 }
 
 pub fn standings(season: Season) -> List<Place> {

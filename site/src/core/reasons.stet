@@ -1,4 +1,5 @@
 // Says in words why a team is where it is. Everything here is read from the rounds that ranked it.
+import ./eligibility
 import ./names { Names }
 import ./ranking { Place, Round }
 import ./season { Season }
@@ -10,6 +11,23 @@ import ./workings
 const most_named = 3
 
 pub fn reason(season: Season, names: Names, place: Place) -> Text {
+  var sentences: List<Text> = [reason_for_rank(season, names, place)]
+  if eligibility.has_too_many_forfeits(season, place.team)
+      and season.rules.forfeits_allowed is some(allowed) {
+    forfeits = season.overall(place.team, :forfeits).with_noun("forfeit", "forfeits")
+    sentences.push("It has {forfeits}, more than the {allowed} allowed.")
+  }
+
+  if eligibility.is_short_of_games(season, place.team) {
+    most = eligibility.most_games(season, place.team)
+    needed = season.rules.games_needed.with_noun("game", "games")
+    sentences.push("It can have only {most} of the {needed} needed.")
+  }
+
+  sentences.join(" ")
+}
+
+fn reason_for_rank(season: Season, names: Names, place: Place) -> Text {
   points = wording.standing(season.rules, season.standing(place.team))
   if not place.is_tied() and place.tiebreaks().is_empty() {
     return "Alone on {points}{gap(season, place.team)}."

@@ -120,6 +120,16 @@ test "each team that's named has its average, and a crowd has the nearest" {
   )
 }
 
+test "an ineligible team's reason adds each cause, with the figures" {
+  rules = Rules { games_needed: 3, forfeits_allowed: 1 }
+  season = season_of(4, "AB FL, AC FF, AD C, BC 1-0", rules: rules)
+  expect reason_for(season, 'A')
+    == "Alone on −2 points, 1 behind the team above. It has 2 forfeits, more than the 1 allowed. "
+      + "It can have only 2 of the 3 games needed."
+  expect reason_for(season, 'D').ends_with("next team. It can have only 2 of the 3 games needed.")
+  expect reason_for(season, 'C') == "Alone on −1 point, 1 clear of the next team."
+}
+
 // Whether a phrase such as "A, B and C" or "4 teams" means just these teams.
 fn means(phrase: Str, teams: [TeamId]) -> Bool {
   if phrase.strip_suffix(" teams") is some(count) { return read_figure(count) == teams.size }

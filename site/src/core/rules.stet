@@ -6,10 +6,13 @@ import ./outcome { Outcome, Score, Verdict, max_score }
 // A grid any wider than this can't be read, and would be a season of over 276 games.
 pub const max_teams = 24
 
+pub const max_games = max_teams - 1
+
 pub const max_points = 99
 
 pub type Points = Int where -max_points <= it <= max_points
 pub type Spots = Int where 1 <= it <= max_teams
+pub type GameCount = Int where 0 <= it <= max_games
 
 // Something that can be added up over a team's games.
 pub type Figure = games | wins | ties | losses | forfeits | scored | allowed | difference | points
@@ -60,6 +63,9 @@ pub data Rules is Json {
   // A table in which some teams have had more games than others favors them.
   waits_for_all_to_meet: Bool = true,
   rank_by: RankBy = :total_points,
+  // These two say who is eligible for the playoffs. With none, there's no limit on forfeits.
+  games_needed: GameCount = 0,
+  forfeits_allowed: GameCount? = none,
 }
 
 pub fn Rules.is_averaged(self, measure: Measure) -> Bool {

@@ -3,7 +3,7 @@ import icons { Icon }
 import extra/sortable { Sortable }
 import widgets/dialog
 import ../core/outcome
-import ../core/rules { Measure, Points, RankBy, Rules, Tiebreakers }
+import ../core/rules { GameCount, Measure, Points, RankBy, Rules, Tiebreakers }
 import ../office
 import ./effect { Effect }
 import ./unsaved { AskBeforeLeaving }
@@ -19,6 +19,8 @@ data Form {
   tiebreakers: List<Measure>,
   waits_for_all_to_meet: Bool,
   rank_by: RankBy,
+  games_needed: Text,
+  forfeits_allowed: Text,
 }
 
 data BadNumber { advice: Text }
@@ -34,6 +36,8 @@ fn Form.new(rules: Rules) -> Form {
     tiebreakers: rules.tiebreakers,
     waits_for_all_to_meet: rules.waits_for_all_to_meet,
     rank_by: rules.rank_by,
+    games_needed: "{rules.games_needed}",
+    forfeits_allowed: rules.forfeits_allowed.map(it => "{it}") else "",
   }
 }
 
@@ -51,6 +55,8 @@ fn Form.following(self, was: Form, now: Form) -> Form {
       @waits_for_all_to_meet, was.waits_for_all_to_meet, now.waits_for_all_to_meet,
     ),
     rank_by: newest(@rank_by, was.rank_by, now.rank_by),
+    games_needed: newest(@games_needed, was.games_needed, now.games_needed),
+    forfeits_allowed: newest(@forfeits_allowed, was.forfeits_allowed, now.forfeits_allowed),
   }
 }
 
@@ -69,11 +75,20 @@ fn Form.read(self) -> Rules fails BadNumber {
     tiebreakers: Tiebreakers.of(@tiebreakers) else panic("only unused tiebreakers are offered"),
     waits_for_all_to_meet: @waits_for_all_to_meet,
     rank_by: @rank_by,
+    games_needed: read_number(@games_needed, "Games needed", 0, rules.max_games),
+    forfeits_allowed: read_forfeit_limit(@forfeits_allowed),
   }
 }
 
 fn read_points(typed: Str, verdict: Str) -> Points fails BadNumber {
   read_number(typed, "Points for a {verdict}", -rules.max_points, rules.max_points)
+}
+
+fn read_forfeit_limit(typed: Str) -> GameCount? fails BadNumber {
+  if typed.is_blank() { return none }
+  read_number(typed, "Forfeits allowed", 0, rules.max_games) catch bad {
+    fail BadNumber { advice: "{bad.advice} Leave it blank for no limit." }
+  }
 }
 
 fn read_number(typed: Str, what: Str, least: Int, most: Int) -> Int fails BadNumber {
@@ -130,6 +145,16 @@ pub view RulesDialog(on.close) {
           </label>
           <label>
             "Playoff spots" <input inputmode="numeric" value={edit @form.playoff_spots}/>
+          </label>
+        </div>
+        <div class="numbers">
+          <label>
+            "Games needed for the playoffs"
+            <input inputmode="numeric" value={edit @form.games_needed}/>
+          </label>
+          <label>
+            "Forfeits allowed"
+            <input inputmode="numeric" placeholder="No limit" value={edit @form.forfeits_allowed}/>
           </label>
         </div>
         <label>

@@ -51,6 +51,30 @@ test "a bad number can't be saved, and Cancel forgets it" {
   expect tab.value("Playoff spots") == "4"
 }
 
+test "a bad limit is refused with advice" {
+  tab = open_tab("/")
+  tab.click("Rules")
+  for typed in ["24", "-1", "1.5", ""] {
+    tab.type("Games needed for the playoffs", typed)
+    expect tab.is_visible("Games needed must be a whole number from 0 to 23.")
+    expect tab.is_disabled("Save rules")
+  }
+
+  tab.type("Games needed for the playoffs", "23")
+  for typed in ["24", "-1", "two"] {
+    tab.type("Forfeits allowed", typed)
+    expect tab.is_visible(
+      "Forfeits allowed must be a whole number from 0 to 23. Leave it blank for no limit."
+    )
+    expect tab.is_disabled("Save rules")
+  }
+
+  for typed in ["23", "0", " "] {
+    tab.type("Forfeits allowed", typed)
+    expect not tab.is_disabled("Save rules")
+  }
+}
+
 test "saving the playoff spots doesn't put back the points that another tab changed" {
   (one, other) = (open_tab("/"), open_tab("/"))
   for tab in [other, one] { tab.click("Rules") }
@@ -68,21 +92,27 @@ const numbers: List<Text> = [
   "Forfeit",
   "A forfeit's winner scores",
   "Playoff spots",
+  "Games needed for the playoffs",
+  "Forfeits allowed",
 ]
 
 const skipping = "Skip head-to-head unless all the tied teams have met"
 
 // Changes the controls whose positions have this bit set, or else those that have it clear.
 fn change_half(tab: BrowserTab, bit: Int, is_set: Bool) {
-  for at, control in numbers + [skipping, "Add Most wins"] {
+  for at, control in numbers + [skipping, "Add Most wins", "Rank by"] {
     if (at & bit != 0) != is_set { continue }
-    if at < numbers.size { tab.type(control, "{10 + at}") } else { tab.click(control) }
+    match control {
+      _ if at < numbers.size => tab.type(control, "{10 + at}")
+      "Rank by" => tab.type(control, "Points per game")
+      else => tab.click(control)
+    }
   }
 }
 
 test "however two tabs share out the rules, the changes of both are kept" {
   set_time_limit(120s)
-  (bit, is_set) = (each(1, 2, 4), each(true, false))
+  (bit, is_set) = (each(1, 2, 4, 8), each(true, false))
   (one, other) = (open_tab("/"), open_tab("/"))
   for tab in [other, one] { tab.click("Rules") }
   change_half(other, bit, not is_set)
@@ -90,7 +120,8 @@ test "however two tabs share out the rules, the changes of both are kept" {
   for tab in [one, other] { tab.click("Save rules") }
 
   one.click("Rules")
-  expect numbers.map(label => one.value(label)) == ["10", "11", "12", "13", "14", "15"]
+  expect numbers.map(label => one.value(label)) == ["10", "11", "12", "13", "14", "15", "16", "17"]
+  expect one.value("Rank by") == "points_per_game"
   expect not one.is_checked(skipping) and one.texts(css(".tiebreaker")).last() == "Most wins"
 }
 

@@ -65,7 +65,7 @@ view StandingsTable() {
   live rows = office.places.map(place => lines.line(office.shown, office.current.names, place))
   live columns = usual_columns + average_column(office.shown.rules, "per_game")
   live table = data_table.table(@rows, line => "{line.team}", @columns)
-  live cutoff = lines.cutoff(office.places, office.shown.rules.playoff_spots)
+  live cutoff = lines.cutoff(office.shown, office.places)
 
   <data_table.Table
     table={@table}
