@@ -4,3 +4,6 @@
 .tiebreaker { flex: 1 }
 .unused { --gap: 0.3rem }
 .alert { align-self: start }
+
+/* The form is taller than a laptop's screen. */
+footer { position: sticky; bottom: -1.5rem; z-index: 3; margin-bottom: -1.5rem; padding-block: 0.75rem; background: var(--popover) }

@@ -71,7 +71,7 @@
 .outlook-tied_for_a_spot { border-color: var(--warning-mark); background: var(--warning-soft); color: var(--warning) }
 .outlook-out_for_now { border-color: var(--border); color: var(--muted-foreground) }
 .outlook-eliminated { background: var(--secondary); color: var(--muted-foreground) }
-.outlook-ineligible { background: var(--danger-soft); color: var(--danger) }
+.outlook-ineligible { border-color: var(--destructive); color: var(--destructive) }
 
 .movement { font-size: 0.75rem; font-weight: 700 }
 
