@@ -5,5 +5,8 @@
 .unused { --gap: 0.3rem }
 .alert { align-self: start }
 
-/* The form is taller than a laptop's screen. */
-footer { position: sticky; bottom: -1.5rem; z-index: 3; margin-bottom: -1.5rem; padding-block: 0.75rem; background: var(--popover) }
+/* The form is taller than a laptop's screen. On a phone, Save stays after the preview or advice. */
+@media (width >= 52rem) {
+  footer { position: sticky; bottom: -1.5rem; z-index: 3; margin-bottom: -1.5rem; padding-block: 0.75rem; background: var(--popover) }
+  .sides :global(:is(input, select, button)) { scroll-margin-bottom: 5rem }
+}
