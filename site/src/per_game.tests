@@ -1,6 +1,9 @@
 // Ranking by points per game, from Rules to each place that shows it.
 import test_tabs { css, open_tab }
 import ./core/fixtures { rain, ranked_by, season_of }
+import ./core/outcome { Outcome }
+import ./core/rules { Rules }
+import ./core/season { Season }
 import ./views/steps { column, download_standings, labels, open_season, ranked, set_rule }
 
 with test_tabs
@@ -81,4 +84,39 @@ test "a withdrawal's preview shows how each average would change" {
   tab.click("Withdraw")
   tab.type(css(".withdraw select"), "Late Additions")
   expect tab.texts(css(".preview td.per-game"))[..2] == ["2.667 → 2.600", "1.833 → 1.600"]
+}
+
+// A full league with wide figures, whose first team is ineligible.
+fn wide_season() -> Season {
+  rules = Rules { rank_by: :points_per_game, win: 30, forfeit: -99, forfeits_allowed: 0 }
+  var season = season_of(24, "AB FL, AC FL, AD FL", rules: rules)
+  for (row, column) in season.open_games() {
+    season.results.set(row, column, Outcome.played(90 * ((row + column) % 3), 80))
+  }
+
+  season
+}
+
+test "the new column fits a phone, in the standings and in a preview" {
+  set_time_limit(120s)
+  tab = open_season(wide_season())
+  tab.resize(each(320, 375), 800)
+  tab.click("Pencil")
+  tab.click("Withdraw")
+  tab.type(css(".withdraw select"), "Bees")
+  expect tab.has_text(css(".standings"), "Would be ineligible")
+  for part in ["html", ".standings", ".standings td", ".withdraw", ".preview .bare"] {
+    expect (part, tab.overflows_horizontally(css(part))) == (part, false)
+  }
+}
+
+test "a four-team tiebreak table of averages fits a phone" {
+  tab = open_tab("/")
+  tab.resize(375, 800)
+  tab.click("Rules")
+  tab.type("Rank by", "Points per game")
+  tab.click("Remove Head-to-head points")
+  tab.click("Save rules")
+  expect tab.texts(css(".pass:first-child td.value")) == ["+0.667", "0.000", "−0.333", "−0.333"]
+  expect not tab.overflows_horizontally(css(".small-table"))
 }

@@ -8,3 +8,11 @@
 
 .who { --gap: 0.5rem; row-gap: 0 }
 .preview :global(td) { padding-block: 5px }
+
+/* As in the standings, the extra column puts a phone's figures under the name. */
+@media (width < 40rem) {
+  .with-average :global(tr) { display: grid; grid-template-columns: minmax(0, 3fr) minmax(0, 3fr) minmax(0, 4fr) }
+  .with-average :global(tr > :first-child) { grid-column: 1 / -1; min-width: 0; max-width: none; border-bottom: 0; box-shadow: none }
+  .with-average :global(:is(th, td)) { height: auto; white-space: normal }
+  .with-average :is(.muted, b) { display: inline-block; white-space: pre }
+}

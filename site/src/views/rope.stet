@@ -14,6 +14,8 @@ pub view Rope(place: Place) {
       viewBox="0 0 {@rope.width} {@rope.height}"
       width={@rope.width}
       height={@rope.height}
+      preserveAspectRatio="none"
+      style.--full-width="{@rope.width}px"
       role="img"
       aria-label="How the tie comes apart"
     >
@@ -34,7 +36,7 @@ pub view Rope(place: Place) {
       for other in @tied key other.team {
         <button
           class="plain"
-          style.height="{strands.row_height}px"
+          style.--row-height="{strands.row_height}px"
           aria-label="Follow {office.name_of(other.team)}"
           aria-current={other.team == place.team}
           on.click={office.explain(other.team)}
@@ -44,5 +46,11 @@ pub view Rope(place: Place) {
         </button>
       }
     </div>
+    // A narrow screen has no room for labels on the strands, so it lists the followed one's.
+    <ol class="splits" aria-label="Splits for {office.name_of(place.team)}">
+      for at, label in @rope.labels key at {
+        if label.teams.has(place.team) { <li>{label.text}</li> }
+      }
+    </ol>
   </div>
 }

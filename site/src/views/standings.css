@@ -76,3 +76,14 @@
 .movement { font-size: 0.75rem; font-weight: 700 }
 
 .withdrawn { padding: 0.5rem; border-top: 1px solid var(--border) }
+
+/* With the extra column, a phone has no room for a name beside the figures, so they go under it. */
+@media screen and (width < 40rem) {
+  .with-average :global(tr) { display: grid; grid-template-columns: 2.4rem 1.6rem minmax(0, 7fr) minmax(0, 5fr) minmax(0, 4fr) minmax(0, 7fr) }
+  .with-average :global(tr > :first-child) { grid-row: span 2 }
+  .with-average :global(tr > :nth-child(2)) { grid-column: 2 / -1; box-shadow: none }
+  .with-average :global(.figures td:is(.rank, .who)) { width: auto; min-width: 0; max-width: none }
+  .with-average :global(.figures td:nth-child(n + 3)) { padding-block: 0; border-top: 0; align-content: center }
+  .with-average :global(th) { height: auto }
+  .with-average .cutoff td { grid-column: 1 / -1 }
+}

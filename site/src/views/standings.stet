@@ -73,6 +73,7 @@ view StandingsTable() {
     empty="No teams are playing."
     cards={false}
     class="standings bare"
+    class.with-average={office.shown.rules.is_averaged(:points)}
   >
     view row(index, row) {
       if @cutoff is some(cutoff) and cutoff.above == index {

@@ -58,10 +58,10 @@ pub fn add_team(tab: BrowserTab, name: Str) {
 
 const animals: List<Name> = ["Ants", "Bees", "Cats", "Dogs", "Eels"]
 
-// Opens the page on a season of up to five teams, with the Ants for A, the Bees for B and so on.
+// Opens the page on a season, with the Ants for A, the Bees for B and so on up to the Eels.
 pub fn open_season(season: Season) -> BrowserTab {
   var league = league_of(season), cabinet = Cabinet {}
-  for team in season.teams { league.apply(:rename_team(team, animals[team])) }
+  for team, name in animals { league.apply(:rename_team(team, name)) }
   cabinet.add(league)
 
   tab = open_blank_tab()

@@ -74,5 +74,7 @@ h3 {
 @media (width < 40rem) {
   .pass { padding: 0.6rem 0.4rem }
   .small-table :global(.team-name) { max-width: 4.2rem; font-size: 0.75rem }
+  .small-table :global(th) { white-space: normal }
+  .small-table :global(td.value) { padding-inline: 2px; font-size: 0.85rem }
   .score { min-width: 2.3rem; font-size: 0.8rem }
 }

@@ -1,5 +1,5 @@
-import test_tabs { css, open_tab }
-import ./steps { bio, chem, enter }
+import test_tabs { BrowserTab, css, open_tab }
+import ./steps { bio, chem, create_league, enter, set_rule }
 
 with test_tabs
 
@@ -62,4 +62,46 @@ test "a what-if tie shows the penciled game that settles it" {
   expect tab.is_visible("Why Office Hours would be 3rd")
   expect tab.texts(css(".pass .source-penciled")) == ["1–0", "0–1"]
   expect tab.texts(css(".pass td.value")) == ["3", "0"]
+}
+
+// Each name is on the screen, level with the end of its own strand.
+fn expect_named_strands(tab: BrowserTab, width: Int) {
+  expect not tab.overflows_horizontally(css(".rope"))
+  (strands, teams) = (tab.bounding_box(css(".rope svg")), tab.count(css(".ends button")))
+  expect strands.width >= 80.0
+  for at in 0..teams {
+    name = tab.bounding_box(css(".ends button:nth-child({at + 1}) .team-name"))
+    expect strands.x + strands.width <= name.x and name.x + name.width <= F64(width)
+
+    row_height = strands.height / F64(teams)
+    expect (name.y + name.height / 2.0 - strands.y - (F64(at) + 0.5) * row_height).abs() <= 2.0
+    expect name.height <= row_height + 1.0
+  }
+}
+
+test "on a phone, each strand's name and the followed team's splits show without scrolling" {
+  set_time_limit(120s)
+  tab = open_tab("/")
+  set_rule(tab, "Rank by", "Points per game")
+  expect not tab.is_visible(css(".splits"))
+  for width in [320, 375, 844] {
+    tab.resize(width, 800)
+    expect_named_strands(tab, width)
+  }
+
+  tab.click("Follow Dorm Storm")
+  expect tab.is_visible(css(".splits"))
+  expect tab.texts(css(".splits li"))
+    == ["4 teams on 1.333 points per game", "Head-to-head points: 1.000"]
+}
+
+test "on a phone, a name that wraps stays beside its strand" {
+  set_time_limit(120s)
+  tab = open_tab("/")
+  tab.resize(375, 800)
+  create_league(tab, "Long names", "{"W".repeat(40)}\nOwls\nMechanical Engineering Grad Students A")
+  enter(tab, 0, 1, "1-1")
+  enter(tab, 1, 2, "1-1")
+  enter(tab, 0, 2, "2-2")
+  expect_named_strands(tab, 375)
 }
