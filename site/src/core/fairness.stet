@@ -50,7 +50,36 @@ pub proof fn only_a_true_tie_shares_a_rank(season: Season, a: TeamId, b: TeamId)
 // No tiebreaker can lift a team over, or even up to, one that has more points.
 pub proof fn more_points_always_rank_higher(season: Season, a: TeamId, b: TeamId) {
   require season.contenders().has(a) and season.contenders().has(b)
+  require season.rules.rank_by is :total_points
   require season.overall(a, :points) > season.overall(b, :points)
+  claim place(season, a).rank < place(season, b).rank
+
+  a_higher_standing_ranks_higher(season, a, b)
+}
+
+// The fractions are compared by cross-multiplying, which owes nothing to how averages are kept. A
+// team with no games has no points, so its average is 0 over 1.
+pub proof fn a_higher_average_always_ranks_higher(season: Season, a: TeamId, b: TeamId) {
+  require season.contenders().has(a) and season.contenders().has(b)
+  require season.rules.rank_by is :points_per_game
+  require season.overall(a, :points) * max(season.overall(b, :games), 1)
+    > season.overall(b, :points) * max(season.overall(a, :games), 1)
+  claim place(season, a).rank < place(season, b).rank
+
+  a_record_adds_up(season, a, season.teams, :points)
+  a_record_adds_up(season, b, season.teams, :points)
+  average.compares_as_a_fraction(
+    season.overall(a, :points),
+    season.overall(a, :games),
+    season.overall(b, :points),
+    season.overall(b, :games),
+  )
+  a_higher_standing_ranks_higher(season, a, b)
+}
+
+pub proof fn a_higher_standing_ranks_higher(season: Season, a: TeamId, b: TeamId) {
+  require season.contenders().has(a) and season.contenders().has(b)
+  require season.standing(a) > season.standing(b)
   claim place(season, a).rank < place(season, b).rank
 
   the_better_team_stays_ahead(season, season.contenders(), :points, a, b)
@@ -60,8 +89,54 @@ pub proof fn row_order_changes_no_rank(season: Season, moved: Season, team: Team
   require has_the_same_games(season, moved)
   claim place(season, team).rank == place(moved, team).rank
   claim is_permutation(place(season, team).level, place(moved, team).level)
+  claim is_permutation(place(season, team).above, place(moved, team).above)
 
   order_changes_no_count(season, moved, season.contenders(), moved.contenders(), team)
+}
+
+pub proof fn eligibility_changes_no_rank(season: Season, limited: Season, team: TeamId) {
+  require identical(limited, Season {
+    ..season,
+    rules: Rules {
+      ..season.rules,
+      games_needed: limited.rules.games_needed,
+      forfeits_allowed: limited.rules.forfeits_allowed,
+    },
+  })
+
+  claim place(season, team).rank == place(limited, team).rank
+  claim is_permutation(place(season, team).level, place(limited, team).level)
+
+  order_changes_no_count(season, limited, season.contenders(), limited.contenders(), team)
+}
+
+// This holds whichever figure ranks the league.
+pub proof fn canceling_games_changes_no_rank(season: Season, rained: Season, team: TeamId) {
+  require identical(rained, Season { ..season, results: rained.results })
+  require every a: TeamId {
+    every b: TeamId {
+      rained.results.get(a, b) == season.results.get(a, b)
+        or (season.is_open(a, b) and rained.results.get(a, b) is some(:canceled))
+    }
+  }
+
+  claim place(season, team).rank == place(rained, team).rank
+  claim is_permutation(place(season, team).level, place(rained, team).level)
+
+  order_changes_no_count(season, rained, season.contenders(), rained.contenders(), team)
+}
+
+// The seasons agree on all that the ranking reads, apart from the order of their rows.
+pub spec fn ranks_alike(season: Season, other: Season) -> Bool {
+  is_permutation(season.teams, other.teams)
+    and season.rules.rank_by == other.rules.rank_by
+    and identical(season.rules.tiebreakers, other.rules.tiebreakers)
+    and season.rules.waits_for_all_to_meet == other.rules.waits_for_all_to_meet
+    and every a: TeamId {
+      every b: TeamId {
+        every figure: Figure { season.worth(a, b, figure) == other.worth(a, b, figure) }
+      }
+    }
 }
 
 pub spec fn is_reordered(season: Season, moved: Season) -> Bool {
@@ -76,6 +151,22 @@ pub spec fn has_the_same_games(season: Season, moved: Season) -> Bool {
     and every a: TeamId {
       every b: TeamId { moved.results.get(a, b) == season.results.get(a, b) }
     }
+}
+
+proof fn a_split_leaves_the_better_teams_ahead(
+  season: Season,
+  group: [TeamId],
+  measure: Measure,
+  team: TeamId,
+) {
+  require decider(season, group) == measure
+
+  spec own = merit(season, group, measure, team)
+  spec same = group.filter(other => merit(season, group, measure, other) == own)
+  claim left_ahead(season, group, team)
+    == group.filter(other => merit(season, group, measure, other) > own)
+      + left_ahead(season, same, team)
+  claim left_level(season, group, team) == left_level(season, same, team)
 }
 
 proof fn nothing_splits_the_last_group(season: Season, group: [TeamId], team: TeamId) {
@@ -149,6 +240,21 @@ proof fn level_teams_have_as_many_ahead(season: Season, group: [TeamId], a: Team
   }
 }
 
+pub proof fn order_changes_no_total(
+  season: Season,
+  moved: Season,
+  group: [TeamId],
+  mixed: [TeamId],
+  team: TeamId,
+  figure: Figure,
+) {
+  require ranks_alike(season, moved) and is_permutation(group, mixed)
+  claim season.total(team, group, figure) == moved.total(team, mixed, figure)
+
+  permutation_sum(group, mixed, it => season.worth(team, it, figure))
+  sum_same(mixed, it => season.worth(team, it, figure), it => moved.worth(team, it, figure))
+}
+
 proof fn order_changes_no_merit(
   season: Season,
   moved: Season,
@@ -157,8 +263,13 @@ proof fn order_changes_no_merit(
   measure: Measure,
   team: TeamId,
 ) {
-  require has_the_same_games(season, moved) and is_permutation(group, mixed)
+  require ranks_alike(season, moved) and is_permutation(group, mixed)
   claim merit(season, group, measure, team) == merit(moved, mixed, measure, team)
+
+  order_changes_no_total(season, moved, group, mixed, team, measure.figure)
+  order_changes_no_total(season, moved, group, mixed, team, :games)
+  order_changes_no_total(season, moved, season.teams, moved.teams, team, measure.figure)
+  order_changes_no_total(season, moved, season.teams, moved.teams, team, :games)
 }
 
 proof fn order_changes_no_split(
@@ -168,7 +279,7 @@ proof fn order_changes_no_split(
   mixed: [TeamId],
   measure: Measure,
 ) {
-  require has_the_same_games(season, moved) and is_permutation(group, mixed)
+  require ranks_alike(season, moved) and is_permutation(group, mixed)
   claim separates(season, group, measure) == separates(moved, mixed, measure)
 
   prove every team in group {
@@ -181,7 +292,7 @@ proof fn order_changes_no_split(
 }
 
 proof fn order_changes_no_decider(season: Season, moved: Season, group: [TeamId], mixed: [TeamId]) {
-  require has_the_same_games(season, moved) and is_permutation(group, mixed)
+  require ranks_alike(season, moved) and is_permutation(group, mixed)
   claim decider(season, group) == decider(moved, mixed)
 
   order_changes_no_split(season, moved, group, mixed, :points)
@@ -197,10 +308,11 @@ proof fn order_changes_no_count(
   mixed: [TeamId],
   team: TeamId,
 ) {
-  require has_the_same_games(season, moved) and is_permutation(group, mixed)
+  require ranks_alike(season, moved) and is_permutation(group, mixed)
   decreases group.size
   claim count_ahead(season, group, team) == count_ahead(moved, mixed, team)
   claim is_permutation(left_level(season, group, team), left_level(moved, mixed, team))
+  claim is_permutation(left_ahead(season, group, team), left_ahead(moved, mixed, team))
 
   order_changes_no_decider(season, moved, group, mixed)
   if decider(season, group) is some(measure) {
@@ -224,6 +336,11 @@ proof fn order_changes_no_count(
       mixed,
       it => merit(season, group, measure, it) == own,
       it => merit(moved, mixed, measure, it) == merit(moved, mixed, measure, team),
+    )
+    filter_same(
+      mixed,
+      it => merit(season, group, measure, it) > own,
+      it => merit(moved, mixed, measure, it) > merit(moved, mixed, measure, team),
     )
     prove is_permutation(
       same_as(season, group, measure, team),

@@ -1,8 +1,8 @@
 // The standings as they're shown, a line for each team.
 import fields
-import ./average
+import ./eligibility
 import ./names { Names }
-import ./playoffs { Outlook }
+import ./playoffs { Outlook, Share }
 import ./ranking { Place }
 import ./reasons
 import ./season { Season }
@@ -34,16 +34,15 @@ pub fn line(season: Season, names: Names, place: Place) -> Line {
 
   team = place.team
   (wins, losses) = (season.overall(team, :wins), season.overall(team, :losses))
-  (points, games) = (season.overall(team, :points), season.overall(team, :games))
   Line {
     team,
     rank: rank_text(place),
     name: names.of(team),
-    games,
+    games: season.overall(team, :games),
     record: "{wins}–{losses}–{season.overall(team, :ties)}",
     difference: wording.signed(season.overall(team, :difference)),
-    points: wording.number(points),
-    per_game: wording.decimal(average.of(points, games)),
+    points: wording.number(season.overall(team, :points)),
+    per_game: wording.decimal(season.per_game(team, season.teams, :points)),
     outlook: playoffs.outlook(season, place),
     reason: reasons.reason(season, names, place),
   }
@@ -60,10 +59,12 @@ pub fn cutoff(season: Season, places: [Place]) -> Cutoff? {
   if above == places.size { return none }
 
   tied = places.count(place => playoffs.share(season, place) is :part)
-  if tied == 0 { return Cutoff { above, label: "Playoff line" } }
+  Cutoff { above, label: line_label(tied, season.rules.playoff_spots - teams_in.size) }
+}
 
-  left = (season.rules.playoff_spots - teams_in.size).with_noun("playoff spot", "playoff spots")
-  Cutoff { above, label: "{tied} teams tied for {left}" }
+fn line_label(tied: Int, spots_left: Int) -> Text {
+  if tied == 0 { return "Playoff line" }
+  "{tied} teams tied for {spots_left.with_noun("playoff spot", "playoff spots")}"
 }
 
 // How many places a team has gained from one set of standings to another.
@@ -103,36 +104,130 @@ pub proof fn names_and_row_order_change_no_label(
 
 pub proof fn row_order_moves_no_playoff_line(season: Season, moved: Season) {
   require ranking.is_reordered(season, moved)
-
-  spec spots = season.rules.playoff_spots
   claim cutoff(season, ranking.standings(season)) == cutoff(moved, ranking.standings(moved))
 
-  prove ranking.standings(season).size == ranking.standings(moved).size
-  if spots < ranking.standings(season).size {
-    // The first team out may be another one, but it's from the same tie.
-    (one, other) = (ranking.standings(season)[spots].team, ranking.standings(moved)[spots].team)
-    ranking.each_row_is_inside_its_tie(season, spots)
-    ranking.each_row_is_inside_its_tie(moved, spots)
-    ranking.row_order_changes_no_rank(season, moved, other)
-    ranking.ties_do_not_overlap(season, one, other)
-    ranking.ties_do_not_overlap(season, other, one)
+  (teams, mixed) = (season.contenders(), moved.contenders())
+  prove is_permutation(teams, mixed)
+  prove every it in teams {
+    share_of(season, it) == share_of(moved, it)
+      and ranking.rank_of(season, it) == ranking.rank_of(moved, it)
+  } by {
+    playoffs.row_order_changes_no_share(season, moved, it)
+    ranking.row_order_changes_no_rank(season, moved, it)
+  }
+
+  playoffs.same_counts(
+    teams,
+    mixed,
+    it => share_of(season, it) is :whole,
+    it => share_of(moved, it) is :whole,
+  )
+  playoffs.same_counts(
+    teams,
+    mixed,
+    it => share_of(season, it) is :part,
+    it => share_of(moved, it) is :part,
+  )
+  playoffs.same_counts(
+    teams,
+    mixed,
+    it => is_over_the_line(season, it),
+    it => is_over_the_line(moved, it),
+  )
+  the_line_counts_teams(season)
+  the_line_counts_teams(moved)
+}
+
+spec fn share_of(season: Season, team: TeamId) -> Share {
+  playoffs.share(season, ranking.place(season, team))
+}
+
+// Some team that's in has this one's rank, or a lower one.
+pub spec fn is_over_the_line(season: Season, team: TeamId) -> Bool {
+  any it in season.contenders() {
+    share_of(season, it) is :whole and ranking.rank_of(season, team) <= ranking.rank_of(season, it)
   }
 }
 
-// Tied teams are all in or none of them is, so the line never runs between them.
+// Tied teams are all on one side of the line, and an eligible team is above it just when it's in.
 pub proof fn just_the_teams_that_are_in_are_above_the_line(season: Season, at: Int) {
   spec places = ranking.standings(season)
-  spec spots = season.rules.playoff_spots
+  spec is_above = at < (cutoff(season, places)?.above else places.size)
 
   require 0 <= at < ranking.standings(season).size
 
+  claim is_above == is_over_the_line(season, places[at].team)
   claim playoffs.outlook(season, places[at]).is_in()
-    == (at < (cutoff(season, places)?.above else places.size))
+    == (is_above and eligibility.is_eligible(season, places[at].team))
 
+  the_line_counts_teams(season)
+  teams = places.map(it => it.team)
+  those_that_pass_come_first(teams, it => is_over_the_line(season, it), at)
   ranking.each_row_is_inside_its_tie(season, at)
-  ranking.ties_do_not_overlap(season, places[at].team, places[at].team)
-  if spots < places.size {
-    ranking.each_row_is_inside_its_tie(season, spots)
-    ranking.ties_do_not_overlap(season, places[at].team, places[spots].team)
+  prove every it in season.contenders() {
+    if share_of(season, it) is :whole and places[at].rank <= ranking.rank_of(season, it) {
+      share_of(season, places[at].team) is :whole | :barred
+    }
+  } by {
+    playoffs.spots_go_down_the_standings(season, places[at].team, it)
   }
+}
+
+// What `cutoff` counts in the standings' rows doesn't depend on their order.
+proof fn the_line_counts_teams(season: Season) {
+  spec teams = season.contenders()
+  spec above = teams.count(it => is_over_the_line(season, it))
+  spec tied = teams.count(it => share_of(season, it) is :part)
+  spec left = season.rules.playoff_spots - teams.count(it => share_of(season, it) is :whole)
+  claim cutoff(season, ranking.standings(season))
+    == if above == teams.size { none } else { Cutoff { above, label: line_label(tied, left) } }
+
+  places = ranking.standings(season)
+  teams_in = places.filter(place => playoffs.share(season, place) is :whole)
+  prove every place in places {
+    playoffs.share(season, place) == share_of(season, place.team)
+  }
+
+  prove every place in places {
+    teams_in.any(other => place.rank <= other.rank) == is_over_the_line(season, place.team)
+  }
+
+  filter_is(places, place => playoffs.share(season, place) is :whole)
+  rows_count_as_teams(
+    places,
+    teams,
+    place => playoffs.share(season, place) is :whole,
+    it => share_of(season, it) is :whole,
+  )
+  rows_count_as_teams(
+    places,
+    teams,
+    place => playoffs.share(season, place) is :part,
+    it => share_of(season, it) is :part,
+  )
+  rows_count_as_teams(
+    places,
+    teams,
+    place => teams_in.any(other => place.rank <= other.rank),
+    it => is_over_the_line(season, it),
+  )
+}
+
+proof fn rows_count_as_teams(
+  places: [Place],
+  teams: [TeamId],
+  of_place: fn(Place) -> Bool,
+  of_team: fn(TeamId) -> Bool,
+) {
+  require is_permutation(places.map(it => it.team), teams)
+  require every place in places { of_place(place) == of_team(place.team) }
+  claim places.count(of_place) == teams.count(of_team)
+
+  prove places.count(of_place) == places.map(it => it.team).count(of_team)
+}
+
+proof fn those_that_pass_come_first(teams: [TeamId], passes: fn(TeamId) -> Bool, at: Int) {
+  require 0 <= at < teams.size
+  require every i in 1..teams.size { passes(teams[i - 1]) or not passes(teams[i]) }
+  claim passes(teams[at]) == (at < teams.count(passes))
 }

@@ -69,6 +69,32 @@ pub proof fn ties_do_not_overlap(season: Season, a: TeamId, b: TeamId) {
   }
 }
 
+pub proof fn a_place_lists_who_is_above_and_level(season: Season, team: TeamId, other: TeamId) {
+  require season.contenders().has(team) and season.contenders().has(other)
+  claim place(season, team).above.has(other) == (rank_of(season, other) < rank_of(season, team))
+  claim place(season, team).level.has(other) == (rank_of(season, other) == rank_of(season, team))
+
+  just_the_better_teams_are_left_ahead(season, season.contenders(), team, other)
+  level_teams_have_as_many_ahead(season, season.contenders(), team, other)
+}
+
+proof fn just_the_better_teams_are_left_ahead(
+  season: Season,
+  group: [TeamId],
+  team: TeamId,
+  other: TeamId,
+) {
+  require group.has(team)
+  decreases group.size
+  claim left_ahead(season, group, team).has(other)
+    == (group.has(other) and count_ahead(season, group, other) < count_ahead(season, group, team))
+
+  if decider(season, group) is some(measure) {
+    just_the_better_teams_are_left_ahead(season, same_as(season, group, measure, team), team, other)
+    if group.has(other) { one_split(season, group, measure, team, other) }
+  }
+}
+
 // Each row of the standings has one of the teams that take up that position.
 pub proof fn each_row_is_inside_its_tie(season: Season, at: Int) {
   require 0 <= at < standings(season).size
@@ -185,7 +211,7 @@ proof fn one_split(season: Season, group: [TeamId], measure: Measure, team: Team
   }
 }
 
-proof fn counts_add_up(
+pub proof fn counts_add_up(
   teams: [TeamId],
   one: fn(TeamId) -> Bool,
   other: fn(TeamId) -> Bool,

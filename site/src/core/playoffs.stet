@@ -1,10 +1,11 @@
 // Who reaches the playoffs, and how sure that is.
+import ./average
 import ./eligibility { is_eligible, is_safe }
 import ./league { League }
 import ./outcome { Outcome }
 import ./ranking { Place }
-import ./rules { Points, Rules }
-import ./season { Season }
+import ./rules { Points, Rules, max_teams }
+import ./season { Season, a_record_adds_up }
 import ./sheet { TeamId }
 
 part promises
@@ -58,22 +59,32 @@ fn rivals(season: Season, team: TeamId) -> List<TeamId> {
   season.contenders().filter(other => other != team)
 }
 
-// How many safe rivals are sure to beat this team's best finish.
 fn out_of_reach(season: Season, team: TeamId) -> Int {
   best = finishes(season, team).1
-  rivals(season, team).count(rival => finishes(season, rival).0 > best and is_safe(season, rival))
+  rivals(season, team).count(rival => is_sure_to_beat(season, rival, best))
 }
 
-// How many eligible rivals could reach its worst.
 fn threats(season: Season, team: TeamId) -> Int {
   worst = finishes(season, team).0
-  rivals(season, team)
-    .count(rival => finishes(season, rival).1 >= worst and is_eligible(season, rival))
+  rivals(season, team).count(rival => could_reach(season, rival, worst))
+}
+
+// A rival that may yet become ineligible isn't sure of anything.
+fn is_sure_to_beat(season: Season, rival: TeamId, finish: Int) -> Bool {
+  finishes(season, rival).0 > finish and is_safe(season, rival)
+}
+
+fn could_reach(season: Season, rival: TeamId, finish: Int) -> Bool {
+  finishes(season, rival).1 >= finish and is_eligible(season, rival)
 }
 
 // The lowest and the highest standing that a team can end with. Each comes from having all of its
 // games that are left canceled, or else all of them end the same way.
 fn finishes(season: Season, team: TeamId) -> (Int, Int) {
+  claim never panics
+  claim terminates
+
+  proof a_record_adds_up(season, team, season.teams, :points)
   (least, most) = stakes(season.rules)
   (points, games) = (season.overall(team, :points), season.overall(team, :games))
   left = season.games_left(team)

@@ -22,59 +22,187 @@ pub proof fn entering_a_game_plays_on(
   claim plays_on(league.official, league.after(:record(row, column, outcome)).official)
 }
 
+// So is Ineligible, which an eliminated team can still become.
 pub proof fn clinched_and_eliminated_are_final(season: Season, later: Season, team: TeamId) {
   require plays_on(season, later) and season.contenders().has(team)
 
   spec promised = outlook(season, ranking.place(season, team))
-  claim if promised is :clinched | :eliminated {
-    outlook(later, ranking.place(later, team)) == promised
+  spec kept = outlook(later, ranking.place(later, team))
+  claim if promised is :clinched | :ineligible { kept == promised }
+  claim if promised is :eliminated {
+    kept == if is_eligible(later, team) { promised } else { Outlook.ineligible }
   }
 
   if season.is_over() {
     // No game was left, so `later` has the same ones.
     row_order_changes_no_outlook(season, later, team)
   } else {
-    // The label came from the points that each team can still end with, and those only narrow.
+    // The label came from the finishes that each team can still have, and those only narrow.
     points_settle_the_label(season, team)
     the_race_only_narrows(season, later, team)
+    eligibility_only_settles(season, later, team)
     points_settle_the_label(later, team)
   }
 }
 
-// The harm would be to tell more teams that they're in than the playoffs have room for.
+// The rule is spelled out here, so that it doesn't rest on `is_eligible`.
+pub proof fn just_the_teams_past_a_limit_are_ineligible(season: Season, place: Place) {
+  spec forfeits = season.overall(place.team, :forfeits)
+  spec games = season.overall(place.team, :games)
+  spec left = season.teams.count(it => season.is_open(place.team, it))
+  claim (outlook(season, place) is :ineligible)
+    == ((season.rules.forfeits_allowed is some(allowed) and forfeits > allowed)
+      or games + left < season.rules.games_needed)
+
+  a_record_adds_up(season, place.team, season.teams, :points)
+}
+
+// How many eligible teams have this rank or a better one.
+pub spec fn eligible_down_to(season: Season, rank: Int) -> Int {
+  season.contenders().count(it => ranking.rank_of(season, it) <= rank and is_eligible(season, it))
+}
+
+// The harm would be to tell more teams that they're in than the playoffs have room for, or to give
+// an ineligible team any part of a spot.
 pub proof fn a_team_that_is_in_has_a_spot(season: Season, team: TeamId) {
   require season.contenders().has(team)
 
   spec own = ranking.place(season, team)
-  spec as_good = season.contenders().count(it => ranking.rank_of(season, it) <= own.rank)
-  claim outlook(season, own).is_in() == (as_good <= season.rules.playoff_spots)
+  spec spots = season.rules.playoff_spots
+  claim outlook(season, own).is_in()
+    == (is_eligible(season, team) and eligible_down_to(season, own.rank) <= spots)
+  claim (outlook(season, own) is :tied_for_a_spot)
+    == (is_eligible(season, team)
+      and eligible_down_to(season, own.rank - 1) < spots < eligible_down_to(season, own.rank))
 
-  ranking.a_rank_counts_the_teams_above(season, team)
+  a_share_goes_by_rank(season, team)
+}
+
+// No eligible team is passed over for one that ranks no higher.
+pub proof fn spots_go_down_the_standings(season: Season, high: TeamId, low: TeamId) {
+  require season.contenders().has(high) and season.contenders().has(low)
+  claim if ranking.rank_of(season, high) <= ranking.rank_of(season, low)
+      and share(season, ranking.place(season, low)) is :whole {
+    share(season, ranking.place(season, high)) is :whole | :barred
+  }
+
+  a_share_goes_by_rank(season, high)
+  a_share_goes_by_rank(season, low)
+  if ranking.rank_of(season, high) <= ranking.rank_of(season, low) {
+    counts_no_more(
+      season.contenders(),
+      it => ranking.rank_of(season, it) <= ranking.place(season, high).rank
+        and is_eligible(season, it),
+      it => ranking.rank_of(season, it) <= ranking.place(season, low).rank
+        and is_eligible(season, it),
+    )
+  }
+}
+
+proof fn a_share_goes_by_rank(season: Season, team: TeamId) {
+  require season.contenders().has(team)
+
+  spec own = ranking.place(season, team)
+  claim share(season, own)
+    == if not is_eligible(season, team) {
+      Share.barred
+    } else if eligible_down_to(season, own.rank) <= season.rules.playoff_spots {
+      Share.whole
+    } else if eligible_down_to(season, own.rank - 1) < season.rules.playoff_spots {
+      Share.part
+    } else {
+      Share.nothing
+    }
+
+  all = season.contenders()
+  prove every it in all {
+    own.above.has(it) == (ranking.rank_of(season, it) < own.rank)
+      and own.level.has(it) == (ranking.rank_of(season, it) == own.rank)
+  } by {
+    ranking.a_place_lists_who_is_above_and_level(season, team, it)
+  }
+
+  count_same(
+    all,
+    it => own.above.has(it) and is_eligible(season, it),
+    it => ranking.rank_of(season, it) <= own.rank - 1 and is_eligible(season, it),
+  )
+  ranking.counts_add_up(
+    all,
+    it => own.above.has(it) and is_eligible(season, it),
+    it => own.level.has(it) and is_eligible(season, it),
+    it => ranking.rank_of(season, it) <= own.rank and is_eligible(season, it),
+  )
+  if is_eligible(season, team) {
+    count_range(all, it => own.level.has(it) and is_eligible(season, it))
+  }
+}
+
+pub proof fn row_order_changes_no_share(season: Season, moved: Season, team: TeamId) {
+  require ranking.has_the_same_games(season, moved)
+  claim share(season, ranking.place(season, team)) == share(moved, ranking.place(moved, team))
+
+  ranking.row_order_changes_no_rank(season, moved, team)
+  order_changes_no_prospects(season, moved, team)
+  (before, after) = (ranking.place(season, team), ranking.place(moved, team))
+  order_changes_no_eligible_count(season, moved, before.above, after.above)
+  order_changes_no_eligible_count(season, moved, before.level, after.level)
+}
+
+proof fn order_changes_no_eligible_count(
+  season: Season,
+  moved: Season,
+  teams: [TeamId],
+  mixed: [TeamId],
+) {
+  require ranking.has_the_same_games(season, moved) and is_permutation(teams, mixed)
+  claim eligible_among(season, teams) == eligible_among(moved, mixed)
+
+  prove every it: TeamId { has_the_same_prospects(season, moved, it) } by {
+    order_changes_no_prospects(season, moved, it)
+  }
+
+  same_counts(
+    season.contenders(),
+    moved.contenders(),
+    it => teams.has(it) and is_eligible(season, it),
+    it => mixed.has(it) and is_eligible(moved, it),
+  )
 }
 
 pub proof fn row_order_changes_no_outlook(season: Season, moved: Season, team: TeamId) {
   require ranking.has_the_same_games(season, moved)
   claim outlook(season, ranking.place(season, team)) == outlook(moved, ranking.place(moved, team))
 
-  ranking.row_order_changes_no_rank(season, moved, team)
+  row_order_changes_no_share(season, moved, team)
+  order_changes_no_prospects(season, moved, team)
+  order_changes_no_race(season, moved, team)
   prove season.is_over() == moved.is_over()
-  prove every it: TeamId { finishes(season, it) == finishes(moved, it) } by {
-    order_changes_no_finishes(season, moved, it)
+}
+
+proof fn order_changes_no_race(season: Season, moved: Season, team: TeamId) {
+  require ranking.has_the_same_games(season, moved)
+  claim out_of_reach(season, team) == out_of_reach(moved, team)
+  claim threats(season, team) == threats(moved, team)
+
+  prove every it: TeamId { has_the_same_prospects(season, moved, it) } by {
+    order_changes_no_prospects(season, moved, it)
   }
 
   (worst, best) = finishes(season, team)
+  (moved_worst, moved_best) = finishes(moved, team)
   prove is_permutation(rivals(season, team), rivals(moved, team))
   same_counts(
     rivals(season, team),
     rivals(moved, team),
-    it => finishes(season, it).0 > best,
-    it => finishes(moved, it).0 > finishes(moved, team).1,
+    it => is_sure_to_beat(season, it, best),
+    it => is_sure_to_beat(moved, it, moved_best),
   )
   same_counts(
     rivals(season, team),
     rivals(moved, team),
-    it => finishes(season, it).1 >= worst,
-    it => finishes(moved, it).1 >= finishes(moved, team).0,
+    it => could_reach(season, it, worst),
+    it => could_reach(moved, it, moved_worst),
   )
 }
 
@@ -83,32 +211,31 @@ proof fn points_settle_the_label(season: Season, team: TeamId) {
 
   spec label = outlook(season, ranking.place(season, team))
   spec spots = season.rules.playoff_spots
-  claim if threats(season, team) < spots {
+  claim if is_safe(season, team) and threats(season, team) < spots {
     label is :clinched
   } else {
     season.is_over() or label is not :clinched
   }
 
-  claim if out_of_reach(season, team) >= spots {
+  claim if is_eligible(season, team) and out_of_reach(season, team) >= spots {
     label is :eliminated
   } else {
     season.is_over() or label is not :eliminated
   }
 
   the_ranges_bound_the_rank(season, team)
-  ranking.ties_do_not_overlap(season, team, team)
+  a_share_goes_by_rank(season, team)
 }
 
 proof fn the_ranges_bound_the_rank(season: Season, team: TeamId) {
   require season.contenders().has(team)
 
   spec own = ranking.place(season, team)
-  claim own.rank > out_of_reach(season, team)
-  claim own.rank + own.level.size - 1 <= 1 + threats(season, team)
+  claim eligible_down_to(season, own.rank - 1) >= out_of_reach(season, team)
+  claim eligible_down_to(season, own.rank) <= 1 + threats(season, team)
 
   (worst, best) = finishes(season, team)
   all = season.contenders()
-  ranking.a_rank_counts_the_teams_above(season, team)
   prove every it in all {
     (if finishes(season, it).0 > best { ranking.rank_of(season, it) < own.rank })
       and (if finishes(season, it).1 < worst { ranking.rank_of(season, it) > own.rank })
@@ -119,19 +246,19 @@ proof fn the_ranges_bound_the_rank(season: Season, team: TeamId) {
 
   counts_no_more(
     all,
-    it => finishes(season, it).0 > best,
-    it => ranking.rank_of(season, it) < own.rank,
+    it => is_sure_to_beat(season, it, best),
+    it => ranking.rank_of(season, it) <= own.rank - 1 and is_eligible(season, it),
   )
   counts_no_more(
     all,
-    it => ranking.rank_of(season, it) <= own.rank,
-    it => finishes(season, it).1 >= worst,
+    it => ranking.rank_of(season, it) <= own.rank and is_eligible(season, it),
+    it => could_reach(season, it, worst),
   )
   prove season.teams.count(it => it == team) == 1
   filtering_adds_none(season.teams, it => not season.withdrawn.has(it), it => it == team)
   prove all.count(it => it == team) <= 1
-  leaving_out_a_team(all, team, it => finishes(season, it).0 > best)
-  leaving_out_a_team(all, team, it => finishes(season, it).1 >= worst)
+  leaving_out_a_team(all, team, it => is_sure_to_beat(season, it, best))
+  leaving_out_a_team(all, team, it => could_reach(season, it, worst))
 }
 
 proof fn a_team_out_of_reach_is_ahead(season: Season, a: TeamId, b: TeamId) {
@@ -140,9 +267,8 @@ proof fn a_team_out_of_reach_is_ahead(season: Season, a: TeamId, b: TeamId) {
     ranking.rank_of(season, a) < ranking.rank_of(season, b)
   }
 
-  a_game_is_within_the_stakes(season, a, a)
-  if season.overall(a, :points) > season.overall(b, :points) {
-    ranking.more_points_always_rank_higher(season, a, b)
+  if season.standing(a) > season.standing(b) {
+    ranking.a_higher_standing_ranks_higher(season, a, b)
   }
 }
 
@@ -154,9 +280,20 @@ proof fn the_race_only_narrows(season: Season, later: Season, team: TeamId) {
   prove every it: TeamId {
     finishes(season, it).0 <= finishes(later, it).0
       and finishes(later, it).1 <= finishes(season, it).1
+      and (if is_safe(season, it) { is_safe(later, it) })
+      and (if is_eligible(later, it) { is_eligible(season, it) })
   } by {
     the_range_only_narrows(season, later, it)
+    eligibility_only_settles(season, later, it)
   }
+}
+
+proof fn eligibility_only_settles(season: Season, later: Season, team: TeamId) {
+  require plays_on(season, later)
+  claim if is_safe(season, team) { is_safe(later, team) }
+  claim if is_eligible(later, team) { is_eligible(season, team) }
+
+  the_new_games_add_up(season, later, team, season.teams)
 }
 
 proof fn the_range_only_narrows(season: Season, later: Season, team: TeamId) {
@@ -164,55 +301,89 @@ proof fn the_range_only_narrows(season: Season, later: Season, team: TeamId) {
   claim finishes(season, team).0 <= finishes(later, team).0
   claim finishes(later, team).1 <= finishes(season, team).1
 
+  the_new_games_add_up(season, later, team, season.teams)
+  a_record_adds_up(season, team, season.teams, :points)
   (least, most) = stakes(season.rules)
-  prove every it in season.teams {
-    supposing(season, team, it, least) <= supposing(later, team, it, least)
-      and supposing(later, team, it, most) <= supposing(season, team, it, most)
-  } by {
-    a_game_is_within_the_stakes(later, team, it)
+  (points, games) = (season.overall(team, :points), season.overall(team, :games))
+  (left, still_left) = (season.games_left(team), later.games_left(team))
+  (now, played) = (later.overall(team, :points), later.overall(team, :games) - games)
+  no_ending_is_outside(season.rules, points, games, left, now, played)
+  no_ending_is_outside(
+    season.rules,
+    points,
+    games,
+    left,
+    now + still_left * least,
+    played + still_left,
+  )
+  no_ending_is_outside(
+    season.rules,
+    points,
+    games,
+    left,
+    now + still_left * most,
+    played + still_left,
+  )
+}
+
+// A team has `points` from `games`, and ends with `total` after `played` of those that are `left`.
+proof fn no_ending_is_outside(
+  rules: Rules,
+  points: Int,
+  games: Int,
+  left: Int,
+  total: Int,
+  played: Int,
+) {
+  require average.is_possible(points, games) and 0 <= played <= left and games + left <= max_teams
+  require played * stakes(rules).0 <= total - points <= played * stakes(rules).1
+
+  spec now = rules.standing(points, games)
+  spec ended = rules.standing(total, games + played)
+  claim ended >= min(now, rules.standing(points + left * stakes(rules).0, games + left))
+  claim ended <= max(now, rules.standing(points + left * stakes(rules).1, games + left))
+
+  (least, most) = stakes(rules)
+  prove average.is_possible(total, games + played)
+  average.is_between_its_ends(points, games, left, least, total, played)
+  average.is_between_its_ends(points, games, left, most, total, played)
+}
+
+// What the games that were left have added to a team's figures.
+proof fn the_new_games_add_up(season: Season, later: Season, team: TeamId, opponents: [TeamId]) {
+  require plays_on(season, later)
+  decreases opponents.size
+
+  spec games = later.total(team, opponents, :games) - season.total(team, opponents, :games)
+  spec forfeits = later.total(team, opponents, :forfeits) - season.total(team, opponents, :forfeits)
+  spec points = later.total(team, opponents, :points) - season.total(team, opponents, :points)
+  spec entered =
+    opponents.count(it => season.is_open(team, it)) - opponents.count(it => later.is_open(team, it))
+  claim 0 <= forfeits <= games <= entered
+  claim games * stakes(season.rules).0 <= points <= games * stakes(season.rules).1
+
+  if opponents.size > 0 {
+    (rest, last) = (opponents[..opponents.size - 1], opponents[opponents.size - 1])
+    the_new_games_add_up(season, later, team, rest)
+    (least, most) = stakes(season.rules)
+    new_game = later.worth(team, last, :games) - season.worth(team, last, :games)
+    new_points = later.worth(team, last, :points) - season.worth(team, last, :points)
+    prove (new_game == 0 and new_points == 0) or (new_game == 1 and least <= new_points <= most)
+    prove games == later.total(team, rest, :games) - season.total(team, rest, :games) + new_game
+    prove points
+      == later.total(team, rest, :points) - season.total(team, rest, :points) + new_points
   }
-
-  sum_le(
-    season.teams,
-    it => supposing(season, team, it, least),
-    it => supposing(later, team, it, least),
-  )
-  sum_le(
-    season.teams,
-    it => supposing(later, team, it, most),
-    it => supposing(season, team, it, most),
-  )
-  supposed_games_add_up(season, team, least)
-  supposed_games_add_up(season, team, most)
-  supposed_games_add_up(later, team, least)
-  supposed_games_add_up(later, team, most)
 }
 
-// A team's points from one game, supposing that each game that's left gives it `stake`.
-spec fn supposing(season: Season, team: TeamId, opponent: TeamId, stake: Points) -> Int {
-  if season.is_open(team, opponent) { stake } else { season.worth(team, opponent, :points) }
+spec fn has_the_same_prospects(season: Season, moved: Season, team: TeamId) -> Bool {
+  finishes(season, team) == finishes(moved, team)
+    and is_eligible(season, team) == is_eligible(moved, team)
+    and is_safe(season, team) == is_safe(moved, team)
 }
 
-proof fn supposed_games_add_up(season: Season, team: TeamId, stake: Points) {
-  claim season.teams.sum(it => supposing(season, team, it, stake))
-    == season.overall(team, :points) + season.teams.count(it => season.is_open(team, it)) * stake
-
-  sum_with_extras(
-    season.teams,
-    it => supposing(season, team, it, stake),
-    it => season.worth(team, it, :points),
-    it => season.is_open(team, it),
-    stake,
-  )
-}
-
-proof fn a_game_is_within_the_stakes(season: Season, team: TeamId, opponent: TeamId) {
-  claim stakes(season.rules).0 <= season.worth(team, opponent, :points) <= stakes(season.rules).1
-}
-
-proof fn order_changes_no_finishes(season: Season, moved: Season, team: TeamId) {
+proof fn order_changes_no_prospects(season: Season, moved: Season, team: TeamId) {
   require ranking.has_the_same_games(season, moved)
-  claim finishes(season, team) == finishes(moved, team)
+  claim has_the_same_prospects(season, moved, team)
 
   same_counts(
     season.teams,
@@ -220,26 +391,9 @@ proof fn order_changes_no_finishes(season: Season, moved: Season, team: TeamId) 
     it => season.is_open(team, it),
     it => moved.is_open(team, it),
   )
-  prove season.overall(team, :points) == moved.overall(team, :points)
-}
-
-proof fn sum_with_extras(
-  teams: [TeamId],
-  whole: fn(TeamId) -> Int,
-  base: fn(TeamId) -> Int,
-  has_extra: fn(TeamId) -> Bool,
-  extra: Int,
-) {
-  require every team in teams {
-    whole(team) == base(team) + if has_extra(team) { extra } else { 0 }
-  }
-
-  decreases teams.size
-  claim teams.sum(whole) == teams.sum(base) + teams.count(has_extra) * extra
-
-  if teams.size > 0 {
-    sum_with_extras(teams[..teams.size - 1], whole, base, has_extra, extra)
-  }
+  ranking.order_changes_no_total(season, moved, season.teams, moved.teams, team, :points)
+  ranking.order_changes_no_total(season, moved, season.teams, moved.teams, team, :games)
+  ranking.order_changes_no_total(season, moved, season.teams, moved.teams, team, :forfeits)
 }
 
 proof fn counts_no_more(teams: [TeamId], one: fn(TeamId) -> Bool, other: fn(TeamId) -> Bool) {
@@ -247,7 +401,10 @@ proof fn counts_no_more(teams: [TeamId], one: fn(TeamId) -> Bool, other: fn(Team
     if one(team) { other(team) }
   }
 
+  decreases teams.size
   claim teams.count(one) <= teams.count(other)
+
+  if teams.size > 0 { counts_no_more(teams[..teams.size - 1], one, other) }
 }
 
 proof fn leaving_out_a_team(teams: [TeamId], team: TeamId, counts: fn(TeamId) -> Bool) {
@@ -256,7 +413,7 @@ proof fn leaving_out_a_team(teams: [TeamId], team: TeamId, counts: fn(TeamId) ->
     <= teams.count(it => it == team)
 }
 
-proof fn same_counts(
+pub proof fn same_counts(
   teams: [TeamId],
   mixed: [TeamId],
   one: fn(TeamId) -> Bool,

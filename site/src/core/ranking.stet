@@ -1,8 +1,8 @@
 // Puts teams in order. A group of teams is split by the first measure that tells any of them apart,
 // and each part then starts again from the top of the list, as a group of its own.
 import ./average
-import ./rules { Figure, Measure }
-import ./season { Season }
+import ./rules { Figure, Measure, Rules }
+import ./season { Season, a_record_adds_up }
 import ./sheet { TeamId }
 
 part fairness
@@ -39,13 +39,18 @@ pub fn Round.merit(self, season: Season, team: TeamId) -> Int {
 // the measure, this is in parts of `average.one`.
 pub fn value(season: Season, group: [TeamId], measure: Measure, team: TeamId) -> Int {
   opponents = if measure.is_head_to_head() { group } else { season.teams[..] }
-  total = season.total(team, opponents, measure.figure)
-  if not season.rules.is_averaged(measure) { return total }
-  average.of(total, season.total(team, opponents, :games))
+  if season.rules.is_averaged(measure) {
+    season.per_game(team, opponents, measure.figure)
+  } else {
+    season.total(team, opponents, measure.figure)
+  }
 }
 
 // The same as `value`, but turned so that more is always better.
 pub fn merit(season: Season, group: [TeamId], measure: Measure, team: TeamId) -> Int {
+  claim never panics
+  claim terminates
+
   amount = value(season, group, measure, team)
   if measure.is_less_better() { -amount } else { amount }
 }
@@ -117,6 +122,8 @@ pub fn place(season: Season, team: TeamId) -> Place {
     invariant left_level(season, group, team) == left_level(season, season.contenders(), team)
 
     own = merit(season, group, measure, team)
+    proof a_split_leaves_the_better_teams_ahead(season, group, measure, team)
+    proof filter_is(group, other => merit(season, group, measure, other) > own)
     rounds.push(Round { group, measure })
     above += group.filter(other => merit(season, group, measure, other) > own)
     group = group.filter(other => merit(season, group, measure, other) == own)

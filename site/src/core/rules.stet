@@ -74,6 +74,9 @@ pub fn Rules.is_averaged(self, measure: Measure) -> Bool {
 
 // The figure that ranks a team which has these points from this many games.
 pub fn Rules.standing(self, points: Int, games: Int) -> Int {
+  proved require average.is_possible(points, games)
+  claim never panics
+
   if @is_averaged(:points) { average.of(points, games) } else { points }
 }
 

@@ -1,6 +1,7 @@
 // All that the standings are worked out from. It has no names and no pencil marks, so neither can
 // affect them.
 import json { Json }
+import ./average
 import ./outcome { Outcome }
 import ./rules { Figure, Rules, max_teams }
 import ./sheet { Sheet, TeamId, mirrored }
@@ -81,9 +82,22 @@ pub fn Season.total(self, team: TeamId, opponents: [TeamId], figure: Figure) -> 
 
 pub fn Season.overall(self, team: TeamId, figure: Figure) -> Int { @total(team, @teams, figure) }
 
+// The same as `total`, but per game, and in parts of `average.one`.
+pub fn Season.per_game(self, team: TeamId, opponents: [TeamId], figure: Figure) -> Int {
+  claim never panics
+  claim terminates
+
+  proof a_record_adds_up(self, team, opponents, figure)
+  average.of(@total(team, opponents, figure), @total(team, opponents, :games))
+}
+
 // The figure that ranks a team, which is its points or their average.
 pub fn Season.standing(self, team: TeamId) -> Int {
-  @rules.standing(@overall(team, :points), @overall(team, :games))
+  if @rules.is_averaged(:points) {
+    @per_game(team, @teams, :points)
+  } else {
+    @overall(team, :points)
+  }
 }
 
 pub fn Season.games_left(self, team: TeamId) -> Int { @teams.count(other => @is_open(team, other)) }
@@ -142,4 +156,16 @@ pub fn a_game_counts_once(
   }
 
   gain == 0
+}
+
+pub proof fn a_record_adds_up(season: Season, team: TeamId, opponents: [TeamId], figure: Figure) {
+  decreases opponents.size
+
+  spec games = season.total(team, opponents, :games)
+  claim games <= opponents.size - opponents.count(it => season.is_open(team, it))
+  claim average.is_possible(season.total(team, opponents, figure), games)
+
+  if opponents.size > 0 {
+    a_record_adds_up(season, team, opponents[..opponents.size - 1], figure)
+  }
 }

@@ -20,6 +20,7 @@ pub proof fn each_measure_is_what_it_says(
   }
 }
 
+// `average.of` claims that its answer is the exact fraction.
 pub spec fn compared(season: Season, team: TeamId, opponents: [TeamId], figure: Figure) -> Int {
   match season.rules.rank_by {
     :total_points => added_up(season, team, opponents, figure)
