@@ -228,8 +228,13 @@ proof fn level_teams_have_as_many_ahead(season: Season, group: [TeamId], a: Team
     if lead > 0 { the_better_team_stays_ahead(season, group, measure, a, b) }
     if lead < 0 { the_better_team_stays_ahead(season, group, measure, b, a) }
     if lead == 0 {
-      prove same_as(season, group, measure, a) == same_as(season, group, measure, b)
       own = merit(season, group, measure, a)
+      filter_same(
+        group,
+        it => merit(season, group, measure, it) == own,
+        it => merit(season, group, measure, it) == merit(season, group, measure, b),
+      )
+      prove same_as(season, group, measure, a) == same_as(season, group, measure, b)
       count_same(
         group,
         it => merit(season, group, measure, it) > own,

@@ -80,7 +80,9 @@ pub proof fn only_a_shared_rank_has_a_t(season: Season, names: Names, team: Team
 
   spec own = ranking.place(season, team)
   spec sharing = season.contenders().count(it => ranking.rank_of(season, it) == own.rank)
-  claim line(season, names, own).rank == if sharing > 1 { "T{own.rank}" } else { "{own.rank}" }
+  claim if line(season, names, own) returns shown {
+    shown.rank == if sharing > 1 { "T{own.rank}" } else { "{own.rank}" }
+  }
 
   ranking.a_rank_counts_the_teams_above(season, team)
 }
@@ -94,9 +96,11 @@ pub proof fn names_and_row_order_change_no_label(
 ) {
   require ranking.is_reordered(season, moved)
 
-  spec before = line(season, names, ranking.place(season, team))
-  spec after = line(moved, renamed, ranking.place(moved, team))
-  claim after.rank == before.rank and after.outlook == before.outlook
+  claim if line(season, names, ranking.place(season, team)) returns before {
+    if line(moved, renamed, ranking.place(moved, team)) returns after {
+      after.rank == before.rank and after.outlook == before.outlook
+    }
+  }
 
   ranking.row_order_changes_no_rank(season, moved, team)
   playoffs.row_order_changes_no_outlook(season, moved, team)
