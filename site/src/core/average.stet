@@ -49,15 +49,12 @@ pub proof fn is_between_its_ends(
     of(ended, games + played) >= min(of(total, games), last)
   }
 
-  last_total = total + left * stake
-  prove is_possible(last_total, games + left)
   if games + played > 0 {
     (high, low) = (max(of(total, games), last), min(of(total, games), last))
-    prove low * games <= total * one <= high * games
-    prove low * (games + left) <= last_total * one <= high * (games + left)
+
+    // How far the points are past each bound is a straight line in the games that are added.
     stays_below(total * one - high * games, stake * one - high, played, left)
     stays_below(low * games - total * one, low - stake * one, played, left)
-    prove low * (games + played) <= (total + played * stake) * one <= high * (games + played)
   }
 }
 

@@ -107,6 +107,7 @@ pub proof fn eligibility_changes_no_rank(season: Season, limited: Season, team: 
   claim place(season, team).rank == place(limited, team).rank
   claim is_permutation(place(season, team).level, place(limited, team).level)
 
+  // The ranking reads neither limit, so the two seasons rank alike.
   order_changes_no_count(season, limited, season.contenders(), limited.contenders(), team)
 }
 
@@ -235,11 +236,6 @@ proof fn level_teams_have_as_many_ahead(season: Season, group: [TeamId], a: Team
         it => merit(season, group, measure, it) == merit(season, group, measure, b),
       )
       prove same_as(season, group, measure, a) == same_as(season, group, measure, b)
-      count_same(
-        group,
-        it => merit(season, group, measure, it) > own,
-        it => merit(season, group, measure, it) > merit(season, group, measure, b),
-      )
       level_teams_have_as_many_ahead(season, same_as(season, group, measure, a), a, b)
     }
   }
@@ -255,9 +251,6 @@ pub proof fn order_changes_no_total(
 ) {
   require ranks_alike(season, moved) and is_permutation(group, mixed)
   claim season.total(team, group, figure) == moved.total(team, mixed, figure)
-
-  permutation_sum(group, mixed, it => season.worth(team, it, figure))
-  sum_same(mixed, it => season.worth(team, it, figure), it => moved.worth(team, it, figure))
 }
 
 proof fn order_changes_no_merit(

@@ -111,7 +111,6 @@ pub proof fn row_order_moves_no_playoff_line(season: Season, moved: Season) {
   claim cutoff(season, ranking.standings(season)) == cutoff(moved, ranking.standings(moved))
 
   (teams, mixed) = (season.contenders(), moved.contenders())
-  prove is_permutation(teams, mixed)
   prove every it in teams {
     share_of(season, it) == share_of(moved, it)
       and ranking.rank_of(season, it) == ranking.rank_of(moved, it)
@@ -196,7 +195,6 @@ proof fn the_line_counts_teams(season: Season) {
     teams_in.any(other => place.rank <= other.rank) == is_over_the_line(season, place.team)
   }
 
-  filter_is(places, place => playoffs.share(season, place) is :whole)
   rows_count_as_teams(
     places,
     teams,

@@ -18,12 +18,6 @@ pub proof fn a_rank_counts_the_teams_above(season: Season, team: TeamId) {
 
   all = season.contenders()
   counts_match(season, all, team)
-  counts_add_up(
-    all,
-    it => rank_of(season, it) < own.rank,
-    it => rank_of(season, it) == own.rank,
-    it => rank_of(season, it) <= own.rank,
-  )
   count_same(
     all,
     it => rank_of(season, it) < own.rank,
@@ -111,7 +105,6 @@ pub proof fn each_row_is_inside_its_tie(season: Season, at: Int) {
   own = place(season, row.team)
   count_same(all, it => rank_of(season, it) == row.rank, it => rank_of(season, it) == own.rank)
   count_same(all, it => rank_of(season, it) < row.rank, it => rank_of(season, it) < own.rank)
-  prove row.level.size == teams.count(it => rank_of(season, it) == row.rank)
 }
 
 proof fn a_sorted_item_follows_the_lower_ones(
@@ -202,11 +195,6 @@ proof fn one_split(season: Season, group: [TeamId], measure: Measure, team: Team
       group,
       it => merit(season, group, measure, it) == own,
       it => merit(season, group, measure, it) == theirs,
-    )
-    count_same(
-      group,
-      it => merit(season, group, measure, it) > own,
-      it => merit(season, group, measure, it) > theirs,
     )
   }
 }

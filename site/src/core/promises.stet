@@ -88,15 +88,6 @@ pub proof fn spots_go_down_the_standings(season: Season, high: TeamId, low: Team
 
   a_share_goes_by_rank(season, high)
   a_share_goes_by_rank(season, low)
-  if ranking.rank_of(season, high) <= ranking.rank_of(season, low) {
-    counts_no_more(
-      season.contenders(),
-      it => ranking.rank_of(season, it) <= ranking.place(season, high).rank
-        and is_eligible(season, it),
-      it => ranking.rank_of(season, it) <= ranking.place(season, low).rank
-        and is_eligible(season, it),
-    )
-  }
 }
 
 proof fn a_share_goes_by_rank(season: Season, team: TeamId) {
@@ -146,6 +137,8 @@ pub proof fn row_order_changes_no_share(season: Season, moved: Season, team: Tea
   order_changes_no_prospects(season, moved, team)
   (before, after) = (ranking.place(season, team), ranking.place(moved, team))
   order_changes_no_eligible_count(season, moved, before.above, after.above)
+
+  // A share also depends on how many eligible teams are in the tie.
   order_changes_no_eligible_count(season, moved, before.level, after.level)
 }
 
@@ -344,7 +337,6 @@ proof fn no_ending_is_outside(
   claim ended <= max(now, rules.standing(points + left * stakes(rules).1, games + left))
 
   (least, most) = stakes(rules)
-  prove average.is_possible(total, games + played)
   average.is_between_its_ends(points, games, left, least, total, played)
   average.is_between_its_ends(points, games, left, most, total, played)
 }
