@@ -46,7 +46,7 @@ With **points per game:**
 - A team's points are divided by its GP, so forfeits count as games, and canceled or voided games don't. With no games, an average is 0.
 - Every tiebreaker but Fewest forfeits is an average too, over the games that it counts. For head-to-head, those are the group's own.
 - Averages are compared exactly, and shown to three decimals, with halves rounded away from zero. A gap is worked out before it's rounded.
-- The standings and previews gain a PPG column, and the downloaded standings a "Points per game" one. A reason gives the team's own average for each split, and then those of the teams that it names. For more than three, it gives the nearest.
+- The standings and previews gain a PPG column, and the downloaded standings a "Points per game" one. A reason gives the team's own average for each split, and then those of the teams that it names. It gives a shared one once and, for more than three teams, the nearest. On a phone, the figures go under each name.
 
 ## Who reaches the playoffs
 
@@ -80,11 +80,12 @@ These are proved of the code in site/src/core, for calls that return. Ranking a 
 | A game's two cells agree. | Each cell holds the mirror of the other's result, in ink, in pencil and after a withdrawal. The standings count just what the cells hold, apart from voided games. | sheet, squares |
 | A game counts once. | Entering an unplayed game, even in both of its cells, adds it once to each figure of its two teams, and to nobody else's. | season |
 | Penciled scores stay out of the official standings. | Penciling leaves the official season as it was. No change to a league makes a result official except entering it as one. A pencil mark only ever fills an unplayed game. | league, squares |
-| Tiebreakers are taken in order. | A group is split by points, or else by the first tiebreaker that separates it. Each one adds up the figure that it names, at what the rules say a score or a forfeit is worth. Head-to-head counts only the group's own games, and is skipped just when the rules say. | ranking, tiebreakers, rules |
+| Tiebreakers are taken in order. | A group is split by points or their average, or else by the first tiebreaker that separates it. Each one adds up the figure that it names, at what the rules say a score or a forfeit is worth. By points per game, each but Fewest forfeits is then divided exactly by the games that it counts. Head-to-head counts only the group's own games, and is skipped just when the rules say. | ranking, tiebreakers, rules, average |
 | Teams that are still level are tied. | Two teams share a rank exactly when they end in the same group, and neither points nor any tiebreaker that applies splits that group. A rank is one more than the number of teams above, and has a "T" exactly when it's shared. | fairness, numbering, lines |
 | Names and row order decide nothing. | Reordering changes only the order of the rows. That changes no rank, "T" or playoff label, and neither moves nor relabels the playoff line. None of those depends on a name. | league, fairness, lines |
-| Nobody is left out or robbed. | Every team that hasn't withdrawn is ranked once, and more points always rank higher. No change to a league loses an official result, except typing over it, erasing it or removing one of its teams. | ranking, fairness, league |
-| A playoff label can be relied on. | "Clinched" and "Eliminated" stay so whatever happens in the games that are left. A team is in, and above the line, exactly when there are spots for it and for all who rank as high. | promises, lines |
+| Nobody is left out or robbed. | Every team that hasn't withdrawn is ranked once, and more points always rank higher or, by points per game, a higher average does. Canceling games that are left changes no rank. No change to a league loses an official result, except typing over it, erasing it or removing one of its teams. | ranking, fairness, league |
+| A playoff label can be relied on. | Whatever happens in the games that are left, "Clinched" and "Ineligible" stay so, and "Eliminated" stays so unless the team becomes ineligible. A team is in exactly when it's eligible, and there are spots for it and for all eligible teams that rank as high. A row is above the line exactly when a team that's in ranks no higher. | promises, lines |
+| An ineligible team gets no spot, and keeps its rank. | A team is labeled "Ineligible" exactly when it has too many forfeits or can't have enough games, and is then neither in nor tied for a spot. Changing those two limits changes no rank or tie. | promises, fairness |
 | A place's working is true. | The rounds that its reason is read from begin with every team that's playing, and each starts again with just those still level. A team that a round puts ahead does rank higher. | ranking, rounds |
 | A change does only its own job. | Entering a result leaves the teams, rules and withdrawals alone. Withdrawing or reinstating changes only that team's withdrawal, and saving rules only the rules. A pencil mark changes only with an entry for its own game, with "Erase all pencil", or if one of its teams is removed, and a name only if it's renamed. Changing, adding or deleting a league leaves the other leagues as they were. | league, cabinet |
 | A new team starts afresh. | It has no results, pencil marks or withdrawal, and never gets the id of a team that was removed. | league |
@@ -97,12 +98,12 @@ It's also proved, on Stet's experimental model of a page, that no handler calls 
 
 The proofs stop at those values. The rest is only tested:
 
-- The words and figures in reasons, smaller tables, the rope's labels and a preview's playoff news. They're checked against the ranking on generated seasons of up to seven teams, as the ranking is against a second, plainer one.
-- That "Clinched" and "Eliminated" come as soon as points settle them, which is checked against every ending of two games left.
+- The words and figures in reasons, smaller tables, the rope's labels and a preview's playoff news, including the rounding of averages and a skipped head-to-head. They're checked against the ranking on generated seasons of up to seven teams, as the ranking is against a second, plainer one. An ineligible team's causes are checked on examples.
+- That "Clinched" and "Eliminated" come as soon as the best and worst finishes settle them, which is checked against every ending of two games left.
 - The figures in the standings' columns and in the CSV, the playoff line's words, that rows go where they're dragged, and reading what's typed.
-- All that the page draws and does, including which side a typed score goes to, that a dialog confirms the change that it previewed, saving and its failures, setting aside and downloading a damaged save, Undo and that it frees no id, backups, two tabs at once, and that a dialog closes with its league.
+- All that the page draws and does, including which side a typed score goes to, that a dialog confirms the change that it previewed, saving and its failures, setting aside and downloading a damaged save, Undo and that it frees no id, backups, two tabs at once, that a dialog closes with its league, and the fit on a phone.
 
-These are checked at run time, and whenever a save or a backup is read: a league has at most 24 teams and lists none twice, and its scores and points are in range.
+These are checked at run time, and whenever a save or a backup is read: a league has at most 24 teams and lists none twice, and its scores, points and limits are in range.
 
 A real crash has only been tried by hand, and dark mode and most of printing only looked at. On paper, a wide grid or the table of a tie among a dozen teams relies on the browser to shrink the page. If two tabs save within a few milliseconds of each other, one change can be lost.
 

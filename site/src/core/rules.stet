@@ -126,6 +126,7 @@ pub proof fn a_score_is_worth_what_the_rules_say(rules: Rules, ours: Score, thei
   claim rules.worth(game, :scored) == ours and rules.worth(game, :allowed) == theirs
   claim rules.worth(game, :difference) == ours - theirs
   claim rules.worth(game, :wins) == Int(ours > theirs) and rules.worth(game, :forfeits) == 0
+  claim rules.worth(game, :games) == 1
 }
 
 pub proof fn a_forfeit_is_worth_what_the_rules_say(rules: Rules, game: Outcome) {
@@ -137,4 +138,5 @@ pub proof fn a_forfeit_is_worth_what_the_rules_say(rules: Rules, game: Outcome) 
   claim rules.worth(game, :allowed) == if is_won { 0 } else { rules.forfeit_score }
   claim rules.worth(game, :difference) == rules.worth(game, :scored) - rules.worth(game, :allowed)
   claim rules.worth(game, :wins) == Int(is_won) and rules.worth(game, :forfeits) == Int(not is_won)
+  claim rules.worth(game, :games) == 1
 }
