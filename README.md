@@ -58,6 +58,16 @@ Rules can ask for up to 23 games, and allow from 0 to 23 forfeits. By default it
 - While games are left, each team's best and worst finish is taken on its own, in the figure that ranks the league, allowing for any game being forfeited or canceled. A team is *safe* if no ending can make it ineligible. One that's in has **clinched** when it's safe, and fewer eligible rivals than there are spots could reach its worst finish. An eligible one that's out is **eliminated** when at least as many safe rivals as there are spots are sure to beat its best.
 - Those two labels leave tiebreakers out, so they can come late. They can be lost if a result is corrected, the rules change, or a team joins, leaves, withdraws or is reinstated. An eliminated team can also become ineligible.
 
+## The first round
+
+The first round is under the standings, and prints with them. It's worked out from the standings that are showing, so there's nothing to enter or save, and it isn't in previews or downloads.
+
+- The playoffs have as many teams as there are spots, or all the eligible teams if there are fewer. Seeds run from 1 down the standings, passing over ineligible teams. A withdrawn team has none.
+- The bracket is the smallest of 2, 4, 8, 16 or 32 that holds them. Each empty place gives a bye, to the best seeds first. Of the rest, the best seed meets the worst, the next best the next worst, and so on.
+- Each bye and each game has a line, best seed first, as in "1 Ants: bye" and "2 Bees v 3 Cats". With fewer than two playoff teams, it says "No first round".
+- The heading is "First round, as things stand" until no games are left, and then "First round". In Pencil it's "What-if first round".
+- **Eligible teams that share a rank share its seeds,** since the page flips no coin. The ticket left this open. Such a seed names no team, as in "1 Ants v 4 (tied)", and a sentence below lists them in alphabetical order: "Cats, Dogs and Eels are tied for seeds 3 and 4, for the office to settle." That goes for a tie above the playoff line as well as one across it. A team that's level only with ineligible teams has its seed to itself.
+
 ## Saving
 
 Each change is saved at once, and outlasts a crash of the browser. The browser asks before a tab is closed or reloaded with anything unsaved, such as a score that hasn't been entered.
