@@ -1,0 +1,29 @@
+// Who plays whom in the first round of the playoffs.
+import ./eligibility { is_eligible }
+import ./ranking { Place }
+import ./season { Season }
+import ./sheet { TeamId }
+
+// Who holds a seed. That's one team, or else all the eligible teams that are tied for it.
+pub type Holders = List<TeamId>
+
+// The holders of each seed, from the first down. A tie is left for the office to settle, since
+// handing its seeds out would choose by the order of the rows.
+pub fn seeds(season: Season, places: [Place]) -> List<Holders> {
+  eligible = places.filter(place => is_eligible(season, place.team))
+  seeded = eligible[..min(season.rules.playoff_spots, eligible.size)]
+  seeded.map(own => eligible.filter(place => place.rank == own.rank).map(place => place.team))
+}
+
+// A seed, and the worse one that it meets. With no opponent, it has a bye.
+pub data Pairing { seed: Int, opponent: Int? }
+
+// The first round among this many seeds, best seed first.
+pub fn pairings(teams: Int) -> List<Pairing> {
+  if teams < 2 { return [] }
+  size = [2, 4, 8, 16, 32].first_where(it => it >= teams) else panic("a league isn't that large")
+  List.filled_by(size / 2, at => {
+    opponent = size - at
+    Pairing { seed: at + 1, opponent: if opponent <= teams { opponent } else { none } }
+  })
+}
