@@ -1,4 +1,4 @@
-// The standings, with each team's reason under it.
+// The standings, with each team's reason under it, and the first round that they give.
 import extra/data_table
 import ../core/lines { Line }
 import ../core/playoffs { Outlook }
@@ -6,6 +6,7 @@ import ../core/rules { Rules }
 import ../core/season { Withdrawal }
 import ../core/sheet { TeamId }
 import ../office
+import ./first_round { FirstRound }
 import ./team { TeamName }
 
 const usual_columns: List<data_table.Column> = [
@@ -38,6 +39,7 @@ pub view Standings() {
     </header>
     <StandingsTable/>
     for team, how in office.current.official.withdrawn { <Withdrawn team={team} how={how}/> }
+    <FirstRound/>
   </section>
 }
 

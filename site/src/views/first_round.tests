@@ -1,0 +1,100 @@
+import test_tabs { BrowserTab, css, open_tab }
+import ../core/fixtures { rain }
+import ./steps { chem, dorm, enter, goal, labels, net, open_season, ranked, set_rule }
+
+with test_tabs
+
+fn heading(tab: BrowserTab) -> Text { tab.texts(css(".first-round h3")).join(" | ") }
+
+// All that's under the heading.
+fn lines(tab: BrowserTab) -> List<Text> { tab.texts(css(".first-round li, .first-round p")) }
+
+const in_the_sample: List<Text> = [
+  "1 Goal Diggers v 4 Bio Hazards",
+  "2 Office Hours v 3 Thesis Defense",
+]
+
+test "the best seed meets the worst, as things stand" {
+  tab = open_tab("/")
+  expect heading(tab) == "First round, as things stand"
+  expect lines(tab) == in_the_sample
+}
+
+test "the spots set the size of the bracket, and the best seeds get its byes" {
+  set_time_limit(120s)
+  tab = open_tab("/")
+  set_rule(tab, "Playoff spots", "6")
+  expect lines(tab) == [
+    "1 Goal Diggers: bye",
+    "2 Office Hours: bye",
+    "3 Thesis Defense v 6 Dorm Storm",
+    "4 Bio Hazards v 5 Net Profits",
+  ]
+
+  set_rule(tab, "Playoff spots", "5")
+  expect lines(tab) == [
+    "1 Goal Diggers: bye",
+    "2 Office Hours: bye",
+    "3 Thesis Defense: bye",
+    "4 Bio Hazards v 5 Net Profits",
+  ]
+
+  set_rule(tab, "Playoff spots", "12")
+  expect lines(tab) == [
+    "1 Goal Diggers v 8 Late Additions",
+    "2 Office Hours v 7 Chem Kickers",
+    "3 Thesis Defense v 6 Dorm Storm",
+    "4 Bio Hazards v 5 Net Profits",
+  ]
+
+  set_rule(tab, "Playoff spots", "1")
+  expect lines(tab) == ["No first round"]
+}
+
+test "an ineligible team at the top moves everyone's seed" {
+  tab = open_tab("/")
+  set_rule(tab, "Forfeits allowed", "0")
+  enter(tab, goal, dorm, "FL")
+  expect ranked(tab).starts_with("1 Goal,") and labels(tab).starts_with("Ineligible,")
+  expect lines(tab) == ["1 Office Hours v 4 Bio Hazards", "2 Dorm Storm v 3 Thesis Defense"]
+}
+
+test "Pencil has its own first round, and leaves the official one alone" {
+  tab = open_tab("/")
+  tab.click("Pencil")
+  enter(tab, net, chem, "2-0")
+  expect heading(tab) == "What-if first round"
+  expect lines(tab) == ["1 Goal Diggers v 4 Thesis Defense", "2 Office Hours v 3 Net Profits"]
+
+  tab.click("Official")
+  expect heading(tab) == "First round, as things stand"
+  expect lines(tab) == in_the_sample
+}
+
+test "a withdrawn team leaves the first round, and Undo brings it back" {
+  tab = open_tab("/")
+  tab.click("Withdraw")
+  tab.type(css(".withdraw select"), "Goal Diggers")
+  tab.click("Confirm withdrawal")
+  expect lines(tab) == ["1 Office Hours v 4 Net Profits", "2 Bio Hazards v 3 Dorm Storm"]
+  tab.click("Undo")
+  expect lines(tab) == in_the_sample
+}
+
+test "a finished season's first round follows the ranking and the games needed" {
+  set_time_limit(120s)
+  tab = open_season(rain())
+  set_rule(tab, "Playoff spots", "4")
+  expect heading(tab) == "First round"
+  expect lines(tab) == ["1 Bees v 4 Eels", "2 Ants v 3 Cats"]
+
+  set_rule(tab, "Rank by", "Points per game")
+  expect lines(tab) == ["1 Ants v 4 Eels", "2 Bees v 3 Cats"]
+  set_rule(tab, "Games needed for the playoffs", "4")
+  expect lines(tab) == ["1 Bees v 2 Eels"]
+  set_rule(tab, "Games needed for the playoffs", "5")
+  expect lines(tab) == ["No first round"]
+
+  tab.click("Pencil")
+  expect heading(tab) == "What-if first round"
+}
