@@ -66,7 +66,7 @@ The first round is under the standings, and prints with them. It's worked out fr
 - The bracket is the smallest of 2, 4, 8, 16 or 32 that holds them. Each empty place gives a bye, to the best seeds first. Of the rest, the best seed meets the worst, the next best the next worst, and so on.
 - Each bye and each game has a line, best seed first, as in "1 Ants: bye" and "2 Bees v 3 Cats". With fewer than two playoff teams, it says "No first round".
 - The heading is "First round, as things stand" until no games are left, and then "First round". In Pencil it's "What-if first round".
-- **Eligible teams that share a rank share its seeds,** since the page flips no coin. The ticket left this open. Such a seed names no team, as in "1 Ants v 4 (tied)", and a sentence below lists them in alphabetical order: "Cats, Dogs and Eels are tied for seeds 3 and 4, for the office to settle." That goes for a tie above the playoff line as well as one across it. A team that's level only with ineligible teams has its seed to itself.
+- **Eligible teams that share a rank share its seeds,** since the page flips no coin. The ticket left this open. Such a seed names no team, as in "1 Ants v 4 (tied)", and a sentence below lists them in alphabetical order: "Cats, Dogs and Eels are tied for seeds 3 and 4. The office settles it." That goes for a tie above the playoff line as well as one across it. A team that's level only with ineligible teams has its seed to itself.
 
 ## Saving
 

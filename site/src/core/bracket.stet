@@ -1,8 +1,10 @@
 // Who plays whom in the first round of the playoffs.
 import ./eligibility { is_eligible }
+import ./names { Names }
 import ./ranking { Place }
 import ./season { Season }
 import ./sheet { TeamId }
+import ./wording
 
 // Who holds a seed. That's one team, or else all the eligible teams that are tied for it.
 pub type Holders = List<TeamId>
@@ -13,6 +15,27 @@ pub fn seeds(season: Season, places: [Place]) -> List<Holders> {
   eligible = places.filter(place => is_eligible(season, place.team))
   seeded = eligible[..min(season.rules.playoff_spots, eligible.size)]
   seeded.map(own => eligible.filter(place => place.rank == own.rank).map(place => place.team))
+}
+
+// A sentence for each tie, whose names are in alphabetical order so that it hints at no seeding.
+pub fn ties(seeds: [Holders], team_names: Names) -> List<Text> {
+  var sentences = List<Text>()
+  for at, teams in seeds {
+    if teams.size == 1 or seeds[..at].has(teams) { continue }
+    who = wording.listed(teams.map(team => team_names.of(team)).sorted_by(name => names.key(name)))
+    which = seed_range(at + 1, at + seeds.count(other => other == teams))
+    sentences.push("{who} are tied for {which}. The office settles it.")
+  }
+
+  sentences
+}
+
+fn seed_range(first: Int, last: Int) -> Text {
+  match last - first {
+    0 => "seed {first}"
+    1 => "seeds {first} and {last}"
+    else => "seeds {first} to {last}"
+  }
 }
 
 // A seed, and the worse one that it meets. With no opponent, it has a bye.

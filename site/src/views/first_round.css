@@ -2,9 +2,9 @@
 
 h3 { margin: 0; font-size: 1rem }
 ul { margin: 0; padding: 0; list-style: none }
-li, p { margin: 0.35rem 0 0 }
-li, p { color: var(--muted-foreground) }
+li, p { margin: 0.35rem 0 0; color: var(--muted-foreground) }
 bdi { color: var(--foreground); font-weight: 600 }
+.tie { font-size: 0.78rem; line-height: 1.35 }
 
 /* A game that needs two lines breaks between its teams. */
 .opponent { display: inline-block }

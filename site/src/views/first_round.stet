@@ -32,6 +32,7 @@ pub view FirstRound() {
           </li>
         }
       </ul>
+      for at, tie in bracket.ties(@seeds, office.current.names) key at { <p class="tie">{tie}</p> }
     }
   </section>
 }

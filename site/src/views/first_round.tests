@@ -1,5 +1,5 @@
 import test_tabs { BrowserTab, css, open_tab }
-import ../core/fixtures { rain }
+import ../core/fixtures { rain, season_of }
 import ./steps { chem, dorm, enter, goal, labels, net, open_season, ranked, set_rule }
 
 with test_tabs
@@ -97,4 +97,37 @@ test "a finished season's first round follows the ranking and the games needed" 
 
   tab.click("Pencil")
   expect heading(tab) == "What-if first round"
+}
+
+test "the page picks nobody from a tie across the playoff line" {
+  tab = open_tab("/")
+  steps.open_league(tab, "Open Volleyball (sample)")
+  expect heading(tab) == "First round"
+  expect lines(tab) == [
+    "1 Block Party v 2 (tied)",
+    "Dig Deeper, Net Gains and Setting Ducks are tied for seed 2. The office settles it.",
+  ]
+}
+
+test "each tie has a sentence, until a result settles it" {
+  tab = open_season(season_of(5, "AB 1-0, CD 1-0"))
+  expect lines(tab) == [
+    "1 (tied) v 4 (tied)",
+    "2 (tied) v 3 Eels",
+    "Ants and Cats are tied for seeds 1 and 2. The office settles it.",
+    "Bees and Dogs are tied for seed 4. The office settles it.",
+  ]
+
+  enter(tab, 0, 3, "1-0")
+  expect lines(tab) == ["1 Ants v 4 Bees", "2 Cats v 3 Eels"]
+}
+
+test "a new league's teams are all tied, and are listed alphabetically whatever their rows" {
+  tab = open_tab("/")
+  steps.create_league(tab, "Dodgeball", each("Owls\nbats\nRams", "Rams\nOwls\nbats"))
+  expect lines(tab) == [
+    "1 (tied): bye",
+    "2 (tied) v 3 (tied)",
+    "bats, Owls and Rams are tied for seeds 1 to 3. The office settles it.",
+  ]
 }
