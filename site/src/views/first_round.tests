@@ -1,5 +1,7 @@
 import test_tabs { BrowserTab, css, open_tab }
 import ../core/fixtures { rain, season_of }
+import ../core/outcome { Outcome }
+import ../core/rules { Rules }
 import ./steps { chem, dorm, enter, goal, labels, net, open_season, ranked, set_rule }
 
 with test_tabs
@@ -130,4 +132,37 @@ test "a new league's teams are all tied, and are listed alphabetically whatever 
     "2 (tied) v 3 (tied)",
     "bats, Owls and Rams are tied for seeds 1 to 3. The office settles it.",
   ]
+}
+
+test "it follows a withdrawal in another tab, whose forfeits still count" {
+  (one, other) = (open_tab("/"), open_tab("/"))
+  other.click("Withdraw")
+  other.type(css(".withdraw select"), "Goal Diggers")
+  other.click("Forfeit the rest")
+  other.click("Confirm withdrawal")
+  expect lines(one) == ["1 Office Hours v 4 Bio Hazards", "2 Dorm Storm v 3 Thesis Defense"]
+}
+
+test "it's under the standings, and its longest names fit, on a phone and on paper" {
+  set_time_limit(120s)
+  tab = open_tab("/")
+  steps.create_league(tab, "Long names", ["W", "M", "O", "Q"].map(it => it.repeat(40)).join("\n"))
+  enter(tab, 0, 1, "1-0")
+  for (width, is_printed) in [(320, false), (718, true)] {
+    tab.resize(width, 800)
+    tab.set_printing(is_printed)
+    (table, round) = (tab.bounding_box(css(".standings")), tab.bounding_box(css(".first-round")))
+    expect round.y >= table.y + table.height and round.x + round.width <= F64(width)
+    expect lines(tab).size == 3 and not tab.overflows_horizontally(css(".first-round"))
+  }
+}
+
+test "the largest playoffs have eight byes and eight games" {
+  set_time_limit(120s)
+  var season = season_of(24, "", rules: Rules { playoff_spots: 24 })
+  for (row, column) in season.open_games() { season.results.set(row, column, Outcome.played(0, 1)) }
+  tab = open_season(season)
+  expect lines(tab).size == 16
+  expect lines(tab)[7..9] == ["8 Q: bye", "9 P v 24 Ants"]
+  expect lines(tab)[15] == "16 I v 17 H"
 }
