@@ -17,7 +17,7 @@ It opens with two sample leagues. **New league** starts your own, from a list of
 - **Pencil** lets you type or pick the games that are left, and shows who would reach the playoffs.
 - **Undo** and **Redo** take one step for each press. If a step changes an official result while Pencil is showing, the page goes to Official and says so. That includes results that come or go with a withdrawal, a team or a league.
 - **Withdraw** previews the standings with a team's games voided, or with the rest of them forfeited. The team can be reinstated. "Void them all" is offered all season, since a team can be thrown out for an ineligible player after its last game. The preview names who would gain and lose a playoff spot, even one that was "Clinched", and who would lose or regain eligibility.
-- **Rules** has the points, what teams are ranked by, the playoff spots, who is eligible for them and the order of the tiebreakers, with the same preview.
+- **Rules** has the points, what teams are ranked by, the playoff spots, who is eligible for them and the order of the tiebreakers, with the same preview. While Rules or Withdraw is open, messages come up at the top of the window, clear of its buttons.
 - The **⋯** menu prints, and downloads the official standings or a backup of the open league, and any unreadable save that has been set aside. **New league** opens a backup. In the standings' file, a name such as 7-11 gets a `'`, so that a spreadsheet won't take it for a date.
 
 ## Crests

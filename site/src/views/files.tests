@@ -50,3 +50,25 @@ test "a spreadsheet is kept from turning a team's name into a date or a number" 
   expect rows[1].starts_with("1,'7-11,1,") and rows[2].starts_with("2,'007,0,")
   expect rows[3].starts_with("3,Owls,1,0,1,0,1,0,3,-1,")
 }
+
+test "the message about an opened backup keeps clear of the buttons in Rules and Withdraw" {
+  set_time_limit(120s)
+  (form, confirm) = each(("Rules", "Save rules"), ("Withdraw", "Confirm withdrawal"))
+  tab = open_tab("/")
+  tab.resize(1280, 800)
+  tab.add_file("backup.json", "application/json", json.encode(samples.soccer()).bytes)
+  tab.click("New league")
+  tab.type(css("input[type=file]"), "backup.json")
+  tab.click(form)
+  if form == "Withdraw" { tab.type(css(".withdraw select"), "Goal Diggers") }
+
+  for (width, height) in [(1280, 800), (1280, 900), (1024, 700), (375, 800)] {
+    tab.resize(width, height)
+    tab.focus(confirm)
+    message = tab.bounding_box(css(".toast"))
+    expect tab.has_text(css(".toast"), "Opened") and message.y >= 0.0
+    for button in [confirm, "Cancel"] {
+      expect (width, height, message.overlaps(tab.bounding_box(button))) == (width, height, false)
+    }
+  }
+}
