@@ -96,6 +96,9 @@ These are proved of the code in site/src/core, for calls that return. Ranking a 
 | Nobody is left out or robbed. | Every team that hasn't withdrawn is ranked once, and more points always rank higher or, by points per game, a higher average does. Canceling games that are left changes no rank. No change to a league loses an official result, except typing over it, erasing it or removing one of its teams. | ranking, fairness, league |
 | A playoff label can be relied on. | Whatever happens in the games that are left, "Clinched" and "Ineligible" stay so, and "Eliminated" stays so unless the team becomes ineligible. A team is in exactly when it's eligible, and there are spots for it and for all eligible teams that rank as high. A row is above the line exactly when a team that's in ranks no higher. | promises, lines |
 | An ineligible team gets no spot, and keeps its rank. | A team is labeled "Ineligible" exactly when it has too many forfeits or can't have enough games, and is then neither in nor tied for a spot. Changing those two limits changes no rank or tie. | promises, fairness |
+| An ineligible or withdrawn team is never in the first round. | A team holds or shares a seed exactly when it's playing, and its label says that it's in or tied for a spot. | seeding |
+| The first round agrees with the standings. | There's a seed for each spot, or for each eligible team if there are fewer. The eligible teams of one rank, and no others, hold the seeds that follow those of the eligible teams above. Reordering the rows changes no seed's teams. | seeding |
+| Seeds are paired from the outside in. | With two or more seeds, each has just one game or bye. The bracket is the smallest that holds them, its byes go to the best seeds, and the rest meet best against worst. With fewer, there are no pairings. | bracket |
 | A place's working is true. | The rounds that its reason is read from begin with every team that's playing, and each starts again with just those still level. A team that a round puts ahead does rank higher. | ranking, rounds |
 | A change does only its own job. | Entering a result leaves the teams, rules and withdrawals alone. Withdrawing or reinstating changes only that team's withdrawal, and saving rules only the rules. A pencil mark changes only with an entry for its own game, with "Erase all pencil", or if one of its teams is removed, and a name only if it's renamed. Changing, adding or deleting a league leaves the other leagues as they were. | league, cabinet |
 | A new team starts afresh. | It has no results, pencil marks or withdrawal, and never gets the id of a team that was removed. | league |
@@ -110,6 +113,7 @@ The proofs stop at those values. The rest is only tested:
 
 - The words and figures in reasons, smaller tables, the rope's labels and a preview's playoff news, including the rounding of averages and a skipped head-to-head. They're checked against the ranking on generated seasons of up to seven teams, as the ranking is against a second, plainer one. An ineligible team's causes are checked on examples.
 - That "Clinched" and "Eliminated" come as soon as the best and worst finishes settle them, which is checked against every ending of two games left.
+- The first round's heading, its lines and its sentences about ties, and that the page works it out from the standings that it's showing.
 - The figures in the standings' columns and in the CSV, the playoff line's words, that rows go where they're dragged, and reading what's typed.
 - All that the page draws and does, including which side a typed score goes to, that a dialog confirms the change that it previewed, saving and its failures, setting aside and downloading a damaged save, Undo and that it frees no id, backups, two tabs at once, that a dialog closes with its league, and the fit on a phone.
 
@@ -121,4 +125,4 @@ A real crash has only been tried by hand, and dark mode and most of printing onl
 
 site/src/core has the rules, with no vars or views. site/src/office.stet has the state, site/src/recovery.stet finds saved text that can't be read, and site/src/views draws it.
 
-The standings, previews and tiebreak tables are extra/data_table. The page also uses extra/sortable, extra/undo, icons, uploads, and the dialog, menus, shortcuts, tabs, toasts and tooltips widgets. The cross table leaves out extra/data_table/grid, which edits a record's fixed fields, since here the columns are teams and one entry fills two cells. It does move its cursor with that package's `cells`.
+The standings, previews and tiebreak tables are extra/data_table. The page also uses extra/sortable, extra/undo, icons, uploads, and the dialog, menus, shortcuts, tabs, toasts and tooltips widgets. The cross table leaves out extra/data_table/grid, which edits a record's fixed fields, since here the columns are teams and one entry fills two cells. It does move its cursor with that package's `cells`. The first round is a plain list and not a data table, since each of its lines is read as a phrase.

@@ -1,10 +1,15 @@
 // Who plays whom in the first round of the playoffs.
 import ./eligibility { is_eligible }
+import ./lines
 import ./names { Names }
-import ./ranking { Place }
+import ./playoffs { eligible_down_to }
+import ./ranking { Place, rank_of }
+import ./rules { max_teams }
 import ./season { Season }
 import ./sheet { TeamId }
 import ./wording
+
+part seeding
 
 // Who holds a seed. That's one team, or else all the eligible teams that are tied for it.
 pub type Holders = List<TeamId>
@@ -43,6 +48,28 @@ pub data Pairing { seed: Int, opponent: Int? }
 
 // The first round among this many seeds, best seed first.
 pub fn pairings(teams: Int) -> List<Pairing> {
+  require teams <= max_teams
+
+  // There's a line for each pair of places in the smallest bracket that holds the teams.
+  claim never panics
+  claim result.is_empty() == (teams < 2)
+  claim if teams >= 2 {
+    [2, 4, 8, 16, 32].has(2 * result.size) and result.size < teams <= 2 * result.size
+  }
+
+  // Each empty place gives a bye to the best seed left, and the rest meet from the outside in.
+  spec byes = 2 * result.size - teams
+  claim every at, pairing in result {
+    pairing.seed == at + 1
+      and pairing.opponent == if at < byes { none } else { some(teams - (at - byes)) }
+  }
+
+  // The harm would be to leave a seed out, to give it two games, or to use one that nobody has.
+  claim every seed: Int {
+    result.count(it => it.seed == seed) + result.count(it => it.opponent == seed)
+      == Int(teams >= 2 and 1 <= seed <= teams)
+  }
+
   if teams < 2 { return [] }
   size = [2, 4, 8, 16, 32].first_where(it => it >= teams) else panic("a league isn't that large")
   List.filled_by(size / 2, at => {

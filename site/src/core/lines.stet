@@ -215,7 +215,7 @@ proof fn the_line_counts_teams(season: Season) {
   )
 }
 
-proof fn rows_count_as_teams(
+pub proof fn rows_count_as_teams(
   places: [Place],
   teams: [TeamId],
   of_place: fn(Place) -> Bool,

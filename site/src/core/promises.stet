@@ -367,13 +367,13 @@ proof fn the_new_games_add_up(season: Season, later: Season, team: TeamId, oppon
   }
 }
 
-spec fn has_the_same_prospects(season: Season, moved: Season, team: TeamId) -> Bool {
+pub spec fn has_the_same_prospects(season: Season, moved: Season, team: TeamId) -> Bool {
   finishes(season, team) == finishes(moved, team)
     and is_eligible(season, team) == is_eligible(moved, team)
     and is_safe(season, team) == is_safe(moved, team)
 }
 
-proof fn order_changes_no_prospects(season: Season, moved: Season, team: TeamId) {
+pub proof fn order_changes_no_prospects(season: Season, moved: Season, team: TeamId) {
   require ranking.has_the_same_games(season, moved)
   claim has_the_same_prospects(season, moved, team)
 
