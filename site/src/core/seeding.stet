@@ -70,6 +70,7 @@ pub proof fn row_order_changes_no_seed(season: Season, moved: Season, at: Int, t
 
   row_order_changes_no_due(season, moved, team, at + 1)
   there_is_a_seed_for_each_spot_that_can_be_filled(season)
+
   // Both orders have as many eligible teams, and so as many seeds.
   there_is_a_seed_for_each_spot_that_can_be_filled(moved)
   seeds_go_down_the_standings(season, at, team)
