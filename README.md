@@ -73,7 +73,7 @@ The first round is under the standings, and prints with them. It's worked out fr
 Each change is saved at once, and outlasts a crash of the browser. The browser asks before a tab is closed or reloaded with anything unsaved, such as a score that hasn't been entered.
 
 - **If a saved league can't be read,** the others open exactly as they were, and a warning says how many didn't. A tab that's already open shows the same, unless it has unsaved changes, and its Undo ends there. A league opens whole or not at all, and none is repaired. Damage that leaves a valid league, such as a changed score or a missing list of results, isn't noticed.
-- **If no league can be read,** as when the text is cut off, the warning says so, and the page shows an older copy if it has one, or else the samples.
+- **If no league can be read,** as when the text is cut off or isn't valid JSON, the warning says so, and the page shows an older copy if it has one, or else the samples.
 - **Text that can't be read is kept.** Either warning downloads all of it, unchanged. The first change sets it aside, and then saves what's shown. If there's no room for the copy, nothing is replaced. The **⋯** menu offers each text that has been set aside, oldest first. They're in the browser's local storage, under keys that end in `leagues.unread`, `leagues.unread.2` and so on, and the page never removes them.
 - **If storage is full,** a warning stays up until a save works, and offers a backup of each league with unsaved changes. The tab keeps those for the next save that works, but a reload loses them. If another tab saves meanwhile, its work is kept, and this tab can't save until it's reloaded. Undoing its changes works too, unless one added a team or a league. The two tabs' work isn't merged, and the backups open beside the other's leagues.
 - **If two tabs have Rules open,** each takes the other's saved changes to the rules that it hasn't changed itself. The list of tiebreakers counts as one rule.
@@ -83,43 +83,45 @@ Each change is saved at once, and outlasts a crash of the browser. The browser a
 
 ## The rules that it keeps
 
-These are proved of the code in site/src/core, for calls that return. Ranking a team is also proved to return.
+The middle column says how much of each rule is proved. The proofs cover the answers that the code in site/src/core gives, and not how the page shows, prints or saves them. Ranking a team is also proved always to give an answer.
+
+A *change* below is one edit to a league, such as entering a score. What Undo and Redo put back is only tested, and so is what the cells show while a score is being typed.
 
 | Rule | What's proved | Where |
 |-|-|-|
 | A game's two cells agree. | Each cell holds the mirror of the other's result, in ink, in pencil and after a withdrawal. The standings count just what the cells hold, apart from voided games. | sheet, squares |
 | A game counts once. | Entering an unplayed game, even in both of its cells, adds it once to each figure of its two teams, and to nobody else's. | season |
 | Penciled scores stay out of the official standings. | Penciling leaves the official season as it was. No change to a league makes a result official except entering it as one. A pencil mark only ever fills an unplayed game. | league, squares |
-| Tiebreakers are taken in order. | A group is split by points or their average, or else by the first tiebreaker that separates it. Each one adds up the figure that it names, at what the rules say a score or a forfeit is worth. By points per game, each but Fewest forfeits is then divided exactly by the games that it counts. Head-to-head counts only the group's own games, and is skipped just when the rules say. | ranking, tiebreakers, rules, average |
+| Tiebreakers are taken in order. | A group is split by points, or points per game, and failing that by the first tiebreaker that separates it. Each tiebreaker adds up the figure that it names, with scores and forfeits worth what the rules say. By points per game, all but Fewest forfeits are exact averages. Head-to-head counts only the group's own games, and is skipped just when the rules say. | ranking, tiebreakers, rules, average |
 | Teams that are still level are tied. | Two teams share a rank exactly when they end in the same group, and neither points nor any tiebreaker that applies splits that group. A rank is one more than the number of teams above, and has a "T" exactly when it's shared. | fairness, numbering, lines |
 | Names and row order decide nothing. | Reordering changes only the order of the rows. That changes no rank, "T" or playoff label, and neither moves nor relabels the playoff line. None of those depends on a name. | league, fairness, lines |
-| Nobody is left out or robbed. | Every team that hasn't withdrawn is ranked once, and more points always rank higher or, by points per game, a higher average does. Canceling games that are left changes no rank. No change to a league loses an official result, except typing over it, erasing it or removing one of its teams. | ranking, fairness, league |
-| A playoff label can be relied on. | Whatever happens in the games that are left, "Clinched" and "Ineligible" stay so, and "Eliminated" stays so unless the team becomes ineligible. A team is in exactly when it's eligible, and there are spots for it and for all eligible teams that rank as high. A row is above the line exactly when a team that's in ranks no higher. | promises, lines |
+| Nobody is left out or robbed. | Every team that hasn't withdrawn is ranked once. More points always rank higher or, by points per game, a higher average does. Canceling games that are left changes no rank. An official result is lost only by a change that types over it, erases it or removes one of its teams. A voided result is kept, but doesn't count. | ranking, fairness, league, season |
+| A playoff label can be relied on. | However the games that are left end, "Clinched" and "Ineligible" stay so, and "Eliminated" stays so unless the team becomes ineligible. A withdrawal, a corrected result, or a change of teams or rules can still take a label away. A team is in exactly when it's eligible, and there are spots for all eligible teams of its rank or better. The playoff line is just under the last rank that has a team in. | promises, lines |
 | An ineligible team gets no spot, and keeps its rank. | A team is labeled "Ineligible" exactly when it has too many forfeits or can't have enough games, and is then neither in nor tied for a spot. Changing those two limits changes no rank or tie. | promises, fairness |
-| An ineligible or withdrawn team is never in the first round. | A team holds or shares a seed exactly when it's playing, and its label says that it's in or tied for a spot. | seeding |
-| The first round agrees with the standings. | There's a seed for each spot, or for each eligible team if there are fewer. The eligible teams of one rank, and no others, hold the seeds that follow those of the eligible teams above. Reordering the rows changes no seed's teams. | seeding |
+| An ineligible or withdrawn team is never in the first round. | Such a team has no seed. Any other team holds or shares one exactly when it's in, or tied for a spot. | seeding |
+| The first round agrees with the standings. | There's a seed for each spot, or for each eligible team if there are fewer. Seeds go down the standings to eligible teams, and those that share a rank share its seeds. Reordering the rows changes no seed's teams. | seeding |
 | Seeds are paired from the outside in. | With two or more seeds, each has just one game or bye. The bracket is the smallest that holds them, its byes go to the best seeds, and the rest meet best against worst. With fewer, there are no pairings. | bracket |
-| A place's working is true. | The rounds that its reason is read from begin with every team that's playing, and each starts again with just those still level. A team that a round puts ahead does rank higher. | ranking, rounds |
+| A place's working is true. | The splits behind a place begin with every team that's playing, and each starts again with just those still level. A team that a split puts ahead does rank higher. | ranking, rounds |
 | A change does only its own job. | Entering a result leaves the teams, rules and withdrawals alone. Withdrawing or reinstating changes only that team's withdrawal, and saving rules only the rules. A pencil mark changes only with an entry for its own game, with "Erase all pencil", or if one of its teams is removed, and a name only if it's renamed. Changing, adding or deleting a league leaves the other leagues as they were. | league, cabinet |
-| A new team starts afresh. | It has no results, pencil marks or withdrawal, and never gets the id of a team that was removed. | league |
-| Damage to one league costs no other. | Of the leagues that were read from a damaged save, none is left out or changed, even if their ids clash, and no other is added. Finding and reading them in the text is only tested. | salvage |
+| A new team starts afresh. | Nothing is entered or penciled for it, it isn't withdrawn, and it's never taken for a team that was removed. It does get a forfeit win over each team that has already withdrawn with "Forfeit the rest". | league, season |
+| Damage to one league costs no other. | Every league that's read from a damaged save is kept unchanged, and no other is added. Reading them is only tested, and needs the save to still be valid JSON, so one missing quotation mark can hide every league. | salvage |
 | Crests tell teams apart. | Every team has a crest, and no two in a league have the same reading. Which characters read alike, a crest's length and the rule that picks it are only tested. | crests |
-| Undo notices an official result. | The check that Undo and Redo make finds a change just when some game's official result differs, as entered or as counted, in any league. That the page then leaves Pencil is only tested. | cabinet |
-| A preview shows what confirming gives. | For each team that's ranked both before and after, it has the line of the standings that the confirmed change gives, in the new order. | preview, cabinet |
+| Undo notices an official result. | The check that Undo and Redo make finds any official result that differs, in any league, and nothing else. Looking up each result, as entered and as counted, and then leaving Pencil are only tested. | cabinet |
+| A preview shows what confirming gives. | Each team that's ranked both before and after has the row that it would have in the standings, in the new order. | preview, cabinet |
 
 It's also proved, on Stet's experimental model of a page, that no handler calls for a league to be deleted or a team removed without a yes in a dialog (app.stet). That the dialog was about that league or team is only tested, and Undo and Redo don't ask.
 
-The proofs stop at those values. The rest is only tested:
+The rest is only tested:
 
-- The words and figures in reasons, smaller tables, the rope's labels and a preview's playoff news, including the rounding of averages and a skipped head-to-head. They're checked against the ranking on generated seasons of up to seven teams, as the ranking is against a second, plainer one. An ineligible team's causes are checked on examples.
+- The words and figures in reasons, smaller tables, the tie diagram's labels and a preview's playoff news, including the rounding of averages and a skipped head-to-head. They're checked against the ranking on generated seasons of up to seven teams, as the ranking is against a second, plainer one. An ineligible team's causes are checked on examples.
 - That "Clinched" and "Eliminated" come as soon as the best and worst finishes settle them, which is checked against every ending of two games left.
-- The first round's heading, its lines and its sentences about ties, and that the page works it out from the standings that it's showing.
+- That the first round is worked out from the standings that are showing, and puts the right name beside each seed. Its heading and its sentences about ties are only tested too.
 - The figures in the standings' columns and in the CSV, the playoff line's words, that rows go where they're dragged, and reading what's typed.
-- All that the page draws and does, including which side a typed score goes to, that a dialog confirms the change that it previewed, saving and its failures, setting aside and downloading a damaged save, Undo and that it frees no id, backups, two tabs at once, that a dialog closes with its league, and the fit on a phone.
+- All that the page draws and does, including which side a typed score goes to, that a dialog confirms the change that it previewed, saving and its failures, setting aside and downloading a damaged save, Undo and Redo, backups, two tabs at once, that a dialog closes with its league, and the fit on a phone.
 
 These are checked at run time, and whenever a save or a backup is read: a league has at most 24 teams and lists none twice, and its scores, points and limits are in range.
 
-A real crash has only been tried by hand, and dark mode and most of printing only looked at. On paper, a wide grid or the table of a tie among a dozen teams relies on the browser to shrink the page. If two tabs save within a few milliseconds of each other, one change can be lost.
+A real crash has only been tried by hand, and dark mode and most of printing only looked at. On paper, a wide grid or the table of a tie among a dozen teams relies on the browser to shrink the page, and a tie among 24 loses its last columns. If two tabs save within a few milliseconds of each other, one change can be lost. REVIEWS.md lists the known bugs.
 
 ## The code
 
