@@ -52,3 +52,47 @@ These are limits that the owner has already accepted. They still hold:
 - A tab that found storage full can't save once another tab has. It warns, and a reload loses its scores.
 - A printed tie among 24 teams loses its last four opponents' columns, and the figure that decides it.
 - "Clinched" was lost in a finished season when another team's games were voided. The preview said so.
+
+## 2027-01-08, second review, at 9f43a39
+
+No figure, reason or preview was found wrong. There are four more bugs, none of which changes a place. The code is as it was for the review above, so its five are still open.
+
+### What was tried
+
+All of it was on the built page, in headless Chromium. Touch and high contrast were emulated.
+
+- About 4,900 random steps in 40 leagues of 3 to 9 teams, without reloading: scores, pencil, withdrawals, rules, adding and removing teams, Undo and Redo. The grid, the standings, the reasons, the smaller tables and 477 previews agreed with a separate model. No "Clinched" or "Eliminated" was lost in random endings of the season, and a newly opened tab showed the same as the one in use.
+- Clicking or tapping elsewhere in the middle of a score, Escape and Ctrl+Z in dialogs, and whether a double click reaches the grid through a closing dialog, which it didn't.
+- Coming back by the Back button or to a frozen tab after another had saved, blocked storage, and 120 leagues of 16 teams, where a score took about a quarter of a second.
+- Backups that are empty, huge or deeply nested or begin with a byte order mark, and names that look like formulas in the CSV.
+- High contrast, a phone on its side, the arrows in a grid of 20 long names, and printing Pencil in dark mode and a preview.
+
+### Bugs, worst first
+
+1. **A tap or a click can do nothing while a cell has typing in it.**
+   - Input: on a phone, in the soccer sample, type `F` in Bio Hazards against Chem Kickers, and press Enter. The page asks "Who forfeited?". Tap "Forfeit win".
+   - Right: the game becomes FW, as it does when nothing was typed first.
+   - Seen: the game stays 2–2, and a message says that "F" wasn't saved. It takes a second tap. That was so at 360, 375, 390 and 412 pixels wide, and for all five buttons at 390.
+   - Also, with a mouse at 1280 by 800: type `2-0` in Net Profits against Chem Kickers, and click Net Profits in the standings without pressing Enter. The score is saved, but the panel below says "Why Office Hours is 2nd", and doesn't explain Net Profits.
+2. **In high contrast, one team in the standings has no name.**
+   - Input: open the page for the first time with forced colors on, as in a Windows contrast theme, light or dark.
+   - Right: row 4 reads "Bio Hazards", as it does in ordinary colors.
+   - Seen: it has a crest and then a blank. This is the team that's being explained, and the page picks one by itself. Its name and rank in the tie diagram can hardly be read either. It takes a picture to see this.
+3. **A crest can read as a tied rank.**
+   - Input: a new league of Team1, Team2 and Team3, or of The 1st Years, Tigers 2B and Ants.
+   - Right: no crest is a T and a number. README.md says "T1 would read as a rank, so it's written 1T".
+   - Seen: the first league's crests are T1, T2 and T3, and The 1st Years and Tigers 2B get T1 and T2. They're next to the ranks, so a row of the standings begins "T1 T3 Team3".
+4. **Two names that differ only by a space are both accepted.**
+   - Input: a new league with both `Net Gains` and `NetGains`.
+   - Right: it's refused, since README.md says that names have to differ by more than spacing. If that only means extra spaces, it's README.md that's wrong.
+   - Seen: they become two teams, with a game against each other.
+
+### For the owner to decide
+
+Each of these was seen, and may be deliberate.
+
+- **Should going to another tab enter a half-typed score?** Type `52-4` of 52–48, and look at another tab. 52–4 becomes official. Typing the `8` on coming back is refused as a new score, and 52–4 stays until it's typed over.
+- **Should Undo in Pencil say when it changes the official rules?** Save 2 points for a win, pencil a game, and press Undo twice. Goal Diggers' official points go from 11 back to 16, while the page stays in Pencil with no message. README.md promises one only for results.
+- **Should Escape ask before it drops a list of teams?** It closes New league at once, and the list is gone. Closing the tab at that point does ask.
+- **Should the printed standings name their league?** The soccer sample printed in Pencil takes three Letter sheets, and only the grid's has the name.
+- **Should a date in words be protected in the CSV too?** A team called `Jan 5` gets no `'`, though `007` and `TRUE` do. There was no spreadsheet here to open it in.
