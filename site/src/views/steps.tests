@@ -22,6 +22,21 @@ pub fn enter(tab: BrowserTab, row: Int, column: Int, text: Str) {
   tab.press("enter")
 }
 
+// Goes to another tab or window, and back. `hide` alone doesn't send the events that Chromium does
+// to the field that has the focus, which it keeps.
+pub fn look_away(tab: BrowserTab, focused: Str, meanwhile: fn()) {
+  tab.fire_event(focused, "change")
+  tab.fire_event(focused, "blur")
+  tab.hide()
+  meanwhile()
+  tab.show()
+}
+
+// Presses each key wherever the focus is, so it adds to what's been typed.
+pub fn type_on(tab: BrowserTab, keys: Str) {
+  for key in keys.chars { tab.press("{key}") }
+}
+
 // What a game's two cells show.
 pub fn both_cells(tab: BrowserTab, row: Int, column: Int) -> List<Text> {
   tab.texts(css("#shown-{row}-{column}")) + tab.texts(css("#shown-{column}-{row}"))
