@@ -89,7 +89,7 @@ view Cell(spot: Spot, cursor: typing.cursor) {
       on.focus={cursor.go_to(spot)}
       on.input={cursor.write(spot, value)}
       on.keydown={cursor.press(event)}
-      on.blur={cursor.leave()}
+      on.blur={cursor.blur()}
     />
   </td>
 }

@@ -27,8 +27,8 @@ pub view Results() {
     </header>
     <tabs.Panel id="basis">
       // The key stops the cursor and a half-typed score from being carried into ink or another
-      // league, or left on a team that has gone.
-      <CrossTable key={(office.league_id, office.basis, office.current.official.teams)}/>
+      // league.
+      <CrossTable key={(office.league_id, office.basis)}/>
       if office.basis is :what_if { <Picks/> }
     </tabs.Panel>
   </section>

@@ -7,6 +7,7 @@ import ../core/names { Name }
 import ../core/rules { max_teams }
 import ../core/sheet { TeamId }
 import ../office
+import ./focus
 import ./team { Crest }
 import ./unsaved { AskBeforeLeaving }
 
@@ -94,7 +95,13 @@ view NameField(name: Str, taken: List<Name>, on.rename: Name, ...input) {
     })
   }
 
-  <input value={@draft else name} on.input={@draft = value} on.change={finish()} .../>
+  <input
+    value={@draft else name}
+    on.input={@draft = value}
+    on.keydown.enter={finish()}
+    on.blur={if not focus.is_looking_away() { finish() }}
+    ...
+  />
   if @draft is some(draft) and draft != name { <AskBeforeLeaving/> }
 }
 

@@ -5,6 +5,7 @@ import ../core/notation
 import ../core/outcome { Outcome }
 import ../core/sheet { TeamId }
 import ../office
+import ./focus
 import ./keys
 
 pub data Spot { row: TeamId, column: TeamId }
@@ -33,6 +34,13 @@ pub helper cursor() {
   // A cell's field is empty until someone types, so typing replaces its result as in a spreadsheet.
   pub var draft = ""
   pub var advice: Text? = none
+
+  task leave_a_team_that_has_gone {
+    run while @spot is some(at) and not [at.row, at.column].all(team => office.current.has(team))
+
+    discard()
+    @spot = none
+  }
 
   pub fn go_to(target: Spot) {
     if @spot != target { leave() }
@@ -67,7 +75,11 @@ pub helper cursor() {
     true
   }
 
-  pub fn leave() {
+  pub fn blur() {
+    if not focus.is_looking_away() { leave() }
+  }
+
+  fn leave() {
     if commit() { return }
     toasts.show("“{@draft}” wasn't saved. {@advice else ""}", kind: :warning, duration: 10s)
     discard()
