@@ -1,0 +1,26 @@
+import test_tabs { BrowserTab, css, open_tab }
+import ./views/steps { column, create_league, enter, field }
+
+with test_tabs
+
+// The Ants beat the Bees, who beat the Cats, who beat the Ants.
+fn open_hoops(scores: [Str]) -> BrowserTab {
+  tab = open_tab("/")
+  create_league(tab, "Hoops", "Ants\nBees\nCats")
+  for team, score in scores { enter(tab, team, (team + 1) % 3, score) }
+  tab
+}
+
+// Letter paper is this many pixels wide between its margins.
+fn print(tab: BrowserTab) {
+  tab.resize(739, 800)
+  tab.set_printing(true)
+}
+
+test "a score that's being typed isn't printed, in either cell" {
+  tab = open_hoops(["52-48", "61-55", "47-44"])
+  tab.type(field(0, 1), "9-9")
+  print(tab)
+  expect tab.texts(css(".square")) == ["52–48", "44–47", "48–52", "61–55", "47–44", "55–61"]
+  expect column(tab, "points") == "3 3 3"
+}
