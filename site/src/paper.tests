@@ -1,5 +1,5 @@
 import test_tabs { BrowserTab, css, open_tab }
-import ./views/steps { column, create_league, enter, field }
+import ./views/steps { bio, chem, column, create_league, dorm, enter, field, goal, hours }
 
 with test_tabs
 
@@ -23,4 +23,29 @@ test "a score that's being typed isn't printed, in either cell" {
   print(tab)
   expect tab.texts(css(".square")) == ["52–48", "44–47", "48–52", "61–55", "47–44", "55–61"]
   expect column(tab, "points") == "3 3 3"
+}
+
+test "whatever is being typed, and wherever, the sheet is the one that would print without it" {
+  set_time_limit(120s)
+  tab = open_tab("/")
+  tab.click("Pencil")
+  enter(tab, dorm, goal, "5-0")
+  (basis, games) =
+    each(("Official", [(chem, bio), (bio, hours)]), ("Pencil", [(dorm, goal), (hours, bio)]))
+  tab.click(basis)
+  print(tab)
+  sheet = tab.texts(css("main"))
+  for (row, opponent) in games {
+    for typed in ["52-4", "52-", "fw"] {
+      tab.set_printing(false)
+      tab.type(field(row, opponent), typed)
+      tab.set_printing(true)
+      expect (typed, tab.texts(css("main"))) == (typed, sheet)
+
+      // It can still be finished afterward.
+      tab.set_printing(false)
+      expect tab.value(field(row, opponent)) == typed and tab.is_focused(field(row, opponent))
+      tab.press("escape")
+    }
+  }
 }
