@@ -31,7 +31,7 @@ test "whatever is being typed, and wherever, the sheet is the one that would pri
   tab.click("Pencil")
   enter(tab, dorm, goal, "5-0")
   (basis, games) =
-    each(("Official", [(chem, bio), (bio, hours)]), ("Pencil", [(dorm, goal), (hours, bio)]))
+    each(("Official", [(chem, bio), (bio, hours)]), ("Pencil (1)", [(dorm, goal), (hours, bio)]))
   tab.click(basis)
   print(tab)
   sheet = tab.texts(css("main"))

@@ -130,6 +130,7 @@ th.current { background: var(--secondary) }
 }
 
 @media screen {
+  .on-paper { display: none }
   .square:hover { outline: 2px solid var(--border) }
   .square.current { outline: 2px solid var(--foreground) }
   .square.mirror { outline: 2px dashed var(--foreground) }
@@ -164,7 +165,21 @@ th.current { background: var(--secondary) }
 }
 
 @media print {
-  .readout, .square input { display: none }
+  .readout, .drafted .shown { display: none }
+  /* A field that isn't displayed would lose the focus, which enters its score. */
+  .square input { width: 0; opacity: 0 }
+
+  .on-paper {
+    display: grid;
+    place-items: center;
+    height: 100%;
+    margin-inline: -5px;
+    padding-inline: 5px;
+    border-radius: inherit;
+    background: var(--fill);
+    color: var(--ink);
+  }
+
   .cross-scroll { overflow: visible }
   .square, .diagonal { min-width: 0; height: 1.9rem; font-size: 0.8rem }
   /* Paper can't scroll, so a large league is shrunk to fit. */

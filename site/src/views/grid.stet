@@ -1,6 +1,6 @@
 // The cross table, where results are typed.
 import ../core/notation
-import ../core/outcome { Outcome }
+import ../core/outcome { Outcome, Verdict }
 import ../core/squares { Square }
 import ../office
 import ./team { Crest, TeamName }
@@ -69,10 +69,12 @@ view Cell(spot: Spot, cursor: typing.cursor) {
   live outcome = if @is_drafted { drafted(cursor.draft, @is_mirror) } else { @square.outcome }
 
   <td
-    class="square source-{@square.source.name} verdict-{(@outcome?.verdict() else :no_game).name}"
+    class="square source-{@square.source.name} verdict-{verdict_of(@outcome).name}"
     class.current={@is_current}
     class.mirror={@is_mirror}
+    class.drafted={@is_drafted}
   >
+    if @is_drafted { <OnPaper square={@square}/> }
     <span id="shown-{spot.row}-{spot.column}" class="shown" hidden={@is_current and @is_drafted}>
       if @outcome is some(outcome) { {notation.write(outcome)} } else if @is_drafted { "…" }
     </span>
@@ -93,6 +95,15 @@ view Cell(spot: Spot, cursor: typing.cursor) {
     />
   </td>
 }
+
+// The standings don't count what's being typed, so a printed cell has what's been entered.
+view OnPaper(square: Square) {
+  <span class="on-paper source-{square.source.name} verdict-{verdict_of(square.outcome).name}">
+    if square.outcome is some(outcome) { {notation.write(outcome)} }
+  </span>
+}
+
+fn verdict_of(outcome: Outcome?) -> Verdict { outcome?.verdict() else :no_game }
 
 fn drafted(draft: Str, is_mirror: Bool) -> Outcome? {
   typed = try (notation.parse(draft) catch _ { none })
