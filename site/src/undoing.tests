@@ -1,5 +1,7 @@
 import test_tabs { BrowserTab, css, open_tab, wait }
-import ./views/steps { add_team, bio, both_cells, chem, enter, field, hours, net, open_league }
+import ./views/steps {
+  add_team, bio, both_cells, chem, enter, field, hours, net, open_league, ranked,
+}
 
 with test_tabs
 
@@ -34,6 +36,32 @@ test "Undo and Redo leave Pencil, and say so, when they reach an official result
   // The keys go on working, though the cell that had the focus went with Pencil's grid.
   tab.press("ctrl+shift+z")
   expect tab.is_visible("Pencil (1)") and not is_in_pencil(tab)
+}
+
+test "Undo stays in Pencil when it takes back a pencil mark in another league" {
+  tab = open_tab("/")
+  tab.click("Pencil")
+  enter(tab, net, chem, "2-0")
+  open_league(tab, "Open Volleyball (sample)")
+  expect not is_in_pencil(tab)
+  click_all(tab, ["Pencil", "Undo"])
+  expect tab.texts(css(".league")) == ["Co-Rec Soccer (sample)"]
+  expect is_in_pencil(tab) and both_cells(tab, net, chem) == ["", ""]
+
+  enter(tab, net, chem, "3-0")
+  expect tab.texts(css(".cross .source-penciled")) == ["0–3", "3–0"]
+  tab.click("Official")
+  expect ranked(tab).contains("5 Net") and steps.column(tab, "points") == "16 11 8 8 8 8 1 0"
+  expect tab.is_visible("4 games left to play")
+}
+
+test "Undo leaves Pencil, and says so, when it takes back another league's official result" {
+  tab = open_tab("/")
+  enter(tab, net, chem, "2-0")
+  open_league(tab, "Open Volleyball (sample)")
+  click_all(tab, ["Pencil", "Undo"])
+  expect tab.texts(css(".league")) == ["Co-Rec Soccer (sample)"]
+  expect not is_in_pencil(tab) and says_a_result_changed(tab)
 }
 
 table Edit                | changes_a_result: Bool {
