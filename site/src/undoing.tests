@@ -64,17 +64,18 @@ test "Undo leaves Pencil, and says so, when it takes back another league's offic
   expect not is_in_pencil(tab) and says_a_result_changed(tab)
 }
 
-table Edit                | changes_a_result: Bool {
-  correction              | true
-  erasure                 | true
-  score_in_another_league | true
-  voiding                 | true
-  forfeiting              | true
-  team_removed            | true
-  league_deleted          | true
-  pencil_mark             | false
-  team_added              | false
-  new_rules               | false
+table Edit       | changes_a_result: Bool {
+  correction     | true
+  erasure        | true
+  new_score      | true
+  voiding        | true
+  forfeiting     | true
+  team_removed   | true
+  league_deleted | true
+  pencil_mark    | false
+  team_added     | false
+  new_rules      | false
+  league_added   | false
 }
 
 fn click_all(tab: BrowserTab, buttons: [Str]) {
@@ -85,10 +86,7 @@ fn make(tab: BrowserTab, change: Edit) {
   match change {
     :correction => enter(tab, bio, chem, "3-3")
     :erasure => tab.press_in(field(bio, chem), "delete")
-    :score_in_another_league => {
-      enter(tab, bio, hours, "4-1")
-      open_league(tab, "Open Volleyball (sample)")
-    }
+    :new_score => enter(tab, bio, hours, "4-1")
     :voiding | :forfeiting => {
       tab.click("Withdraw")
       tab.type(css(".withdraw select"), "Late Additions")
@@ -100,15 +98,17 @@ fn make(tab: BrowserTab, change: Edit) {
     :pencil_mark => click_all(tab, ["Pencil", "Office Hours to beat Bio Hazards"])
     :team_added => add_team(tab, "Walk Ons")
     :new_rules => click_all(tab, ["Rules", "Remove Head-to-head points", "Save rules"])
+    :league_added => steps.create_league(tab, "Hoops", "Ants\nBees")
   }
 }
 
-test "whatever is undone or redone, Pencil is left just if an official result changes" {
+test "whatever is undone or redone, from any league, Pencil is left just if a result changes" {
   set_time_limit(120s)
-  change = each(Edit.all)
+  (change, is_elsewhere) = (each(Edit.all), each(false, true))
   tab = open_tab("/")
   make(tab, change)
   for button in ["Undo", "Redo"] {
+    if is_elsewhere { open_league(tab, "Open Volleyball (sample)") }
     tab.click(css("[role=tab]:last-of-type"))
     wait(1m)
     expect is_in_pencil(tab) and not says_a_result_changed(tab)
