@@ -16,7 +16,7 @@ It opens with two sample leagues. **New league** starts your own, from a list of
 - **Typing that isn't finished** is entered when you move elsewhere on the page. Going to another tab or window neither enters nor drops it, and that goes for a name in Teams too. If another tab removes one of the game's teams or deletes the league meanwhile, the typing goes with it. Printing leaves it too, and on paper both cells have the result that the standings count.
 - **Choose a team** in the standings to see its tie come apart, with the smaller table for each pass. On a narrow screen the diagram is squeezed to fit beside the names, and the chosen team's splits are listed under it.
 - **Pencil** lets you type or pick the games that are left, and shows who would reach the playoffs.
-- **Undo** and **Redo** take one step for each press. If a step changes an official result while Pencil is showing, the page goes to Official and says so. That includes results that come or go with a withdrawal, a team or a league.
+- **Undo** and **Redo** take one step for each press. If a step changes an official result while Pencil is showing, the page goes to Official and says so. That includes results that come or go with a withdrawal, a team or a league. Any other step stays in Pencil, even one that opens another league or changes the rules. A league that you choose from the menu opens in Official.
 - **Withdraw** previews the standings with a team's games voided, or with the rest of them forfeited. The team can be reinstated. "Void them all" is offered all season, since a team can be thrown out for an ineligible player after its last game. The preview names who would gain and lose a playoff spot, even one that was "Clinched", and who would lose or regain eligibility.
 - **Rules** has the points, what teams are ranked by, the playoff spots, who is eligible for them and the order of the tiebreakers, with the same preview. While Rules or Withdraw is open, messages come up at the top of the window, clear of its buttons.
 - The **⋯** menu prints, and downloads the official standings or a backup of the open league, and any unreadable save that has been set aside. **New league** opens a backup. In the standings' file, a name such as 7-11 gets a `'`, so that a spreadsheet won't take it for a date.

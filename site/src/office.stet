@@ -75,9 +75,14 @@ pub fn show(chosen: Basis) { @basis = chosen }
 pub fn explain(team: TeamId) { @picked = team }
 
 pub fn open(id: LeagueId) {
+  if id != @league_id { @basis = :official }
+  turn_to(id)
+}
+
+// Undo and Redo go to a league by this, so that they only leave Pencil where `restore` says so.
+fn turn_to(id: LeagueId) {
   if id == @league_id { return }
   @league_id = id
-  @basis = :official
   @picked = none
 }
 
@@ -134,14 +139,14 @@ pub fn step_back() {
   changed = restored.last_changed
   if not @history.undo(edit restored) { return }
   restore(restored)
-  open(if restored.leagues.has(changed) { changed } else { restored.first_to_open() })
+  turn_to(if restored.leagues.has(changed) { changed } else { restored.first_to_open() })
 }
 
 pub fn step_forward() {
   var restored = copy @in_use
   if not @history.redo(edit restored) { return }
   restore(restored)
-  open(restored.first_to_open())
+  turn_to(restored.first_to_open())
 }
 
 // Replaces just the leagues that this tab has seen, and never a newer save from another.
