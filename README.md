@@ -14,6 +14,7 @@ It opens with two sample leagues. **New league** starts your own, from a list of
 
 - **Type a result** where two teams meet, with the row's team first: `3-1`, or `FW` (won by forfeit), `FL` (lost by forfeit), `FF` (both forfeited) or `C` (canceled). Enter saves it, Escape drops it, Delete or Backspace erases the game, the arrows move, Tab visits every cell, and Ctrl+Z undoes.
 - **Typing that isn't finished** is entered when you move elsewhere on the page. Going to another tab or window neither enters nor drops it, and that goes for a name in Teams too. If another tab removes one of the game's teams or deletes the league meanwhile, the typing goes with it. Printing leaves it too, and on paper both cells have the result that the standings count.
+- **A click or a tap** in the middle of a score does what you aimed it at, since nothing moves until it's over. The score is entered first, so Undo takes it back. With Redo it's entered afterward, if its game can still take it. The five buttons under the grid replace it.
 - **Choose a team** in the standings to see its tie come apart, with the smaller table for each pass. On a narrow screen the diagram is squeezed to fit beside the names, and the chosen team's splits are listed under it.
 - **Pencil** lets you type or pick the games that are left, and shows who would reach the playoffs.
 - **Undo** and **Redo** take one step for each press. If a step changes an official result while Pencil is showing, the page goes to Official and says so. That includes results that come or go with a withdrawal, a team or a league. Any other step stays in Pencil, even one that opens another league or changes the rules. A league that you choose from the menu opens in Official.

@@ -5,6 +5,7 @@ import ./office
 import ./recovery { Unread }
 import ./views/dialogs { Dialogs }
 import ./views/files
+import ./views/focus
 import ./views/keys
 import ./views/masthead { Masthead }
 import ./views/results { Results }
@@ -20,7 +21,7 @@ claim before office.apply(change) {
 }
 
 view Page() {
-  <div class="page" on.keydown={keys.press(event)}>
+  <div class="page" on.keydown={keys.press(event)} on.mousedown={if event.button == 0 { focus.follow_press() }}>
     <Masthead/>
     if office.has_save_failed { <NotSaved/> }
     if recovery.unread is some(unread) { <NotRead unread={unread}/> }

@@ -6,6 +6,7 @@ import ./core/cabinet { Cabinet, LeagueId }
 import ./core/crests
 import ./core/league { Change, League }
 import ./core/names { Name }
+import ./core/outcome { Outcome }
 import ./core/ranking
 import ./core/sheet { TeamId }
 import ./core/squares { Basis }
@@ -38,6 +39,10 @@ pub var history = undo.History<Cabinet>.new(max_steps: 200)
 pub var league_id: LeagueId = @in_use.first_to_open()
 pub var basis = Basis.official
 var picked: TeamId? = none
+
+// A score whose cell was left by a press that isn't over. It's entered when that ends, or just
+// before anything that the press does which depends on it.
+var held: (LeagueId, Change)? = none
 
 // While saves are failing, this is what was saved before the first of them.
 var last_saved = Cabinet {}
@@ -72,7 +77,10 @@ pub fn titles_except(id: LeagueId?) -> List<Name> {
 
 pub fn show(chosen: Basis) { @basis = chosen }
 
-pub fn explain(team: TeamId) { @picked = team }
+pub fn explain(team: TeamId) {
+  enter_held()
+  @picked = team
+}
 
 pub fn open(id: LeagueId) {
   if id != @league_id { @basis = :official }
@@ -86,7 +94,19 @@ fn turn_to(id: LeagueId) {
   @picked = none
 }
 
+pub fn hold(row: TeamId, column: TeamId, outcome: Outcome) {
+  @held = (@league_id, @basis.entry(row, column, outcome))
+}
+
+pub fn drop_held() { @held = none }
+
+pub fn enter_held() {
+  (id, entry) = @held.take() else return
+  save(it => it.apply(id, entry))
+}
+
 pub fn apply(change: Change) {
+  enter_held()
   id = @league_id
   save(it => it.apply(id, change))
 }
@@ -135,6 +155,7 @@ fn check_save() {
 }
 
 pub fn step_back() {
+  enter_held()
   var restored = copy @in_use
   changed = restored.last_changed
   if not @history.undo(edit restored) { return }
@@ -142,6 +163,7 @@ pub fn step_back() {
   turn_to(if restored.leagues.has(changed) { changed } else { restored.first_to_open() })
 }
 
+// A held score is entered afterward, since entering it leaves nothing to redo.
 pub fn step_forward() {
   var restored = copy @in_use
   if not @history.redo(edit restored) { return }

@@ -6,3 +6,16 @@ import browser
 pub fn is_looking_away() -> Bool {
   not document.has_focus() or document.active_element?.tag_name != "BODY"
 }
+
+// A press takes the focus as it begins, and clicks as it ends. Whatever moves or comes up between
+// the two can make it miss. A tap sends a mouse's events too, once the finger has lifted.
+pub action follow_press() {
+  restart if running
+
+  await Window.wait_for(["mouseup", "pointerup", "pointercancel", "contextmenu"])
+
+  // If there's a click, it comes at once.
+  await race(() => await Window.wait_for(["click"]), () => await sleep(0s))
+}
+
+pub fn wait_out_press() { await until not follow_press.running }

@@ -91,7 +91,7 @@ view NameField(name: Str, taken: List<Name>, on.rename: Name, ...input) {
   fn finish() {
     typed = @draft.take() else return
     on.rename(names.read(typed, taken) catch bad {
-      return toasts.show("{name} wasn't renamed. {bad.advice}", kind: :warning)
+      return warn_after_press("{name} wasn't renamed. {bad.advice}")
     })
   }
 
@@ -103,6 +103,13 @@ view NameField(name: Str, taken: List<Name>, on.rename: Name, ...input) {
     ...
   />
   if @draft is some(draft) and draft != name { <AskBeforeLeaving/> }
+}
+
+action warn_after_press(warning: Text) {
+  overlap if running
+
+  await focus.wait_out_press()
+  toasts.show(warning, kind: :warning)
 }
 
 fn names_except(team: TeamId?) -> List<Name> {

@@ -54,6 +54,8 @@ pub helper cursor() {
   }
 
   pub fn discard() {
+    leave_after_press.stop()
+    office.drop_held()
     @draft = ""
     @advice = none
   }
@@ -76,7 +78,18 @@ pub helper cursor() {
   }
 
   pub fn blur() {
-    if not focus.is_looking_away() { leave() }
+    if not (@draft.is_empty() or focus.is_looking_away()) { leave_after_press() }
+  }
+
+  action leave_after_press() {
+    restart if running
+
+    left = @spot else return
+    typed = notation.parse(@draft) catch _ { none }
+    if typed is some(outcome) { office.hold(left.row, left.column, outcome) }
+    await focus.wait_out_press()
+    office.enter_held()
+    if typed is none { leave() } else { discard() }
   }
 
   fn leave() {
