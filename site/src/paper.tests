@@ -49,3 +49,26 @@ test "whatever is being typed, and wherever, the sheet is the one that would pri
     }
   }
 }
+
+// A score that wraps leaves its box narrower for its height, however the table is scaled.
+fn score_shapes(tab: BrowserTab) -> List<F64> {
+  tab.bounding_boxes(css(".score:not(:empty)")).map(box => box.width / box.height)
+}
+
+fn expect_whole_scores_on_paper(tab: BrowserTab) {
+  on_screen = score_shapes(tab)
+  print(tab)
+  scores = tab.texts(css(".score:not(:empty)"))
+  for at, shape in score_shapes(tab) {
+    expect shape >= on_screen[at] - 0.01 and shape >= 0.25 * F64(scores[at].char_count())
+  }
+
+  expect not tab.overflows_horizontally(css(".small-table td.game, .score, .square"))
+}
+
+test "basketball scores are whole in a printed tiebreak table" {
+  tab = open_hoops(each(["52-48", "61-55", "47-44"], ["102-100", "161-155", "147-144"]))
+  expect tab.has_text(css(".pass h3"), "3 teams are level on points")
+  expect tab.count(css(".score:not(:empty)")) == 6
+  expect_whole_scores_on_paper(tab)
+}
