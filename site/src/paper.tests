@@ -1,4 +1,6 @@
 import test_tabs { BrowserTab, css, open_tab }
+import ./core/fixtures { season_of }
+import ./core/outcome { Outcome }
 import ./views/steps { bio, chem, column, create_league, dorm, enter, field, goal, hours }
 
 with test_tabs
@@ -71,4 +73,22 @@ test "basketball scores are whole in a printed tiebreak table" {
   expect tab.has_text(css(".pass h3"), "3 teams are level on points")
   expect tab.count(css(".score:not(:empty)")) == 6
   expect_whole_scores_on_paper(tab)
+}
+
+test "scores of any length print whole, and a tie among a dozen keeps all its columns" {
+  set_time_limit(120s)
+  (teams, score) = (each(2, 9, 12), each(7, 88, 999))
+  var season = season_of(teams, "")
+  for (row, opponent) in season.open_games() {
+    season.results.set(row, opponent, Outcome.played(score, score))
+  }
+
+  tab = steps.open_season(season)
+  tab.click("Teams")
+  tab.type("Name of Ants", "W".repeat(40))
+  tab.click("Done")
+  expect_whole_scores_on_paper(tab)
+
+  // Chromium shrinks a page by up to a third to fit the paper, and cuts off the rest.
+  expect tab.bounding_boxes(css(".small-table td")).all(box => box.x + box.width <= 739.0 * 1.5)
 }
