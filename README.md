@@ -123,7 +123,7 @@ The rest is only tested:
 
 These are checked at run time, and whenever a save or a backup is read: a league has at most 24 teams and lists none twice, and its scores, points and limits are in range.
 
-A real crash has only been tried by hand, and dark mode and most of printing only looked at. On paper, a wide grid or the table of a tie among a dozen teams relies on the browser to shrink the page, and a tie among 24 loses its last columns. If two tabs save within a few milliseconds of each other, one change can be lost. REVIEWS.md lists the known bugs.
+A real crash has only been tried by hand, and dark mode and most of printing only looked at. On paper, each score is whole and on one line. A wide grid or the table of a tie among a dozen teams can rely on the browser to shrink the page, and a tie among 24 can lose its last columns. If two tabs save within a few milliseconds of each other, one change can be lost. REVIEWS.md lists the known bugs.
 
 ## The code
 

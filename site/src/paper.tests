@@ -57,12 +57,16 @@ fn score_shapes(tab: BrowserTab) -> List<F64> {
   tab.bounding_boxes(css(".score:not(:empty)")).map(box => box.width / box.height)
 }
 
+// A short score's box has this shape and room to spare, so it may narrow without wrapping.
+const roomy_shape = 1.45
+
 fn expect_whole_scores_on_paper(tab: BrowserTab) {
   on_screen = score_shapes(tab)
   print(tab)
   scores = tab.texts(css(".score:not(:empty)"))
   for at, shape in score_shapes(tab) {
-    expect shape >= on_screen[at] - 0.01 and shape >= 0.25 * F64(scores[at].char_count())
+    expect shape >= 0.25 * F64(scores[at].char_count())
+    if on_screen[at] > roomy_shape { expect shape >= on_screen[at] - 0.01 }
   }
 
   expect not tab.overflows_horizontally(css(".small-table td.game, .score, .square"))

@@ -55,6 +55,7 @@ h3 {
   background-color: var(--fill);
   color: var(--ink);
   font-weight: 600;
+  white-space: nowrap;
 }
 
 .unplayed { border: 1px solid var(--input) }
@@ -77,4 +78,9 @@ h3 {
   .small-table :global(th) { white-space: normal }
   .small-table :global(td.value) { padding-inline: 2px; font-size: 0.85rem }
   .score { min-width: 2.3rem; font-size: 0.8rem }
+}
+
+/* Paper can't scroll, so a large tie is shrunk to leave room for long scores. */
+@media print {
+  .small-table:has(:global(tr:nth-child(10))) { zoom: 0.7 }
 }
