@@ -84,3 +84,19 @@ test "a full league's crests all differ, and their characters fit inside them" {
     expect not tab.overflows_horizontally(css("html"))
   }
 }
+
+const widest = "W".repeat(40)
+
+fn open_with_the_widest_name(title: Str) -> BrowserTab {
+  tab = open_tab("/")
+  tab.resize(360, 800)
+  create_league(tab, title, "Ants\n{widest}")
+  tab
+}
+
+test "a long name wraps in the sentence under the grid" {
+  tab = open_with_the_widest_name("Pairs")
+  enter(tab, 0, 1, "3-1")
+  expect tab.texts(css(".readout")) == ["Ants beat {widest}, 3–1."]
+  expect not tab.overflows_horizontally(css(".readout, html"))
+}
