@@ -100,3 +100,37 @@ test "a long name wraps in the sentence under the grid" {
   expect tab.texts(css(".readout")) == ["Ants beat {widest}, 3–1."]
   expect not tab.overflows_horizontally(css(".readout, html"))
 }
+
+// Whatever holds a sentence, wherever it is. Dialogs and messages can't scroll the page, so they're
+// also measured against the screen.
+fn expect_every_sentence_to_fit(tab: BrowserTab, step: Str) {
+  expect (step, tab.has_text(css("body"), widest)) == (step, true)
+  for part in ["html", "dialog", "h2", "h3", "p", "li", "label", "small", ".toast", "[role=menu]"] {
+    if tab.texts(css(part)).is_empty() { continue }
+    is_on_screen = tab.bounding_boxes(css(part)).all(it => it.x >= 0.0 and it.x + it.width <= 360.0)
+    expect (step, part, is_on_screen, tab.overflows_horizontally(css(part)))
+      == (step, part, true, false)
+  }
+}
+
+test "a long name wraps in every sentence and message that can have one" {
+  set_time_limit(120s)
+  tab = open_with_the_widest_name(widest)
+  enter(tab, 0, 1, "3-1")
+  script: List<Text> = each(
+    ["Ants against {widest}={widest}", "Explain {widest}", "Pencil", "Ants against {widest}"],
+    ["Teams", "New team={widest}", "Add team", "Name of Ants={widest}", "Remove {widest}"],
+    ["Teams", "New team=Bees", "Done", "Explain Bees", "Pencil", "Bees and {widest} to tie"],
+    ["Rules", "Playoff spots=1", "Games needed for the playoffs=2", "Save rules"],
+    ["Withdraw", "{css(".withdraw select")}={widest}", "Forfeit the rest", "Confirm withdrawal"],
+    ["New league", "League name={widest}", "Create league"],
+    ["More", "Delete this league", "Cancel", css(".league")],
+  )
+
+  // A step is a control to click, or a field and what to type in it.
+  for step in script {
+    (target, typed) = step.cut('=')
+    if typed is some(text) { tab.type(target, text) } else { tab.click(target) }
+    expect_every_sentence_to_fit(tab, step)
+  }
+}
