@@ -14,6 +14,10 @@ html, body { background: var(--desk) }
   html { scroll-behavior: smooth }
 }
 
+/* A name can be wider than a phone, so it wraps in whatever holds a sentence. */
+p, li, h2, label, small, .toast, [role=menu] { overflow-wrap: anywhere }
+[role=menuitemradio] { height: auto; white-space: normal }
+
 .page { display: flex; flex-direction: column; min-height: 100dvh }
 
 main { flex: 1; padding: 1rem var(--gutter) 3rem }
@@ -28,7 +32,7 @@ main { flex: 1; padding: 1rem var(--gutter) 3rem }
 
 .page > .alert { flex-wrap: wrap; align-items: center; margin: 0; padding-inline: var(--gutter); border-radius: 0 }
 .not-saved { position: sticky; top: 0; z-index: 10 }
-.not-saved button { max-width: 100%; white-space: normal; overflow-wrap: anywhere }
+.not-saved button { max-width: 100%; white-space: normal }
 
 @media (width >= 68rem) {
   .desk { grid-template-columns: minmax(0, 11fr) minmax(0, 9fr) }
@@ -53,7 +57,7 @@ main { flex: 1; padding: 1rem var(--gutter) 3rem }
   margin-bottom: 0.5rem;
 }
 
-.panel h2 { margin: 0; font-size: 1.15rem; overflow-wrap: anywhere }
+.panel h2 { margin: 0; font-size: 1.15rem }
 .panel h2 small { margin-left: 0.4rem }
 .panel > header small { color: var(--muted-foreground); font-size: 0.8rem; font-weight: 400; letter-spacing: 0 }
 

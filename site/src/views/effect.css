@@ -7,6 +7,7 @@
 }
 
 .who { --gap: 0.5rem; row-gap: 0 }
+.who :global(.team-name) { overflow-wrap: anywhere }
 .preview :global(td) { padding-block: 5px }
 
 /* As in the standings, the extra column puts a phone's figures under the name. */

@@ -1,4 +1,4 @@
-.first-round { margin-top: 0.5rem; padding: 0.7rem 0.5rem 0; border-top: 1px solid var(--border); overflow-wrap: anywhere; break-inside: avoid }
+.first-round { margin-top: 0.5rem; padding: 0.7rem 0.5rem 0; border-top: 1px solid var(--border); break-inside: avoid }
 
 h3 { margin: 0; font-size: 1rem }
 ul { margin: 0; padding: 0; list-style: none }

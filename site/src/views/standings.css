@@ -34,7 +34,6 @@
   font-size: 0.78rem;
   line-height: 1.35;
   white-space: normal;
-  overflow-wrap: anywhere;
 }
 
 .standings .cutoff td { padding: 2px 0 }

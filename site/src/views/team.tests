@@ -120,7 +120,7 @@ test "a long name wraps in every sentence and message that can have one" {
   script: List<Text> = each(
     ["Ants against {widest}={widest}", "Explain {widest}", "Pencil", "Ants against {widest}"],
     ["Teams", "New team={widest}", "Add team", "Name of Ants={widest}", "Remove {widest}"],
-    ["Teams", "New team=Bees", "Done", "Explain Bees", "Pencil", "Bees and {widest} to tie"],
+    ["Teams", "New team=Bees", "Done", "Explain Bees", "Pencil", "{widest} and Bees to tie"],
     ["Rules", "Playoff spots=1", "Games needed for the playoffs=2", "Save rules"],
     ["Withdraw", "{css(".withdraw select")}={widest}", "Forfeit the rest", "Confirm withdrawal"],
     ["New league", "League name={widest}", "Create league"],

@@ -65,7 +65,6 @@ h3 {
   padding-left: 1.5rem;
   color: var(--muted-foreground);
   font-size: 0.82rem;
-  overflow-wrap: anywhere;
 }
 
 .tried li { margin: 0.1rem 0 }
