@@ -21,7 +21,11 @@ claim before office.apply(change) {
 }
 
 view Page() {
-  <div class="page" on.keydown={keys.press(event)} on.mousedown={if event.button == 0 { focus.follow_press() }}>
+  <div
+    class="page"
+    on.keydown={keys.press(event)}
+    on.mousedown={if event.button == 0 { focus.follow_press() }}
+  >
     <Masthead/>
     if office.has_save_failed { <NotSaved/> }
     if recovery.unread is some(unread) { <NotRead unread={unread}/> }

@@ -77,6 +77,7 @@ pub fn titles_except(id: LeagueId?) -> List<Name> {
 
 pub fn show(chosen: Basis) { @basis = chosen }
 
+// A held score goes in first, since the page scrolls to the explanation as it's then drawn.
 pub fn explain(team: TeamId) {
   enter_held()
   @picked = team

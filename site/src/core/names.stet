@@ -15,7 +15,7 @@ pub fn Names.of(self, team: TeamId) -> Name { @by_team.get(team) else "Unnamed t
 
 pub data BadName { advice: Text }
 
-// Names that read the same have the same key, whatever their case, spacing and invisible marks.
+// Names have the same key if they differ only in case, extra spaces or invisible marks.
 pub fn key(name: Str) -> Text {
   visible = unicode.split_where(name, unicode.is_default_ignorable).join("")
   unicode.name_key(unicode.words(visible).join(" "))

@@ -26,8 +26,7 @@ pub view Results() {
       </tabs.Tabs>
     </header>
     <tabs.Panel id="basis">
-      // The key stops the cursor and a half-typed score from being carried into ink or another
-      // league.
+      // The key keeps the cursor and a half-typed score from going into ink or another league.
       <CrossTable key={(office.league_id, office.basis)}/>
       if office.basis is :what_if { <Picks/> }
     </tabs.Panel>

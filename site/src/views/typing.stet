@@ -81,6 +81,7 @@ pub helper cursor() {
     if not (@draft.is_empty() or focus.is_looking_away()) { leave_after_press() }
   }
 
+  // With no press under way, this leaves at once. Whatever ends the typing first stops it.
   action leave_after_press() {
     restart if running
 
