@@ -10,7 +10,7 @@ It's written in Stet, whose pages are experimental. This one has been tried only
 
 ## Using it
 
-It opens with two sample leagues. **New league** starts your own, from a list of 2 to 24 teams. Names have to differ by more than case, spacing or invisible marks.
+It opens with two sample leagues. **New league** starts your own, from a list of 2 to 24 teams. Names have to differ by more than case, extra spaces or invisible marks.
 
 - **Type a result** where two teams meet, with the row's team first: `3-1`, or `FW` (won by forfeit), `FL` (lost by forfeit), `FF` (both forfeited) or `C` (canceled). Enter saves it, Escape drops it, Delete or Backspace erases the game, the arrows move, Tab visits every cell, and Ctrl+Z undoes.
 - **Typing that isn't finished** is entered when you move elsewhere on the page. Going to another tab or window neither enters nor drops it, and that goes for a name in Teams too. If another tab removes one of the game's teams or deletes the league meanwhile, the typing goes with it. Printing leaves it too, and on paper both cells have the result that the standings count.
@@ -24,10 +24,10 @@ It opens with two sample leagues. **New league** starts your own, from a list of
 
 ## Crests
 
-Each team in a league, withdrawn or not, has a crest of up to three characters that reads like no other. It gets the first of these that no other team has or is trying for:
+Each team in a league, withdrawn or not, has a crest of up to three characters that reads like no other team's. It gets the first of these that no other team has or is trying for:
 
 1. Its first two initials, or the number under 100 that its name ends in: DS for Dorm Storm, and 12 for Team 12.
-2. Those initials and one more character of its name, going through its words from the last: SCA for Sigma Chi A. A closing number of up to three digits is kept whole: LS1 for Law School 1, and 101 for Sigma Chi 101. T1 would read as a rank, so it's written 1T.
+2. Those initials and one more character of its name, going through its words from the last: SCA for Sigma Chi A. A closing number of up to three digits is kept whole: LS1 for Law School 1, and 101 for Sigma Chi 101. If that gives a T and the closing number, they're swapped, as in 1T.
 3. The lowest number that's free, with such teams taken in the order of their names.
 
 So a crest depends only on the league's names, and can change when a team is added, renamed or removed. Case, invisible marks and a Greek or Cyrillic look-alike don't make two crests differ.
@@ -68,7 +68,7 @@ The first round is under the standings, and prints with them. It's worked out fr
 - The bracket is the smallest of 2, 4, 8, 16 or 32 that holds them. Each empty place gives a bye, to the best seeds first. Of the rest, the best seed meets the worst, the next best the next worst, and so on.
 - Each bye and each game has a line, best seed first, as in "1 Ants: bye" and "2 Bees v 3 Cats". With fewer than two playoff teams, it says "No first round".
 - The heading is "First round, as things stand" until no games are left, and then "First round". In Pencil it's "What-if first round".
-- **Eligible teams that share a rank share its seeds,** since the page flips no coin. The ticket left this open. Such a seed names no team, as in "1 Ants v 4 (tied)", and a sentence below lists them in alphabetical order: "Cats, Dogs and Eels are tied for seeds 3 and 4. The office settles it." That goes for a tie above the playoff line as well as one across it. A team that's level only with ineligible teams has its seed to itself.
+- **Eligible teams that share a rank share its seeds,** since the page flips no coin. The ticket left this open. Such a seed names no team, as in "1 Ants v 4 (tied)", and a sentence below lists them by name, whatever their rows: "Cats, Dogs and Eels are tied for seeds 3 and 4. The office settles it." That goes for a tie above the playoff line as well as one across it. A team that's level only with ineligible teams has its seed to itself.
 
 ## Saving
 
@@ -87,7 +87,7 @@ Each change is saved at once, and outlasts a crash of the browser. The browser a
 
 The middle column says how much of each rule is proved. The proofs cover the answers that the code in site/src/core gives, and not how the page shows, prints or saves them. Ranking a team is also proved always to give an answer.
 
-A *change* below is one edit to a league, such as entering a score. What Undo and Redo put back is only tested, and so is what the cells show while a score is being typed.
+A *change* below is one edit to a league, such as entering a score. What Undo and Redo put back is only tested, and so is what the cells show, on the screen and on paper, while a score is being typed.
 
 | Rule | What's proved | Where |
 |-|-|-|
@@ -108,7 +108,7 @@ A *change* below is one edit to a league, such as entering a score. What Undo an
 | A new team starts afresh. | Nothing is entered or penciled for it, it isn't withdrawn, and it's never taken for a team that was removed. It does get a forfeit win over each team that has already withdrawn with "Forfeit the rest". | league, season |
 | Damage to one league costs no other. | Every league that's read from a damaged save is kept unchanged, and no other is added. Reading them is only tested, and needs the save to still be valid JSON, so one missing quotation mark can hide every league. | salvage |
 | Crests tell teams apart. | Every team has a crest, and no two in a league have the same reading. Which characters read alike, a crest's length and the rule that picks it are only tested. | crests |
-| Undo notices an official result. | The check that Undo and Redo make finds any official result that differs, in any league, and nothing else. Looking up each result, as entered and as counted, and then leaving Pencil are only tested. | cabinet |
+| Undo notices an official result. | The check that Undo and Redo make finds any official result that differs, in any league, and nothing else. Looking up each result, as entered and as counted, is only tested. So is leaving Pencil just then, and never without a message. | cabinet |
 | A preview shows what confirming gives. | Each team that's ranked both before and after has the row that it would have in the standings, in the new order. | preview, cabinet |
 
 It's also proved, on Stet's experimental model of a page, that no handler calls for a league to be deleted or a team removed without a yes in a dialog (app.stet). That the dialog was about that league or team is only tested, and Undo and Redo don't ask.
@@ -120,10 +120,23 @@ The rest is only tested:
 - That the first round is worked out from the standings that are showing, and puts the right name beside each seed. Its heading and its sentences about ties are only tested too.
 - The figures in the standings' columns and in the CSV, the playoff line's words, that rows go where they're dragged, and reading what's typed.
 - All that the page draws and does, including which side a typed score goes to, that a dialog confirms the change that it previewed, saving and its failures, setting aside and downloading a damaged save, Undo and Redo, backups, two tabs at once, that a dialog closes with its league, and the fit on a phone.
+- That looking away from the page never changes a result, that a press in the middle of a score isn't lost, that printed scores are whole, and that a long name wraps in sentences and messages.
 
 These are checked at run time, and whenever a save or a backup is read: a league has at most 24 teams and lists none twice, and its scores, points and limits are in range.
 
-A real crash has only been tried by hand, and dark mode and most of printing only looked at. On paper, each score is whole and on one line. A wide grid or the table of a tie among a dozen teams can rely on the browser to shrink the page, and a tie among 24 can lose its last columns. If two tabs save within a few milliseconds of each other, one change can be lost. REVIEWS.md lists the known bugs.
+A real crash, a real change of tab and a real PDF have only been tried by hand, since the tests imitate them. Dark mode and the rest of printing have only been looked at.
+
+## Limits
+
+- On paper, a wide grid or the table of a tie among a dozen teams can rely on the browser to shrink the page, and a tie among 24 can lose its last columns.
+- If two tabs save within a few milliseconds of each other, one change can be lost.
+- **In high contrast,** the team that's being explained has no visible name in the standings, and can hardly be read in the tie diagram.
+- **After a right-to-left name,** such as an Arabic or Hebrew one, the sentence under the grid can show the score backward. The cells and the saved result are right.
+- **Accented names aren't in alphabetical order** in the sentence about teams tied for a seed. Águilas comes after Zebras.
+- **A crest can read as a tied rank.** Team1 and The 1st Years can each get T1.
+- **Names that differ by whether they have a space are different teams,** so "Net Gains" and "NetGains" can be in one league.
+
+REVIEWS.md has the reviews as they were written. Of their bugs, just those five in bold are still open, and their questions are settled.
 
 ## The code
 
