@@ -129,8 +129,9 @@ th.current { background: var(--secondary) }
   text-decoration: line-through;
 }
 
+.on-paper { display: none }
+
 @media screen {
-  .on-paper { display: none }
   .square:hover { outline: 2px solid var(--border) }
   .square.current { outline: 2px solid var(--foreground) }
   .square.mirror { outline: 2px dashed var(--foreground) }
@@ -169,16 +170,17 @@ th.current { background: var(--secondary) }
   /* A field that isn't displayed would lose the focus, which enters its score. */
   .square input { width: 0; opacity: 0 }
 
-  .on-paper {
+  .drafted .on-paper {
     display: grid;
     place-items: center;
     height: 100%;
     margin-inline: -5px;
     padding-inline: 5px;
     border-radius: inherit;
-    background: var(--fill);
-    color: var(--ink);
   }
+
+  /* Only an official cell takes its color from what's typed in it. */
+  .source-official .on-paper { background: var(--fill); color: var(--ink) }
 
   .cross-scroll { overflow: visible }
   .square, .diagonal { min-width: 0; height: 1.9rem; font-size: 0.8rem }

@@ -68,13 +68,19 @@ view Cell(spot: Spot, cursor: typing.cursor) {
   // Both cells follow the typing, so they agree even before it's entered.
   live outcome = if @is_drafted { drafted(cursor.draft, @is_mirror) } else { @square.outcome }
 
+  // The standings don't count the typing, so on paper this takes its place.
+  live typed_over = if @is_drafted { @square.outcome } else { none }
+
   <td
     class="square source-{@square.source.name} verdict-{verdict_of(@outcome).name}"
     class.current={@is_current}
     class.mirror={@is_mirror}
     class.drafted={@is_drafted}
   >
-    if @is_drafted { <OnPaper square={@square}/> }
+    // This is always here, since adding an element at the first key would restyle the whole page.
+    <span class="on-paper verdict-{verdict_of(@typed_over).name}">
+      if @typed_over is some(entered) { {notation.write(entered)} }
+    </span>
     <span id="shown-{spot.row}-{spot.column}" class="shown" hidden={@is_current and @is_drafted}>
       if @outcome is some(outcome) { {notation.write(outcome)} } else if @is_drafted { "…" }
     </span>
@@ -94,13 +100,6 @@ view Cell(spot: Spot, cursor: typing.cursor) {
       on.blur={cursor.blur()}
     />
   </td>
-}
-
-// The standings don't count what's being typed, so a printed cell has what's been entered.
-view OnPaper(square: Square) {
-  <span class="on-paper source-{square.source.name} verdict-{verdict_of(square.outcome).name}">
-    if square.outcome is some(outcome) { {notation.write(outcome)} }
-  </span>
 }
 
 fn verdict_of(outcome: Outcome?) -> Verdict { outcome?.verdict() else :no_game }
