@@ -1,5 +1,5 @@
-import test_tabs { css, open_blank_tab, open_tab }
-import ./views/steps { column, create_league, enter }
+import test_tabs { css, open_tab }
+import ./views/steps { column, create_league, enter, open_with_save }
 
 with test_tabs
 
@@ -23,9 +23,7 @@ test "the largest league shows every team, and takes no more" {
 }
 
 test "a save that can't be read is reported" {
-  tab = open_blank_tab()
-  tab.store(:local, "leagues", "not a cabinet")
-  tab.visit("/")
+  tab = open_with_save(:local, "not a cabinet")
   expect tab.has_text(css(".alert"), "couldn't be read")
 }
 

@@ -1,8 +1,10 @@
 // Who is eligible for the playoffs, from Rules to the labels, the line and the previews.
-import test_tabs { BrowserTab, css, open_blank_tab, open_tab }
+import test_tabs { BrowserTab, css, open_tab }
 import ./core/fixtures { rain, ranked_by, season_of }
 import ./core/rules { Rules }
-import ./views/steps { column, dorm, enter, field, goal, labels, open_season, ranked, set_rule }
+import ./views/steps {
+  column, dorm, enter, field, goal, labels, open_season, open_with_save, ranked, set_rule,
+}
 
 with test_tabs
 
@@ -131,18 +133,10 @@ const old_league = `{"title":"Old","names":{"by_team":[[0,"Ants"],[1,"Bees"],[2,
   + `"waits_for_all_to_meet":true}},"penciled":{"games":[]},"former_teams":[]}`
 
 test "an older save or backup opens ranked by total points, with everyone eligible" {
-  tab = open_blank_tab()
-  if each(true, false) {
-    tab.store(
-      :local,
-      "leagues",
-      "\{\"leagues\":[[0,{old_league}]],\"last_changed\":0,\"next_id\":1}",
-    )
-    tab.visit("/")
-  } else {
-    tab.visit("/")
-    open_backup(tab, old_league.bytes)
-  }
+  is_a_save = each(true, false)
+  old_save = "\{\"leagues\":[[0,{old_league}]],\"last_changed\":0,\"next_id\":1}"
+  tab = if is_a_save { open_with_save(:local, old_save) } else { open_tab("/") }
+  if not is_a_save { open_backup(tab, old_league.bytes) }
 
   expect ranked(tab) == "1 Bees, 2 Cats, 3 Ants" and column(tab, "per-game") == ""
   expect labels(tab) == "Clinched, Clinched, Clinched"

@@ -1,26 +1,21 @@
 import json
 import random
-import test_tabs { BrowserTab, css, open_blank_tab, open_tab, wait }
+import test_tabs { BrowserTab, css, open_tab, wait }
 import ./core/outcome { Outcome }
-import ./views/steps { add_team, bio, both_cells, chem, create_league, enter, hours, open_league }
+import ./views/steps {
+  add_team, bio, both_cells, chem, create_league, enter, hours, open_league, open_with_save,
+}
 
 with test_tabs
 
 const not_saved = "couldn't be saved"
-
-fn open_with_save(text: Str) -> BrowserTab {
-  tab = open_tab("/")
-  tab.store(:unsent, "leagues", text)
-  tab.reload()
-  tab
-}
 
 fn says(tab: BrowserTab, words: Str) -> Bool { tab.has_text(css("body"), words) }
 
 test "a save that can't be read is left alone, and set aside when a score replaces it" {
   good = json.encode(cabinet.with_samples())
   damaged = each(good.first_bytes(500), good.replace(`"teams":[0,1`, `"teams":[1,1`))
-  tab = open_with_save(damaged)
+  tab = open_with_save(:unsent, damaged)
   tab.click("Pencil")
   tab.reload()
   expect says(tab, "couldn't be read") and tab.stored(:unsent, "leagues") == damaged
@@ -33,7 +28,7 @@ test "a save that can't be read is left alone, and set aside when a score replac
 }
 
 test "a second save that can't be read doesn't push out the first" {
-  tab = open_with_save("the first")
+  tab = open_with_save(:unsent, "the first")
   enter(tab, bio, hours, "4-1")
   tab.store(:unsent, "leagues", "the second")
   enter(tab, bio, hours, "4-2")
@@ -42,7 +37,7 @@ test "a second save that can't be read doesn't push out the first" {
 }
 
 test "a save that can't be read isn't replaced until there's room to set it aside" {
-  tab = open_with_save("a season's scores")
+  tab = open_with_save(:unsent, "a season's scores")
   tab.set_storage_full(true)
   enter(tab, bio, hours, "4-1")
   expect says(tab, not_saved) and tab.stored(:unsent, "leagues") == "a season's scores"
@@ -56,7 +51,7 @@ test "an unreadable save that's too large to copy is kept, though the samples wo
   set_time_limit(120s)
 
   // A site has about 5 MB.
-  tab = open_with_save("x".repeat(3_000_000))
+  tab = open_with_save(:unsent, "x".repeat(3_000_000))
   enter(tab, bio, hours, "4-1")
   expect says(tab, not_saved) and tab.stored(:unsent, "leagues")?.size == 3_000_000
 }
@@ -165,19 +160,12 @@ test "so does each other kind of change" {
   expect tab.stored_keys(:local).is_empty()
 }
 
-fn open_with_earlier_save(text: Str) -> BrowserTab {
-  tab = open_blank_tab()
-  tab.store(:local, "leagues", text)
-  tab.visit("/")
-  tab
-}
-
 const earlier_save = `{"leagues":[[2,{"title":"Cup","names":{"by_team":[[0,"A"],[1,"B"],[2,"C"]]},`
   + `"official":{"teams":[0,1,2],"results":{"games":[[{"first":0,"second":1},{"played":[9,0]}]]}},`
   + `"penciled":{"games":[]}}]],"last_changed":2,"next_id":3}`
 
 test "leagues that an earlier build saved are carried on, and its copy is left alone" {
-  tab = open_with_earlier_save(earlier_save)
+  tab = open_with_save(:local, earlier_save)
   enter(tab, 0, 2, "4-1")
   for opened in [open_tab("/"), after_a_crash(tab)] {
     expect both_cells(opened, 0, 1) + both_cells(opened, 0, 2) == ["9–0", "0–9", "4–1", "1–4"]
@@ -187,7 +175,7 @@ test "leagues that an earlier build saved are carried on, and its copy is left a
 }
 
 test "so is a score that an earlier build's tab saves before the first change here" {
-  tab = open_with_earlier_save(earlier_save)
+  tab = open_with_save(:local, earlier_save)
   tab.store(:local, "leagues", earlier_save.replace("[9,0]", "[8,0]"))
   enter(tab, 0, 2, "4-1")
   tab.reload()
@@ -195,7 +183,7 @@ test "so is a score that an earlier build's tab saves before the first change he
 }
 
 test "an earlier build's save that can't be read is reported until a change is saved" {
-  tab = open_with_earlier_save("a season's scores")
+  tab = open_with_save(:local, "a season's scores")
   expect says(tab, "couldn't be read")
   enter(tab, bio, hours, "4-1")
   expect not says(tab, "couldn't be read") and tab.stored(:local, "leagues") == "a season's scores"
@@ -218,7 +206,7 @@ test "an unreadable save is always reported, with what's shown in its place" {
     (earlier_save[..], "this is an older copy"),
     (`{"leagues":[]}`, "this is an older copy"),
   )
-  tab = open_with_earlier_save(old_text)
+  tab = open_with_save(:local, old_text)
   tab.store(:unsent, "leagues", "not a cabinet")
   expect says(tab, "couldn't be read, so {stand_in}.")
   tab.reload()

@@ -1,10 +1,10 @@
 import json
 import random
-import test_tabs { BrowserTab, TabStorageArea, css, open_tab, role, wait }
+import test_tabs { BrowserTab, css, open_tab, role, wait }
 import ./core/cabinet { Cabinet }
 import ./core/damage { three_leagues }
 import ./core/league { League }
-import ./views/steps { bio, both_cells, create_league, enter, hours, open_league }
+import ./views/steps { bio, both_cells, create_league, enter, hours, open_league, open_with_save }
 
 with test_tabs
 
@@ -86,13 +86,6 @@ test "a save that's cut off can be downloaded, and so can a second that can't be
   tab.reload()
   enter(tab, bio, hours, "4-2")
   expect warnings(tab).is_empty() and download_set_aside(tab) == [cut_off, "the second"]
-}
-
-fn open_with_save(area: TabStorageArea, text: Str) -> BrowserTab {
-  tab = open_tab("/")
-  tab.store(area, "leagues", text)
-  tab.reload()
-  tab
 }
 
 fn backups(tab: BrowserTab) -> List<League> {

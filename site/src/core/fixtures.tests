@@ -148,7 +148,7 @@ pub fn with_or_without_limits(season: Season, seed: Seed) -> Season {
   if each(false, true) { with_limits(season, seed) } else { season }
 }
 
-// The ticket's rule, read from the grid's cells.
+// Whether a team is eligible for the playoffs, worked out by hand from the grid's cells.
 pub fn may_qualify(season: Season, team: TeamId) -> Bool {
   others = season.teams.filter(other => other != team and not season.is_void(team, other))
   cells = others.map(other => season.counted(team, other))

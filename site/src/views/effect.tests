@@ -1,10 +1,9 @@
-import json
-import test_tabs { BrowserTab, css, open_blank_tab }
-import ../core/cabinet { Cabinet }
+import test_tabs { BrowserTab, css }
 import ../core/fixtures { any_season, league_of, letter }
 import ../core/outcome { Outcome }
 import ../core/ranking
 import ../core/season { Season }
+import ./steps { open_with_league }
 
 with test_tabs
 
@@ -21,16 +20,12 @@ fn tangled_seasons() -> List<Season> {
 
 // It's left on the pencil's side with every game penciled in, which a preview has to ignore.
 fn open_in_pencil(season: Season) -> BrowserTab {
-  var league = league_of(season), cabinet = Cabinet {}
+  var league = league_of(season)
   for (row, column) in season.open_games() {
     league.apply(:pencil(row, column, Outcome.played(9, 0)))
   }
 
-  cabinet.add(league)
-
-  tab = open_blank_tab()
-  tab.store(:local, "leagues", json.encode(cabinet))
-  tab.visit("/")
+  tab = open_with_league(league)
   tab.click(css(".basis [role=tab]:last-child"))
   tab
 }

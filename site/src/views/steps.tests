@@ -1,11 +1,13 @@
-// Steps that the page tests share. They work on the soccer sample, whose teams are in this order.
+// Steps that the page tests share. They work on whichever league is open.
 import json
-import test_tabs { BrowserTab, css, open_blank_tab, role }
+import test_tabs { BrowserTab, TabStorageArea, css, open_blank_tab, open_tab, role }
 import ../core/cabinet { Cabinet }
 import ../core/fixtures { league_of }
+import ../core/league { League }
 import ../core/names { Name }
 import ../core/season { Season }
 
+// A step knows a team by its id, which counts from 0 as teams join. These are the soccer sample's.
 pub const bio = 0
 pub const chem = 1
 pub const dorm = 2
@@ -71,18 +73,27 @@ pub fn add_team(tab: BrowserTab, name: Str) {
   tab.click("Done")
 }
 
+// Earlier builds saved in `:local`. This one saves in `:unsent`, which only an open page can reach.
+pub fn open_with_save(area: TabStorageArea, text: Str) -> BrowserTab {
+  tab = if area is :unsent { open_tab("/") } else { open_blank_tab() }
+  tab.store(area, "leagues", text)
+  tab.visit("/")
+  tab
+}
+
+pub fn open_with_league(league: League) -> BrowserTab {
+  var cabinet = Cabinet {}
+  cabinet.add(league)
+  open_with_save(:local, json.encode(cabinet))
+}
+
 const animals: List<Name> = ["Ants", "Bees", "Cats", "Dogs", "Eels"]
 
 // Opens the page on a season, with the Ants for A, the Bees for B and so on up to the Eels.
 pub fn open_season(season: Season) -> BrowserTab {
-  var league = league_of(season), cabinet = Cabinet {}
+  var league = league_of(season)
   for team, name in animals { league.apply(:rename_team(team, name)) }
-  cabinet.add(league)
-
-  tab = open_blank_tab()
-  tab.store(:local, "leagues", json.encode(cabinet))
-  tab.visit("/")
-  tab
+  open_with_league(league)
 }
 
 pub fn set_rule(tab: BrowserTab, label: Str, typed: Str) {
