@@ -3,7 +3,8 @@ import test_tabs { BrowserTab, css, open_tab }
 import ./core/fixtures { rain, ranked_by, season_of }
 import ./core/rules { Rules }
 import ./views/steps {
-  column, dorm, enter, field, goal, labels, open_season, open_with_save, ranked, set_rule,
+  choose_to_withdraw, column, dorm, download_backup, enter, field, goal, labels, open_backup,
+  open_season, open_with_save, ranked, set_rule,
 }
 
 with test_tabs
@@ -65,8 +66,7 @@ test "a withdrawal can make teams ineligible, and reinstating reverses that" {
   before = "Clinched, Eliminated, Eliminated, Eliminated, Eliminated"
   expect labels(tab) == before
 
-  tab.click("Withdraw")
-  tab.type(css(".withdraw select"), "Eels")
+  choose_to_withdraw(tab, "Eels")
   expect tab.texts(css(".news"))
     == ["Ants would be ineligible. Bees would move into a playoff spot. Dogs would be ineligible."]
   expect tab.texts(css(".preview .outlook")).join(", ")
@@ -118,12 +118,6 @@ test "a team that could still forfeit too often hasn't clinched, and eliminates 
   expect first_under_the_line(tab) == ["Net Profits"]
 }
 
-fn open_backup(tab: BrowserTab, bytes: [u8]) {
-  tab.add_file("backup.json", "application/json", bytes)
-  tab.click("New league")
-  tab.type(css("input[type=file]"), "backup.json")
-}
-
 // The build before these rules wrote this. The Ants forfeited one game, and the other was canceled.
 const old_league = `{"title":"Old","names":{"by_team":[[0,"Ants"],[1,"Bees"],[2,"Cats"]]},`
   + `"official":{"teams":[0,1,2],"results":{"games":[[{"first":0,"second":1},"forfeit_loss"],`
@@ -136,7 +130,7 @@ test "an older save or backup opens ranked by total points, with everyone eligib
   is_a_save = each(true, false)
   old_save = "\{\"leagues\":[[0,{old_league}]],\"last_changed\":0,\"next_id\":1}"
   tab = if is_a_save { open_with_save(:local, old_save) } else { open_tab("/") }
-  if not is_a_save { open_backup(tab, old_league.bytes) }
+  if not is_a_save { open_backup(tab, old_league) }
 
   expect ranked(tab) == "1 Bees, 2 Cats, 3 Ants" and column(tab, "per-game") == ""
   expect labels(tab) == "Clinched, Clinched, Clinched"
@@ -147,11 +141,9 @@ test "a backup keeps its ranking and its limits" {
   tab = rain_needing_three_games()
   set_rule(tab, "Forfeits allowed", "0")
   standings = tab.texts(css(".standings tr"))
-  tab.click("More")
-  tab.click("Download a backup")
 
   other = open_tab("/", browser: "another")
-  open_backup(other, tab.downloads()[0].body)
+  open_backup(other, download_backup(tab))
   expect other.texts(css(".standings tr")) == standings
   other.click("Rules")
   expect ["Rank by", "Games needed for the playoffs", "Forfeits allowed"].map(it => other.value(it))
@@ -161,6 +153,6 @@ test "a backup keeps its ranking and its limits" {
 test "a backup with a limit out of range is refused" {
   tab = open_tab("/")
   limit = each(`"games_needed":24`, `"forfeits_allowed":-1`)
-  open_backup(tab, old_league.replace(`"win":3`, "{limit},\"win\":3").bytes)
+  open_backup(tab, old_league.replace(`"win":3`, "{limit},\"win\":3"))
   expect tab.is_visible("That file isn't a backup from this page.")
 }

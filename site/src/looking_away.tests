@@ -1,5 +1,5 @@
 import test_tabs { BrowserTab, css, open_tab }
-import ./views/steps { add_team, both_cells, chem, field, look_away, net, type_on }
+import ./views/steps { add_team, both_cells, chem, field, look_away, net, remove_team, type_on }
 
 with test_tabs
 
@@ -54,7 +54,7 @@ test "typing outlasts another tab's change to the teams" {
   tab.type(field(net, chem), "52-4")
   look_away(tab, field(net, chem), () => match each("add", "remove", "move") {
     "add" => add_team(other, "Walk Ons")
-    "remove" => for button in ["Teams", "Remove Dorm Storm", "Remove"] { other.click(button) }
+    "remove" => remove_team(other, "Dorm Storm")
     else => {
       other.click("Teams")
       other.press_in(css(".roster li:nth-child(6) > button:first-child"), "space")

@@ -3,7 +3,8 @@ import random
 import test_tabs { BrowserTab, css, open_tab, wait }
 import ./core/outcome { Outcome }
 import ./views/steps {
-  add_team, bio, both_cells, chem, create_league, enter, hours, open_league, open_with_save,
+  add_team, bio, both_cells, chem, click_all, create_league, download_backup, enter, hours,
+  open_league, open_with_save,
 }
 
 with test_tabs
@@ -91,9 +92,7 @@ test "the warning stays until a change is saved, which saves the earlier ones to
 
 test "a score that couldn't be saved is in a backup" {
   tab = open_with_unsaved_score()
-  tab.click("More")
-  tab.click("Download a backup")
-  backup = json.decode<League>(tab.downloads()[0].text())
+  backup = json.decode<League>(download_backup(tab))
   expect backup.official.results.get(bio, hours) is some(:played(4, 1))
 }
 
@@ -144,12 +143,8 @@ test "so does each other kind of change" {
   match each("league", "team", "pencil", "rules", "undo") {
     "league" => create_league(tab, "Dodgeball", "Ants\nBees")
     "team" => add_team(tab, "Walk Ons")
-    "pencil" => for button in ["Pencil", "Office Hours to beat Bio Hazards", "Official"] {
-      tab.click(button)
-    }
-    "rules" => for button in ["Rules", "Remove Head-to-head points", "Save rules"] {
-      tab.click(button)
-    }
+    "pencil" => click_all(tab, ["Pencil", "Office Hours to beat Bio Hazards", "Official"])
+    "rules" => click_all(tab, ["Rules", "Remove Head-to-head points", "Save rules"])
     else => {
       for name in ["Walk Ons", "Stand Ins"] { add_team(tab, name) }
       tab.click("Undo")
@@ -215,12 +210,7 @@ test "an unreadable save is always reported, with what's shown in its place" {
 
 // The backups of someone who does all that the warning says.
 fn heed_warning(tab: BrowserTab) -> List<League> {
-  for button in tab.texts(css(".not-saved button")) { tab.click(button) }
-  if tab.has_text(css(".not-saved"), "⋯ menu") {
-    tab.click("More")
-    tab.click("Download a backup")
-  }
-
+  click_all(tab, tab.texts(css(".not-saved button")))
   tab.downloads().map(file => json.decode<League>(file.text()))
 }
 

@@ -4,7 +4,9 @@ import ./core/fixtures { rain, ranked_by, season_of }
 import ./core/outcome { Outcome }
 import ./core/rules { Rules }
 import ./core/season { Season }
-import ./views/steps { column, download_standings, labels, open_season, ranked, set_rule }
+import ./views/steps {
+  choose_to_withdraw, column, download_standings, labels, open_season, ranked, set_rule,
+}
 
 with test_tabs
 
@@ -81,8 +83,7 @@ test "an average below zero is a number to a spreadsheet" {
 test "a withdrawal's preview shows how each average would change" {
   tab = open_tab("/")
   set_rule(tab, "Rank by", "Points per game")
-  tab.click("Withdraw")
-  tab.type(css(".withdraw select"), "Late Additions")
+  choose_to_withdraw(tab, "Late Additions")
   expect tab.texts(css(".preview td.per-game"))[..2] == ["2.667 → 2.600", "1.833 → 1.600"]
 }
 
@@ -102,8 +103,7 @@ test "the new column fits a phone, in the standings and in a preview" {
   tab = open_season(wide_season())
   tab.resize(each(320, 375), 800)
   tab.click("Pencil")
-  tab.click("Withdraw")
-  tab.type(css(".withdraw select"), "Bees")
+  choose_to_withdraw(tab, "Bees")
   expect tab.has_text(css(".standings"), "Would be ineligible")
   for part in ["html", ".standings", ".standings td", ".withdraw", ".preview .bare"] {
     expect (part, tab.overflows_horizontally(css(part))) == (part, false)

@@ -1,5 +1,5 @@
 import test_tabs { BrowserTab, css, open_blank_tab, open_tab }
-import ./views/steps { bio, both_cells, chem, dorm, enter, field, goal, hours, net }
+import ./views/steps { bio, both_cells, chem, dorm, enter, field, goal, hours, net, withdraw }
 
 with test_tabs
 
@@ -46,9 +46,8 @@ test "a click on a team enters the score that was typed, and explains that team"
 // It's in Pencil with one mark, and has a team to reinstate.
 fn open_with_most_buttons(browser: Str) -> BrowserTab {
   tab = open_tab("/", browser: browser)
-  tab.click("Withdraw")
-  tab.type(css(".withdraw select"), "Late Additions")
-  for button in ["Forfeit the rest", "Confirm withdrawal", "Pencil"] { tab.click(button) }
+  withdraw(tab, "Late Additions", :forfeit_the_rest)
+  tab.click("Pencil")
   enter(tab, dorm, goal, "0-1")
   tab
 }

@@ -4,7 +4,10 @@ import test_tabs { BrowserTab, css, open_tab, role, wait }
 import ./core/cabinet { Cabinet }
 import ./core/damage { three_leagues }
 import ./core/league { League }
-import ./views/steps { bio, both_cells, create_league, enter, hours, open_league, open_with_save }
+import ./views/steps {
+  bio, both_cells, create_league, download_backup, enter, hours, last_download, open_league,
+  open_with_save,
+}
 
 with test_tabs
 
@@ -22,10 +25,6 @@ fn titles(tab: BrowserTab) -> List<Text> {
 }
 
 fn warnings(tab: BrowserTab) -> List<Text> { tab.texts(css(".page > .alert")) }
-
-fn last_download(tab: BrowserTab) -> Text {
-  tab.downloads().last()?.text() else panic("nothing was downloaded")
-}
 
 fn download_from_warning(tab: BrowserTab) -> Text {
   tab.click("Download the saved text")
@@ -91,9 +90,7 @@ test "a save that's cut off can be downloaded, and so can a second that can't be
 fn backups(tab: BrowserTab) -> List<League> {
   titles(tab).map(title => {
     open_league(tab, title)
-    tab.click("More")
-    tab.click("Download a backup")
-    json.decode<League>(last_download(tab))
+    json.decode<League>(download_backup(tab))
   })
 }
 

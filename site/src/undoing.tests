@@ -1,6 +1,7 @@
 import test_tabs { BrowserTab, css, open_tab, wait }
 import ./views/steps {
-  add_team, bio, both_cells, chem, enter, field, hours, net, open_league, ranked,
+  add_team, bio, both_cells, chem, click_all, delete_open_league, enter, field, hours, net,
+  open_league, ranked, remove_team, withdraw,
 }
 
 with test_tabs
@@ -78,23 +79,15 @@ table Edit       | changes_a_result: Bool {
   league_added   | false
 }
 
-fn click_all(tab: BrowserTab, buttons: [Str]) {
-  for button in buttons { tab.click(button) }
-}
-
 fn make(tab: BrowserTab, change: Edit) {
   match change {
     :correction => enter(tab, bio, chem, "3-3")
     :erasure => tab.press_in(field(bio, chem), "delete")
     :new_score => enter(tab, bio, hours, "4-1")
-    :voiding | :forfeiting => {
-      tab.click("Withdraw")
-      tab.type(css(".withdraw select"), "Late Additions")
-      if change is :forfeiting { tab.click("Forfeit the rest") }
-      tab.click("Confirm withdrawal")
-    }
-    :team_removed => click_all(tab, ["Teams", "Remove Late Additions", "Remove", "Done"])
-    :league_deleted => click_all(tab, ["More", "Delete this league", "Delete"])
+    :voiding => withdraw(tab, "Late Additions", :void_all)
+    :forfeiting => withdraw(tab, "Late Additions", :forfeit_the_rest)
+    :team_removed => remove_team(tab, "Late Additions")
+    :league_deleted => delete_open_league(tab)
     :pencil_mark => click_all(tab, ["Pencil", "Office Hours to beat Bio Hazards"])
     :team_added => add_team(tab, "Walk Ons")
     :new_rules => click_all(tab, ["Rules", "Remove Head-to-head points", "Save rules"])

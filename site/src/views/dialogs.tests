@@ -3,13 +3,9 @@ import test_tabs { BrowserTab, css, open_tab }
 import ../core/cabinet { Cabinet }
 import ../core/league { League }
 import ../core/samples
-import ./steps { create_league, open_league }
+import ./steps { click_all, create_league, delete_open_league, open_league }
 
 with test_tabs
-
-fn delete_open_league(tab: BrowserTab) {
-  for button in ["More", "Delete this league", "Delete"] { tab.click(button) }
-}
 
 fn says_deleted(tab: BrowserTab) -> Bool {
   tab.has_text(css("body"), "league was deleted in another tab")
@@ -45,7 +41,7 @@ test "no dialog that changes a league outlives it, or comes back with it" {
   other = open_tab("/")
   create_league(other, "Dodgeball", "Ants\nBees")
   one = open_tab("/")
-  for button in buttons { one.click(button) }
+  click_all(one, buttons)
   if is_undone { other.click("Undo") } else { delete_open_league(other) }
   expect one.count(css("dialog[open]")) == 0 and says_deleted(one)
 

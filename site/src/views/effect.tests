@@ -3,7 +3,7 @@ import ../core/fixtures { any_season, league_of, letter }
 import ../core/outcome { Outcome }
 import ../core/ranking
 import ../core/season { Season }
-import ./steps { open_with_league }
+import ./steps { choose_to_withdraw, open_with_league }
 
 with test_tabs
 
@@ -53,8 +53,7 @@ test "confirming a withdrawal gives the standings that its preview showed" {
   season = tangled_seasons()[number]
   teams = season.contenders()
   tab = open_in_pencil(season)
-  tab.click("Withdraw")
-  tab.type(css(".withdraw select"), letter(teams[number]))
+  choose_to_withdraw(tab, letter(teams[number]))
   tab.click(if number % 2 == 0 { "Void them all" } else { "Forfeit the rest" })
   confirm_and_compare(tab, "Confirm withdrawal")
   expect tab.count(css(".standings td.rank")) == teams.size - 1

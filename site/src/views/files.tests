@@ -1,6 +1,6 @@
 import test_tabs { css, open_tab }
 import ../core/samples
-import ./steps { column }
+import ./steps { choose_to_withdraw, column }
 
 with test_tabs
 
@@ -8,9 +8,7 @@ test "the downloaded standings are the official ones, even from the pencil's sid
   tab = open_tab("/")
   tab.click("Pencil")
   tab.click("Late Additions to beat Thesis Defense")
-  tab.click("More")
-  tab.click("Download official standings (CSV)")
-  rows = tab.downloads()[0].body.utf8_lossy().replace("\"", "").lines()
+  rows = steps.download_standings(tab)
   expect rows.size == 9
   expect rows[1].starts_with("1,Goal Diggers,6,5,0,1,0,14,4,16,Clinched,Alone on 16 points")
   expect rows[8].starts_with("8,Late Additions,5,0,4,1,1,4,18,0,Eliminated,")
@@ -19,12 +17,9 @@ test "the downloaded standings are the official ones, even from the pencil's sid
 test "a backup opens beside the league that it came from" {
   tab = open_tab("/")
   steps.enter(tab, steps.dorm, steps.goal, "1-0")
-  tab.click("More")
-  tab.click("Download a backup")
+  backup = steps.download_backup(tab)
   tab.click("Undo")
-  tab.add_file("backup.json", "application/json", tab.downloads()[0].body)
-  tab.click("New league")
-  tab.type(css("input[type=file]"), "backup.json")
+  steps.open_backup(tab, backup)
   expect tab.texts(css(".league")) == ["Co-Rec Soccer (sample) (2)"]
   expect column(tab, "points") == "16 11 11 8 8 8 1 0"
   steps.open_league(tab, "Co-Rec Soccer (sample)")
@@ -34,9 +29,7 @@ test "a backup opens beside the league that it came from" {
 test "a file that isn't a backup, or that lists a team twice, is refused" {
   doubled = json.encode(samples.soccer()).replace(`"teams":[0,1`, `"teams":[1,1`)
   tab = open_tab("/")
-  tab.add_file("odd.json", "application/json", each("\{}", doubled).bytes)
-  tab.click("New league")
-  tab.type(css("input[type=file]"), "odd.json")
+  steps.open_backup(tab, each("\{}", doubled))
   expect tab.is_visible("That file isn't a backup from this page.")
 }
 
@@ -44,9 +37,7 @@ test "a spreadsheet is kept from turning a team's name into a date or a number" 
   tab = open_tab("/")
   steps.create_league(tab, "Dodgeball", "7-11\n007\nOwls")
   steps.enter(tab, 0, 2, "FW")
-  tab.click("More")
-  tab.click("Download official standings (CSV)")
-  rows = tab.downloads()[0].text().replace("\"", "").lines()
+  rows = steps.download_standings(tab)
   expect rows[1].starts_with("1,'7-11,1,") and rows[2].starts_with("2,'007,0,")
   expect rows[3].starts_with("3,Owls,1,0,1,0,1,0,3,-1,")
 }
@@ -56,11 +47,8 @@ test "the message about an opened backup keeps clear of the buttons in Rules and
   (form, confirm) = each(("Rules", "Save rules"), ("Withdraw", "Confirm withdrawal"))
   tab = open_tab("/")
   tab.resize(1280, 800)
-  tab.add_file("backup.json", "application/json", json.encode(samples.soccer()).bytes)
-  tab.click("New league")
-  tab.type(css("input[type=file]"), "backup.json")
-  tab.click(form)
-  if form == "Withdraw" { tab.type(css(".withdraw select"), "Goal Diggers") }
+  steps.open_backup(tab, json.encode(samples.soccer()))
+  if form == "Withdraw" { choose_to_withdraw(tab, "Goal Diggers") } else { tab.click(form) }
 
   for (width, height) in [(1280, 800), (1280, 900), (1024, 700), (375, 800)] {
     tab.resize(width, height)

@@ -2,7 +2,7 @@ import test_tabs { BrowserTab, css, open_tab }
 import ../core/fixtures { rain, season_of }
 import ../core/outcome { Outcome }
 import ../core/rules { Rules }
-import ./steps { chem, dorm, enter, goal, labels, net, open_season, ranked, set_rule }
+import ./steps { chem, dorm, enter, goal, labels, net, open_season, ranked, set_rule, withdraw }
 
 with test_tabs
 
@@ -75,9 +75,7 @@ test "Pencil has its own first round, and leaves the official one alone" {
 
 test "a withdrawn team leaves the first round, and Undo brings it back" {
   tab = open_tab("/")
-  tab.click("Withdraw")
-  tab.type(css(".withdraw select"), "Goal Diggers")
-  tab.click("Confirm withdrawal")
+  withdraw(tab, "Goal Diggers", :void_all)
   expect lines(tab) == ["1 Office Hours v 4 Net Profits", "2 Bio Hazards v 3 Dorm Storm"]
   tab.click("Undo")
   expect lines(tab) == in_the_sample
@@ -136,10 +134,7 @@ test "a new league's teams are all tied, and are listed alphabetically whatever 
 
 test "it follows a withdrawal in another tab, whose forfeits still count" {
   (one, other) = (open_tab("/"), open_tab("/"))
-  other.click("Withdraw")
-  other.type(css(".withdraw select"), "Goal Diggers")
-  other.click("Forfeit the rest")
-  other.click("Confirm withdrawal")
+  withdraw(other, "Goal Diggers", :forfeit_the_rest)
   expect lines(one) == ["1 Office Hours v 4 Bio Hazards", "2 Dorm Storm v 3 Thesis Defense"]
 }
 

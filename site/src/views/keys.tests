@@ -1,14 +1,12 @@
 import test_tabs { css, open_tab }
-import ./steps { bio, both_cells, chem, dorm, enter, field, goal, hours, late, thesis }
+import ./steps { bio, both_cells, chem, dorm, enter, field, goal, hours, late, thesis, withdraw }
 
 with test_tabs
 
 test "one press is one step back or forward, wherever the focus is" {
   set_time_limit(120s)
   tab = open_tab("/")
-  tab.click("Withdraw")
-  tab.type(css(".withdraw select"), "Late Additions")
-  tab.click("Confirm withdrawal")
+  withdraw(tab, "Late Additions", :void_all)
   tab.click(each("Official", "Pencil"))
   for score in ["1-0", "2-0", "3-0"] { enter(tab, dorm, goal, score) }
 

@@ -1,5 +1,5 @@
 import test_tabs { css, open_tab }
-import ./steps { column, create_league, enter, open_league, ranked }
+import ./steps { column, create_league, delete_open_league, enter, open_league, ranked }
 
 with test_tabs
 
@@ -29,12 +29,7 @@ test "a list with a mistake in it is kept for correcting" {
 
 test "deleting every league leaves a way to start one, and can be undone" {
   tab = open_tab("/")
-  for _ in 0..2 {
-    tab.click("More")
-    tab.click("Delete this league")
-    tab.click("Delete")
-  }
-
+  for _ in 0..2 { delete_open_league(tab) }
   expect tab.count(css(".cross")) == 0 and tab.is_visible("New league")
   tab.click("Undo")
   tab.click("Undo")

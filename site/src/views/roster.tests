@@ -1,5 +1,5 @@
 import test_tabs { css, open_tab }
-import ./steps { add_team, column, open_league, ranked }
+import ./steps { add_team, column, open_league, ranked, remove_team }
 
 with test_tabs
 
@@ -55,10 +55,7 @@ test "the grid's cursor doesn't stay on a team that has been removed" {
   tab = open_tab("/")
   tab.click("Late Additions against Net Profits")
   expect not tab.is_disabled("Canceled")
-  tab.click("Teams")
-  tab.click("Remove Late Additions")
-  tab.click("Remove")
-  tab.click("Done")
+  remove_team(tab, "Late Additions")
   expect tab.has_text(css(".readout"), "Pick a cell") and tab.is_disabled("Canceled")
 }
 

@@ -5,7 +5,7 @@ import ../core/cabinet { Cabinet }
 import ../core/fixtures { league_of }
 import ../core/league { League }
 import ../core/names { Name }
-import ../core/season { Season }
+import ../core/season { Season, Withdrawal }
 
 // A step knows a team by its id, which counts from 0 as teams join. These are the soccer sample's.
 pub const bio = 0
@@ -16,6 +16,10 @@ pub const late = 4
 pub const net = 5
 pub const hours = 6
 pub const thesis = 7
+
+pub fn click_all(tab: BrowserTab, buttons: [Str]) {
+  for button in buttons { tab.click(button) }
+}
 
 pub fn field(row: Int, column: Int) -> Text { css("#cell-{row}-{column}") }
 
@@ -67,10 +71,32 @@ pub fn create_league(tab: BrowserTab, title: Str, teams: Str) {
   tab.click("Create league")
 }
 
+pub fn delete_open_league(tab: BrowserTab) {
+  click_all(tab, ["More", "Delete this league", "Delete"])
+}
+
 pub fn add_team(tab: BrowserTab, name: Str) {
   tab.click("Teams")
   tab.type("New team", name)
   tab.click("Done")
+}
+
+pub fn remove_team(tab: BrowserTab, name: Str) {
+  click_all(tab, ["Teams", "Remove {name}", "Remove", "Done"])
+}
+
+pub fn team_to_withdraw() -> Text { css(".withdraw select") }
+
+// Withdraw stays open, and previews its first choice, which voids the team's games.
+pub fn choose_to_withdraw(tab: BrowserTab, name: Str) {
+  tab.click("Withdraw")
+  tab.type(team_to_withdraw(), name)
+}
+
+pub fn withdraw(tab: BrowserTab, name: Str, how: Withdrawal) {
+  choose_to_withdraw(tab, name)
+  if how is :forfeit_the_rest { tab.click("Forfeit the rest") }
+  tab.click("Confirm withdrawal")
 }
 
 // Earlier builds saved in `:local`. This one saves in `:unsent`, which only an open page can reach.
@@ -104,9 +130,22 @@ pub fn set_rule(tab: BrowserTab, label: Str, typed: Str) {
 
 pub fn labels(tab: BrowserTab) -> Text { tab.texts(css(".standings .outlook")).join(", ") }
 
+pub fn last_download(tab: BrowserTab) -> Text {
+  tab.downloads().last()?.text() else panic("nothing was downloaded")
+}
+
 pub fn download_standings(tab: BrowserTab) -> List<Text> {
-  tab.click("More")
-  tab.click("Download official standings (CSV)")
-  file = tab.downloads().last() else panic("nothing was downloaded")
-  file.text().replace("\"", "").lines().map(row => copy row)
+  click_all(tab, ["More", "Download official standings (CSV)"])
+  last_download(tab).replace("\"", "").lines().map(row => copy row)
+}
+
+pub fn download_backup(tab: BrowserTab) -> Text {
+  click_all(tab, ["More", "Download a backup"])
+  last_download(tab)
+}
+
+pub fn open_backup(tab: BrowserTab, text: Str) {
+  tab.add_file("backup.json", "application/json", text.bytes)
+  tab.click("New league")
+  tab.type(css("input[type=file]"), "backup.json")
 }

@@ -1,5 +1,5 @@
 import test_tabs { BrowserTab, css, open_tab }
-import ./steps { create_league, enter }
+import ./steps { create_league, enter, team_to_withdraw, withdraw }
 
 with test_tabs
 
@@ -62,9 +62,7 @@ test "teams with the same initials have their own crests, whatever their rows" {
   for _ in 0..4 { tab.press("up") }
   tab.press("space")
   tab.click("Done")
-  tab.click("Withdraw")
-  tab.type(css(".withdraw select"), "Sigma Chi A")
-  tab.click("Confirm withdrawal")
+  withdraw(tab, "Sigma Chi A", :void_all)
   expect column_crests(tab) == ["SCC", "SAG", "SAP", "SCA", "SCB", "LS1", "MS1", "DS"]
 }
 
@@ -122,7 +120,7 @@ test "a long name wraps in every sentence and message that can have one" {
     ["Teams", "New team={widest}", "Add team", "Name of Ants={widest}", "Remove {widest}"],
     ["Teams", "New team=Bees", "Done", "Explain Bees", "Pencil", "{widest} and Bees to tie"],
     ["Rules", "Playoff spots=1", "Games needed for the playoffs=2", "Save rules"],
-    ["Withdraw", "{css(".withdraw select")}={widest}", "Forfeit the rest", "Confirm withdrawal"],
+    ["Withdraw", "{team_to_withdraw()}={widest}", "Forfeit the rest", "Confirm withdrawal"],
     ["New league", "League name={widest}", "Create league"],
     ["More", "Delete this league", "Cancel", css(".league")],
   )

@@ -1,17 +1,11 @@
-import test_tabs { BrowserTab, css, open_tab }
-import ./steps { both_cells, column, field, late, ranked, thesis }
+import test_tabs { css, open_tab }
+import ./steps { both_cells, choose_to_withdraw, column, field, late, ranked, thesis, withdraw }
 
 with test_tabs
 
-fn preview_without_late_additions() -> BrowserTab {
-  tab = open_tab("/")
-  tab.click("Withdraw")
-  tab.type(css(".withdraw select"), "Late Additions")
-  tab
-}
-
 test "each kind of withdrawal is previewed, and canceling changes nothing" {
-  tab = preview_without_late_additions()
+  tab = open_tab("/")
+  choose_to_withdraw(tab, "Late Additions")
   expect tab.texts(css(".preview td.points"))
     == ["16 → 13", "11 → 8", "8", "8 → 7", "8 → 5", "8 → 5", "1"]
   expect tab.texts(css(".preview td.rank")) == ["1", "2", "3", "6 → 4", "4 → 5", "5 → 6", "7"]
@@ -28,8 +22,8 @@ test "each kind of withdrawal is previewed, and canceling changes nothing" {
 }
 
 test "a withdrawal does what its preview showed, and reinstating reverses it" {
-  tab = preview_without_late_additions()
-  tab.click("Confirm withdrawal")
+  tab = open_tab("/")
+  withdraw(tab, "Late Additions", :void_all)
   expect ranked(tab) == "1 Goal, 2 Office, 3 Thesis, 4 Dorm, 5 Bio, 6 Net, 7 Chem"
   expect column(tab, "points") == "13 8 8 7 5 5 1"
   expect tab.count(css(".cross .source-voided")) == 14
@@ -40,9 +34,8 @@ test "a withdrawal does what its preview showed, and reinstating reverses it" {
 }
 
 test "a withdrawn team's games show its forfeits, and can't be changed" {
-  tab = preview_without_late_additions()
-  tab.click("Forfeit the rest")
-  tab.click("Confirm withdrawal")
+  tab = open_tab("/")
+  withdraw(tab, "Late Additions", :forfeit_the_rest)
   tab.press_in(field(thesis, late), "delete")
   expect both_cells(tab, thesis, late) == ["FW", "FL"]
   expect tab.has_text(css(".readout"), "Late Additions has withdrawn")
