@@ -1,5 +1,5 @@
 import test_tabs { css, open_tab }
-import ./views/steps { column, create_league, enter, open_with_save }
+import ./views/steps { column, create_league, enter }
 
 with test_tabs
 
@@ -20,11 +20,6 @@ test "the largest league shows every team, and takes no more" {
   expect column(tab, "rank") == "1 {"T2 ".repeat(22)}24"
   tab.click("Teams")
   expect tab.is_disabled("Add team")
-}
-
-test "a save that can't be read is reported" {
-  tab = open_with_save(:local, "not a cabinet")
-  expect tab.has_text(css(".alert"), "couldn't be read")
 }
 
 test "clicking and typing at random breaks nothing" {

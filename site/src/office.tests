@@ -1,61 +1,17 @@
+// Saves that fail, outlast a crash or come from an earlier build.
 import json
 import random
 import test_tabs { BrowserTab, css, open_tab, wait }
+import ./core/fixtures { earlier_save }
 import ./core/outcome { Outcome }
 import ./views/steps {
   add_team, bio, both_cells, chem, click_all, create_league, download_backup, enter, hours,
-  open_league, open_with_save,
+  open_league, open_with_save, says,
 }
 
 with test_tabs
 
 const not_saved = "couldn't be saved"
-
-fn says(tab: BrowserTab, words: Str) -> Bool { tab.has_text(css("body"), words) }
-
-test "a save that can't be read is left alone, and set aside when a score replaces it" {
-  good = json.encode(cabinet.with_samples())
-  damaged = each(good.first_bytes(500), good.replace(`"teams":[0,1`, `"teams":[1,1`))
-  tab = open_with_save(:unsent, damaged)
-  tab.click("Pencil")
-  tab.reload()
-  expect says(tab, "couldn't be read") and tab.stored(:unsent, "leagues") == damaged
-
-  enter(tab, bio, hours, "4-1")
-  enter(tab, bio, chem, "9-0")
-  tab.reload()
-  expect tab.stored(:unsent, "leagues.unread") == damaged
-  expect both_cells(tab, bio, hours) == ["4–1", "1–4"] and not says(tab, "couldn't be read")
-}
-
-test "a second save that can't be read doesn't push out the first" {
-  tab = open_with_save(:unsent, "the first")
-  enter(tab, bio, hours, "4-1")
-  tab.store(:unsent, "leagues", "the second")
-  enter(tab, bio, hours, "4-2")
-  expect tab.stored(:unsent, "leagues.unread") == "the first"
-  expect tab.stored(:unsent, "leagues.unread.2") == "the second"
-}
-
-test "a save that can't be read isn't replaced until there's room to set it aside" {
-  tab = open_with_save(:unsent, "a season's scores")
-  tab.set_storage_full(true)
-  enter(tab, bio, hours, "4-1")
-  expect says(tab, not_saved) and tab.stored(:unsent, "leagues") == "a season's scores"
-
-  tab.set_storage_full(false)
-  enter(tab, bio, chem, "9-0")
-  expect tab.stored(:unsent, "leagues.unread") == "a season's scores"
-}
-
-test "an unreadable save that's too large to copy is kept, though the samples would fit" {
-  set_time_limit(120s)
-
-  // A site has about 5 MB.
-  tab = open_with_save(:unsent, "x".repeat(3_000_000))
-  enter(tab, bio, hours, "4-1")
-  expect says(tab, not_saved) and tab.stored(:unsent, "leagues")?.size == 3_000_000
-}
 
 // One score has been saved, and then another has found storage full.
 fn open_with_unsaved_score() -> BrowserTab {
@@ -155,10 +111,6 @@ test "so does each other kind of change" {
   expect tab.stored_keys(:local).is_empty()
 }
 
-const earlier_save = `{"leagues":[[2,{"title":"Cup","names":{"by_team":[[0,"A"],[1,"B"],[2,"C"]]},`
-  + `"official":{"teams":[0,1,2],"results":{"games":[[{"first":0,"second":1},{"played":[9,0]}]]}},`
-  + `"penciled":{"games":[]}}]],"last_changed":2,"next_id":3}`
-
 test "leagues that an earlier build saved are carried on, and its copy is left alone" {
   tab = open_with_save(:local, earlier_save)
   enter(tab, 0, 2, "4-1")
@@ -175,37 +127,6 @@ test "so is a score that an earlier build's tab saves before the first change he
   enter(tab, 0, 2, "4-1")
   tab.reload()
   expect both_cells(tab, 0, 1) + both_cells(tab, 0, 2) == ["8–0", "0–8", "4–1", "1–4"]
-}
-
-test "an earlier build's save that can't be read is reported until a change is saved" {
-  tab = open_with_save(:local, "a season's scores")
-  expect says(tab, "couldn't be read")
-  enter(tab, bio, hours, "4-1")
-  expect not says(tab, "couldn't be read") and tab.stored(:local, "leagues") == "a season's scores"
-}
-
-test "an open tab's own leagues aren't called samples when the save turns unreadable" {
-  tab = open_tab("/")
-  create_league(tab, "Dodgeball", "Ants\nBees")
-  tab.store(:unsent, "leagues", "not a cabinet")
-  expect tab.texts(css(".league")) == ["Dodgeball"] and says(tab, "couldn't be read")
-  expect not says(tab, "these are the samples")
-  tab.reload()
-  expect tab.browser_messages() == ["Leave site?"]
-}
-
-test "an unreadable save is always reported, with what's shown in its place" {
-  set_time_limit(120s)
-  (old_text, stand_in) = each(
-    ("junk", "these are the samples"),
-    (earlier_save[..], "this is an older copy"),
-    (`{"leagues":[]}`, "this is an older copy"),
-  )
-  tab = open_with_save(:local, old_text)
-  tab.store(:unsent, "leagues", "not a cabinet")
-  expect says(tab, "couldn't be read, so {stand_in}.")
-  tab.reload()
-  expect says(tab, "couldn't be read, so {stand_in}.")
 }
 
 // The backups of someone who does all that the warning says.

@@ -1,12 +1,14 @@
+// Saves that can't be read, as a whole or in part.
 import json
 import random
 import test_tabs { BrowserTab, css, open_tab, role, wait }
 import ./core/cabinet { Cabinet }
 import ./core/damage { three_leagues }
+import ./core/fixtures { earlier_save }
 import ./core/league { League }
 import ./views/steps {
-  bio, both_cells, create_league, download_backup, enter, hours, last_download, open_league,
-  open_with_save,
+  bio, both_cells, chem, create_league, download_backup, enter, hours, last_download, open_league,
+  open_with_save, says,
 }
 
 with test_tabs
@@ -46,6 +48,86 @@ fn download_set_aside(tab: BrowserTab) -> List<Text> {
 
   tab.press("escape")
   texts
+}
+
+test "a save that can't be read is reported" {
+  tab = open_with_save(:local, "not a cabinet")
+  expect tab.has_text(css(".alert"), "couldn't be read")
+}
+
+test "a save that can't be read is left alone, and set aside when a score replaces it" {
+  good = json.encode(cabinet.with_samples())
+  damaged = each(good.first_bytes(500), good.replace(`"teams":[0,1`, `"teams":[1,1`))
+  tab = open_with_save(:unsent, damaged)
+  tab.click("Pencil")
+  tab.reload()
+  expect says(tab, "couldn't be read") and tab.stored(:unsent, "leagues") == damaged
+
+  enter(tab, bio, hours, "4-1")
+  enter(tab, bio, chem, "9-0")
+  tab.reload()
+  expect tab.stored(:unsent, "leagues.unread") == damaged
+  expect both_cells(tab, bio, hours) == ["4–1", "1–4"] and not says(tab, "couldn't be read")
+}
+
+test "a second save that can't be read doesn't push out the first" {
+  tab = open_with_save(:unsent, "the first")
+  enter(tab, bio, hours, "4-1")
+  tab.store(:unsent, "leagues", "the second")
+  enter(tab, bio, hours, "4-2")
+  expect tab.stored(:unsent, "leagues.unread") == "the first"
+  expect tab.stored(:unsent, "leagues.unread.2") == "the second"
+}
+
+test "a save that can't be read isn't replaced until there's room to set it aside" {
+  tab = open_with_save(:unsent, "a season's scores")
+  tab.set_storage_full(true)
+  enter(tab, bio, hours, "4-1")
+  expect says(tab, "couldn't be saved") and tab.stored(:unsent, "leagues") == "a season's scores"
+
+  tab.set_storage_full(false)
+  enter(tab, bio, chem, "9-0")
+  expect tab.stored(:unsent, "leagues.unread") == "a season's scores"
+}
+
+test "an unreadable save that's too large to copy is kept, though the samples would fit" {
+  set_time_limit(120s)
+
+  // A site has about 5 MB.
+  tab = open_with_save(:unsent, "x".repeat(3_000_000))
+  enter(tab, bio, hours, "4-1")
+  expect says(tab, "couldn't be saved") and tab.stored(:unsent, "leagues")?.size == 3_000_000
+}
+
+test "an earlier build's save that can't be read is reported until a change is saved" {
+  tab = open_with_save(:local, "a season's scores")
+  expect says(tab, "couldn't be read")
+  enter(tab, bio, hours, "4-1")
+  expect not says(tab, "couldn't be read") and tab.stored(:local, "leagues") == "a season's scores"
+}
+
+test "an open tab's own leagues aren't called samples when the save turns unreadable" {
+  tab = open_tab("/")
+  create_league(tab, "Dodgeball", "Ants\nBees")
+  tab.store(:unsent, "leagues", "not a cabinet")
+  expect tab.texts(css(".league")) == ["Dodgeball"] and says(tab, "couldn't be read")
+  expect not says(tab, "these are the samples")
+  tab.reload()
+  expect tab.browser_messages() == ["Leave site?"]
+}
+
+test "an unreadable save is always reported, with what's shown in its place" {
+  set_time_limit(120s)
+  (old_text, stand_in) = each(
+    ("junk", "these are the samples"),
+    (earlier_save[..], "this is an older copy"),
+    (`{"leagues":[]}`, "this is an older copy"),
+  )
+  tab = open_with_save(:local, old_text)
+  tab.store(:unsent, "leagues", "not a cabinet")
+  expect says(tab, "couldn't be read, so {stand_in}.")
+  tab.reload()
+  expect says(tab, "couldn't be read, so {stand_in}.")
 }
 
 test "a damaged league leaves the others open, and its text outlasts the next score" {

@@ -207,3 +207,9 @@ pub fn league_of(season: Season) -> League {
   for team, how in season.withdrawn { league.apply(:withdraw(team, how)) }
   league
 }
+
+// An earlier build saved this. In its one league, A has beaten B 9–0.
+pub const earlier_save =
+  `{"leagues":[[2,{"title":"Cup","names":{"by_team":[[0,"A"],[1,"B"],[2,"C"]]},`
+    + `"official":{"teams":[0,1,2],"results":{"games":[[{"first":0,"second":1},{"played":[9,0]}]]}},`
+    + `"penciled":{"games":[]}}]],"last_changed":2,"next_id":3}`

@@ -3,13 +3,11 @@ import test_tabs { BrowserTab, css, open_tab }
 import ../core/cabinet { Cabinet }
 import ../core/league { League }
 import ../core/samples
-import ./steps { click_all, create_league, delete_open_league, open_league }
+import ./steps { click_all, create_league, delete_open_league, open_league, says }
 
 with test_tabs
 
-fn says_deleted(tab: BrowserTab) -> Bool {
-  tab.has_text(css("body"), "league was deleted in another tab")
-}
+fn says_deleted(tab: BrowserTab) -> Bool { says(tab, "league was deleted in another tab") }
 
 fn saved_leagues(tab: BrowserTab) -> List<League> {
   json.decode<Cabinet>(tab.stored(:unsent, "leagues") else "").leagues.values()

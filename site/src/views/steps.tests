@@ -43,6 +43,8 @@ pub fn type_on(tab: BrowserTab, keys: Str) {
   for key in keys.chars { tab.press("{key}") }
 }
 
+pub fn says(tab: BrowserTab, words: Str) -> Bool { tab.has_text(css("body"), words) }
+
 // What a game's two cells show.
 pub fn both_cells(tab: BrowserTab, row: Int, column: Int) -> List<Text> {
   tab.texts(css("#shown-{row}-{column}")) + tab.texts(css("#shown-{column}-{row}"))
