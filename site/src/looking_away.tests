@@ -1,5 +1,8 @@
 import test_tabs { BrowserTab, css, open_tab }
-import ./views/steps { add_team, both_cells, chem, field, look_away, net, remove_team, type_on }
+import ./views/steps {
+  add_team, both_cells, chem, delete_open_league, field, look_away, net, open_on_a_laptop,
+  remove_team, type_on,
+}
 
 with test_tabs
 
@@ -66,6 +69,25 @@ test "typing outlasts another tab's change to the teams" {
   type_on(tab, "8")
   tab.press("enter")
   expect both_cells(tab, net, chem) == ["52–48", "48–52"]
+}
+
+test "typing goes with a team or a league that another tab removes, and doesn't come back with it" {
+  set_time_limit(120s)
+  (tab, other) = (open_on_a_laptop(), open_on_a_laptop())
+  is_the_team = each(true, false)
+  tab.type(field(net, chem), "52-4")
+  look_away(tab, field(net, chem), () => {
+    if is_the_team { remove_team(other, "Chem Kickers") } else { delete_open_league(other) }
+  })
+
+  expect tab.count(css(".toast")) == 0
+  if is_the_team {
+    expect tab.texts(css(".readout"))[0].starts_with("Pick a cell")
+  }
+
+  other.click("Undo")
+  expect both_cells(tab, net, chem) == ["", ""] and tab.value(field(net, chem)) == ""
+  expect tab.is_visible("4 games left to play")
 }
 
 test "after looking away, moving elsewhere still enters a score, and closing still asks" {

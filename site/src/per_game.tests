@@ -74,6 +74,18 @@ test "the reasons, the working, the table and the diagram give the averages that
   expect tab.is_visible("No other team has that average, so no tiebreaker is needed.")
 }
 
+test "a reason, the smaller table and the diagram write a head-to-head average the same way" {
+  tab = open_season(ranked_by(season_of(3, "AB 52-48, BC 61-55, CA 47-44"), :points_per_game))
+  expect ranked(tab) == "1 Bees, 2 Ants, 3 Cats"
+  expect tab.texts(css(".reason p"))[1]
+    == "One of 3 teams on 1.500 points per game. Behind Bees but ahead of Cats on head-to-head "
+      + "difference (+0.500 to +1.000 and −1.500 per game)."
+
+  figures: List<Text> = ["+1.000", "+0.500", "−1.500"]
+  expect tab.texts(css(".pass td.value")) == figures
+  expect tab.texts(css(".rope text"))[1..] == figures.map(it => "Head-to-head difference: {it}")
+}
+
 test "an average below zero is a number to a spreadsheet" {
   tab = open_season(ranked_by(season_of(3, "AB FW, CB 1-0"), :points_per_game))
   expect column(tab, "per-game") == "3.000 3.000 −0.500"

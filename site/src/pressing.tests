@@ -1,5 +1,8 @@
 import test_tabs { BrowserTab, css, open_blank_tab, open_tab }
-import ./views/steps { bio, both_cells, chem, dorm, enter, field, goal, hours, net, withdraw }
+import ./views/steps {
+  bio, both_cells, chem, dorm, enter, field, goal, hours, net, open_league, open_on_a_laptop,
+  withdraw,
+}
 
 with test_tabs
 
@@ -41,6 +44,36 @@ test "a click on a team enters the score that was typed, and explains that team"
   tab.type(field(net, chem), "2-0")
   tab.click("Explain Net Profits")
   expect both_cells(tab, net, chem) == ["2–0", "0–2"] and tab.is_visible("Why Net Profits is 3rd")
+}
+
+test "a click on a dimmed Undo enters the score and takes it back, so Redo can restore it" {
+  tab = open_on_a_laptop()
+  tab.type(field(net, chem), "2-0")
+  expect tab.is_disabled("Undo")
+  tab.hover("Undo")
+  tab.pointer_down()
+  tab.pointer_up()
+  expect both_cells(tab, net, chem) == ["", ""] and tab.is_visible("4 games left to play")
+  expect tab.count(css(".toast")) == 0
+
+  tab.click("Redo")
+  expect both_cells(tab, net, chem) == ["2–0", "0–2"] and tab.is_visible("3 games left to play")
+}
+
+test "a score goes to its own league, though a click on Redo opens another" {
+  tab = open_on_a_laptop()
+  open_league(tab, "Open Volleyball (sample)")
+  tab.type("Block Party against Dig Deeper", "0-2")
+  tab.press("enter")
+  tab.click("Undo")
+  open_league(tab, "Co-Rec Soccer (sample)")
+  tab.type(field(net, chem), "2-0")
+  tab.click("Redo")
+  expect tab.texts(css(".league")) == ["Open Volleyball (sample)"]
+  expect both_cells(tab, 0, 1) == ["0–2", "2–0"]
+
+  open_league(tab, "Co-Rec Soccer (sample)")
+  expect both_cells(tab, net, chem) == ["2–0", "0–2"] and tab.is_visible("3 games left to play")
 }
 
 // It's in Pencil with one mark, and has a team to reinstate.

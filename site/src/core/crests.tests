@@ -20,6 +20,26 @@ test crests_of {
   ["Red Sox!", "Red Sox", "Team 1", "🦉", "🦉!"] => ["3", "2", "1", "4", "5"]
 }
 
+test "a mark stays in a first choice, and a long number is left out of it" {
+  teams: List<Name> = ["#1 Fans", "Team 07", "Room 101", "Class of 2027"]
+  expect crests_of(teams) == ["#F", "07", "R1", "CO"]
+  expect crests_of(teams + ["#2 Fans", "Room 102"]) == ["1FA", "07", "101", "CO", "2FA", "102"]
+}
+
+// The first choice takes a name as it's typed, and the others take just its letters and digits.
+test choices {
+  "Team 12"      => ["12", "12T", "TE", "TA", "TM"]
+  "Law Med 12"   => ["12", "L12", "LME", "LMD", "LMA", "LMW"]
+  "Hall #7"      => ["H#", "H7", "HA", "HL", "HL"]
+  "Up -1"        => ["-1", "U1", "UP"]
+  "12"           => ["1", "12"]
+  "Up\t1"        => ["U1", "U1", "UP"]
+  "Up\u{a0}Go"   => ["U", "UGO", "UGP"]
+  "ßa E\u{301}l" => ["SSE", "ßÉL", "ßÉA"]
+  "A B 2027"     => ["AB", "AB2", "AB0", "AB2", "AB7"]
+  "🦉"           => ["🦉"]
+}
+
 // These are few and alike, so that names often share their initials and much else.
 const words: List<Name> = [
   "Sigma", "sigma", "Chi", "Club", "Team", "Gold", "Green", "A", "B", "SC", "1", "2", "12", "101",

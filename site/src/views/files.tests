@@ -1,6 +1,6 @@
-import test_tabs { css, open_tab }
+import test_tabs { BrowserTab, css, open_tab }
 import ../core/samples
-import ./steps { choose_to_withdraw, column }
+import ./steps { choose_to_withdraw, column, open_on_a_laptop }
 
 with test_tabs
 
@@ -45,8 +45,7 @@ test "a spreadsheet is kept from turning a team's name into a date or a number" 
 test "the message about an opened backup keeps clear of the buttons in Rules and Withdraw" {
   set_time_limit(120s)
   (form, confirm) = each(("Rules", "Save rules"), ("Withdraw", "Confirm withdrawal"))
-  tab = open_tab("/")
-  tab.resize(1280, 800)
+  tab = open_on_a_laptop()
   steps.open_backup(tab, json.encode(samples.soccer()))
   if form == "Withdraw" { choose_to_withdraw(tab, "Goal Diggers") } else { tab.click(form) }
 
@@ -58,5 +57,22 @@ test "the message about an opened backup keeps clear of the buttons in Rules and
     for button in [confirm, "Cancel"] {
       expect (width, height, message.overlaps(tab.bounding_box(button))) == (width, height, false)
     }
+  }
+}
+
+fn message_position(tab: BrowserTab) -> Text {
+  expect tab.has_text(css(".toast"), "Opened")
+  message = tab.bounding_box(css(".toast"))
+  if message.y < 100.0 { "top" } else if message.y > 700.0 { "bottom" } else { "middle" }
+}
+
+test "a message moves to the top while Rules is open, and stays at the bottom for Teams" {
+  set_time_limit(120s)
+  tab = open_on_a_laptop()
+  steps.open_backup(tab, json.encode(samples.soccer()))
+  expect message_position(tab) == "bottom"
+  for (button, position) in [("Rules", "top"), ("Cancel", "bottom"), ("Teams", "bottom")] {
+    tab.click(button)
+    expect (button, message_position(tab)) == (button, position)
   }
 }

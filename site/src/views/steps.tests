@@ -101,6 +101,12 @@ pub fn withdraw(tab: BrowserTab, name: Str, how: Withdrawal) {
   tab.click("Confirm withdrawal")
 }
 
+pub fn open_on_a_laptop() -> BrowserTab {
+  tab = open_tab("/")
+  tab.resize(1280, 800)
+  tab
+}
+
 // Earlier builds saved in `:local`. This one saves in `:unsent`, which only an open page can reach.
 pub fn open_with_save(area: TabStorageArea, text: Str) -> BrowserTab {
   tab = if area is :unsent { open_tab("/") } else { open_blank_tab() }

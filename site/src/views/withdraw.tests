@@ -1,5 +1,8 @@
 import test_tabs { css, open_tab }
-import ./steps { both_cells, choose_to_withdraw, column, field, late, ranked, thesis, withdraw }
+import ./steps {
+  add_team, both_cells, choose_to_withdraw, column, field, late, open_on_a_laptop, ranked, thesis,
+  withdraw,
+}
 
 with test_tabs
 
@@ -40,4 +43,19 @@ test "a withdrawn team's games show its forfeits, and can't be changed" {
   expect both_cells(tab, thesis, late) == ["FW", "FL"]
   expect tab.has_text(css(".readout"), "Late Additions has withdrawn")
   expect tab.is_visible("3 games left to play")
+}
+
+test "two teams that forfeit the rest both forfeit their game, and a newcomer beats each" {
+  tab = open_on_a_laptop()
+  for name in ["Late Additions", "Thesis Defense"] { withdraw(tab, name, :forfeit_the_rest) }
+  expect both_cells(tab, late, thesis) == ["FF", "FF"]
+
+  add_team(tab, "Walk Ons")
+  walk_ons = 8
+  expect both_cells(tab, walk_ons, late) + both_cells(tab, walk_ons, thesis)
+    == ["FW", "FL", "FW", "FL"]
+  expect tab.texts(css(".standings .team-name"))[5] == "Walk Ons"
+  expect ["rank", "points", "games"].map(it => tab.texts(css(".standings td.{it}"))[5])
+    == ["6", "6", "2"]
+  expect tab.is_visible("9 games left to play")
 }
