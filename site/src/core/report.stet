@@ -14,14 +14,14 @@ const figures: List<(Text, Figure)> = [
 pub fn standings_csv(league: League) -> Text {
   season = league.official
   var writer = csv.Writer.for_people(',', columns: [:general, :words])
-  is_averaged = season.rules.is_averaged(:points)
+  per_game = season.rules.ranks_per_game()
   var headings = figures.map(it => it.0)
-  if is_averaged { headings.push("Points per game") }
+  if per_game { headings.push("Points per game") }
   writer.write_row(["Place", "Team"] + headings + ["Playoffs", "Reason"])
   for place in ranking.standings(season) {
     line = lines.line(season, league.names, place)
     var totals = figures.map(it => "{season.overall(place.team, it.1)}")
-    if is_averaged { totals.push(average.text(season.standing(place.team))) }
+    if per_game { totals.push(average.text(season.standing(place.team))) }
     writer.write_row([line.rank, line.name] + totals + [line.outlook.label, line.reason])
   }
 

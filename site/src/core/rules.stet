@@ -68,8 +68,10 @@ pub data Rules is Json {
   forfeits_allowed: GameCount? = none,
 }
 
+pub fn Rules.ranks_per_game(self) -> Bool { @rank_by is :points_per_game }
+
 pub fn Rules.is_averaged(self, measure: Measure) -> Bool {
-  @rank_by is :points_per_game and measure != :fewest_forfeits
+  @ranks_per_game() and measure != :fewest_forfeits
 }
 
 // The figure that ranks a team which has these points from this many games.
@@ -77,7 +79,7 @@ pub fn Rules.standing(self, points: Int, games: Int) -> Int {
   proved require average.is_possible(points, games)
   claim never panics
 
-  if @is_averaged(:points) { average.of(points, games) } else { points }
+  if @ranks_per_game() { average.of(points, games) } else { points }
 }
 
 // What one game adds to a figure, for the team that tells it this way.

@@ -93,11 +93,7 @@ pub fn Season.per_game(self, team: TeamId, opponents: [TeamId], figure: Figure) 
 
 // The figure that ranks a team, which is its points or their average.
 pub fn Season.standing(self, team: TeamId) -> Int {
-  if @rules.is_averaged(:points) {
-    @per_game(team, @teams, :points)
-  } else {
-    @overall(team, :points)
-  }
+  if @rules.ranks_per_game() { @per_game(team, @teams, :points) } else { @overall(team, :points) }
 }
 
 pub fn Season.games_left(self, team: TeamId) -> Int { @teams.count(other => @is_open(team, other)) }

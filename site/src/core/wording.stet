@@ -37,7 +37,7 @@ pub fn per_game(rules: Rules, measure: Measure) -> Str {
 }
 
 pub fn standing(rules: Rules, amount: Int) -> Text {
-  if rules.is_averaged(:points) { "{decimal(amount)} points per game" } else { points(amount) }
+  if rules.ranks_per_game() { "{decimal(amount)} points per game" } else { points(amount) }
 }
 
 pub fn points(amount: Int) -> Text {

@@ -63,7 +63,7 @@ pub fn points_sum(season: Season, team: TeamId) -> Text {
   if terms.is_empty() { return "No games have counted, so it has {standing}" }
 
   sum = "{terms.join(" + ")} = {wording.points(season.overall(team, :points))}"
-  if not season.rules.is_averaged(:points) { return sum }
+  if not season.rules.ranks_per_game() { return sum }
   "{sum}, which over {season.overall(team, :games).with_noun("game", "games")} is {standing}"
 }
 

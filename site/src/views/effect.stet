@@ -19,7 +19,7 @@ pub view Effect(change: Change) {
   live table = data_table.table(@shifts, shift => "{shift.after.team}", @columns)
   live news = preview.playoff_news(@shifts)
 
-  <div class="preview" class.with-average={@rules.is_averaged(:points)}>
+  <div class="preview" class.with-average={@rules.ranks_per_game()}>
     <p class="news" role="status">
       if @news.is_empty() {
         "None of these teams would cross the playoff line."

@@ -20,7 +20,7 @@ const usual_columns: List<data_table.Column> = [
 
 // The column that's added to a table of standings, if they go by points per game.
 pub fn average_column(rules: Rules, field: Str) -> List<data_table.Column> {
-  if not rules.is_averaged(:points) { return [] }
+  if not rules.ranks_per_game() { return [] }
   [data_table.column(field, "PPG", sortable: false, numeric: true, cell_class: "per-game")]
 }
 
@@ -75,7 +75,7 @@ view StandingsTable() {
     empty="No teams are playing."
     cards={false}
     class="standings bare"
-    class.with-average={office.shown.rules.is_averaged(:points)}
+    class.with-average={office.shown.rules.ranks_per_game()}
   >
     view row(index, row) {
       if @cutoff is some(cutoff) and cutoff.above == index {

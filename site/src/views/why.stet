@@ -25,7 +25,7 @@ pub view Why(place: Place) {
       if office.basis is :what_if { <span class="unofficial">"Not official"</span> }
     </header>
     if @passes.is_empty() {
-      figure = if office.shown.rules.is_averaged(:points) { "average" } else { "total" }
+      figure = if office.shown.rules.ranks_per_game() { "average" } else { "total" }
       <p class="muted">"No other team has that {figure}, so no tiebreaker is needed."</p>
     } else if office.shown.teams.all(team => office.shown.overall(team, :games) == 0) {
       <p class="muted">
