@@ -5,7 +5,7 @@ import ./ranking { Place, Round }
 import ./season { Season }
 import ./sheet { TeamId }
 import ./wording
-import ./workings
+import ./workings { value_text }
 
 // More teams than this are counted, and not named.
 const most_named = 3
@@ -86,28 +86,21 @@ fn step(season: Season, names: Names, round: Round, team: TeamId) -> Text {
   told = "{sides.join(" but ")} on {round.measure.label.lower_ascii()}"
   if not season.rules.is_averaged(round.measure) { return told }
 
+  ours = value_text(season, round.group, round.measure, team)
   theirs = averages(season, round, team, above) + averages(season, round, team, below)
-  "{told} ({value_text(season, round, team)} to {wording.listed(theirs)} per game)"
+  "{told} ({ours} to {wording.listed(theirs)} per game)"
 }
 
 // The averages of the teams on one side of `team`. If they aren't named, it's just the nearest.
 fn averages(season: Season, round: Round, team: TeamId, side: [TeamId]) -> List<Text> {
   own = round.merit(season, team)
   nearest = side.min_by(other => (round.merit(season, other) - own).abs()) else return []
-  all = side.map(other => value_text(season, round, other))
+  all = side.map(other => value_text(season, round.group, round.measure, other))
   if Set.of(all).size == 1 { return [all[0]] }
   if side.size <= most_named { return all }
 
   beyond = if round.merit(season, nearest) > own { "better" } else { "worse" }
-  ["{value_text(season, round, nearest)} or {beyond}"]
-}
-
-fn value_text(season: Season, round: Round, team: TeamId) -> Text {
-  wording.figure(
-    season.rules,
-    round.measure,
-    ranking.value(season, round.group, round.measure, team),
-  )
+  ["{value_text(season, round.group, round.measure, nearest)} or {beyond}"]
 }
 
 pub fn some_teams(names: Names, teams: [TeamId]) -> Text {

@@ -5,6 +5,7 @@ import ./rules { RankBy }
 import ./season { Season }
 import ./sheet { TeamId }
 import ./wording
+import ./workings
 
 pub const row_height = 44
 const strand_gap = 6
@@ -67,8 +68,8 @@ fn caption(season: Season, place: Place, stage: Int) -> Text? {
   }
 
   if place.tiebreaks().get(stage - 1) is some(round) {
-    value = ranking.value(season, round.group, round.measure, place.team)
-    return "{round.measure.label}: {wording.figure(season.rules, round.measure, value)}"
+    value = workings.value_text(season, round.group, round.measure, place.team)
+    return "{round.measure.label}: {value}"
   }
 
   if place.is_tied() and stage == place.tiebreaks().size + 1 {

@@ -32,7 +32,7 @@ test "the labels along a strand say what its smaller tables do" (seed: Seed) {
     expect labels[0] == "{tied.size} teams on {written_points(season, place.team)}"
     expect labels[1..] == workings.passes(season, place).map(pass => {
       measure = pass.decider else return "Nothing separates them"
-      "{measure.label}: {pass.value_text(season, measure, place.team)}"
+      "{measure.label}: {workings.value_text(season, pass.teams, measure, place.team)}"
     })
   }
 }

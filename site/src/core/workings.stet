@@ -27,8 +27,9 @@ pub fn Pass.tried(self, season: Season) -> List<Measure> {
   all[..last + 1]
 }
 
-pub fn Pass.value_text(self, season: Season, measure: Measure, team: TeamId) -> Text {
-  wording.figure(season.rules, measure, ranking.value(season, @teams, measure, team))
+// A team's figure within a group, as reasons, smaller tables and the tie diagram all write it.
+pub fn value_text(season: Season, group: [TeamId], measure: Measure, team: TeamId) -> Text {
+  wording.figure(season.rules, measure, ranking.value(season, group, measure, team))
 }
 
 // What came of trying one tiebreaker.
@@ -38,7 +39,8 @@ pub fn Pass.finding(self, season: Season, names: Names, measure: Measure) -> Tex
     return "skipped, as {names.of(a)} and {names.of(b)} haven't played"
   }
 
-  "level on {@value_text(season, measure, @teams[0])}{wording.per_game(season.rules, measure)}"
+  shared = value_text(season, @teams, measure, @teams[0])
+  "level on {shared}{wording.per_game(season.rules, measure)}"
 }
 
 // Two of these teams that haven't met.

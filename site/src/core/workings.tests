@@ -26,14 +26,14 @@ test "each smaller table has the teams left level by the last, best first" (seed
     for pass in shown {
       expect pass.teams.sorted() == level.sorted() and level.size > 1
       measure = pass.decider else continue
-      expect pass.teams.map(team => pass.value_text(season, measure, team))
+      expect pass.teams.map(team => value_text(season, pass.teams, measure, team))
         == pass.teams.map(team => written(season, pass.teams, measure, team))
       figures = by_hand(season, pass.teams, measure)
       expect figures.sorted()
         == if measure.label.starts_with("Fewest") { figures } else { figures.reversed() }
 
-      own = pass.value_text(season, measure, place.team)
-      level = pass.teams.filter(team => pass.value_text(season, measure, team) == own)
+      own = value_text(season, pass.teams, measure, place.team)
+      level = pass.teams.filter(team => value_text(season, pass.teams, measure, team) == own)
     }
 
     expect level.sorted() == place.level.sorted()

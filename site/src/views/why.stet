@@ -72,8 +72,8 @@ data SmallRow { team: TeamId, name: Text, value: Text }
 pub SmallRow is fields.Fields
 
 fn small_row(pass: Pass, team: TeamId) -> SmallRow {
-  value = pass.decider.map(measure => pass.value_text(office.shown, measure, team)) else ""
-  SmallRow { team, name: office.name_of(team), value }
+  value = pass.decider.map(measure => workings.value_text(office.shown, pass.teams, measure, team))
+  SmallRow { team, name: office.name_of(team), value: value else "" }
 }
 
 // An opponent's column has its id for a field.
