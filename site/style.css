@@ -75,8 +75,8 @@ main { flex: 1; padding: 1rem var(--gutter) 3rem }
 .two-sided small { display: block; color: var(--muted-foreground); font-size: 0.76rem; line-height: 1.35 }
 .two-sided footer small { flex: 1 1 14rem; align-self: center }
 
-/* Its buttons are in the corner where messages come up, so those move to the top. */
-:root:has(.two-sided) .toasts { --toasts-inset: 1rem 1rem auto auto }
+/* Its buttons are in the corner where messages come up, so the page moves those while it's open. */
+.toasts.at-the-top { --toasts-inset: 1rem 1rem auto auto }
 
 @media (width >= 52rem) {
   .two-sided .sides { grid-template-columns: minmax(0, 2fr) minmax(0, 3fr) }

@@ -32,7 +32,7 @@ view Page() {
     if office.has_league { <Desk/> } else { <NoLeague/> }
     <Dialogs/>
     <dialog.ConfirmDialog/>
-    <toasts.ToastList/>
+    <toasts.ToastList class.at-the-top={dialogs.is_two_sided}/>
     <tooltips.Tooltips/>
   </div>
 }

@@ -13,6 +13,9 @@ var showing: Kind? = none
 
 pub fn open(kind: Kind) { @showing = kind }
 
+// These two have a preview beside their form, and reach the bottom of the window.
+pub live is_two_sided = @showing is some(:rules | :withdraw)
+
 live is_about_the_league = @showing is some(kind) and kind != :new_league
 
 task close_with_the_league {
