@@ -79,50 +79,82 @@ fn reading(crest: Str) -> Text {
 
 // The crests that a name could have, best first.
 fn choices(name: Str) -> List<Text> {
-  var words = unicode.words(unicode.nfc(name)).map(capitals).filter(word => not word.is_empty())
-  var found: List<Text> = [initials(name)]
-  number = if words.last() is some(last) and is_short_number(last) { words.pop() } else { none }
-  stem = words[..min(words.size, 2)].map(word => copy word[0])
-  if number is some(digits) {
-    crest = (stem[..min(stem.size, max_length - digits.size)] + digits).join("")
-
-    // "T1" would read as a tie for first.
-    found.push(if crest == "T{digits.join("")}" { "{digits.join("")}T" } else { crest })
-  }
-
-  for at, word in reverse words {
-    for letter in word[if at < stem.size { 1 } else { 0 }..] { found.push(stem.join("") + letter) }
-  }
-
-  found
+  parts = take_apart(name)
+  var found: List<Text> = [parts.plain_crest()]
+  if parts.numbered_crest() is some(crest) { found.push(crest) }
+  found + parts.lettered_crests()
 }
 
-// A word's letters and digits.
-fn capitals(word: Str) -> List<Text> {
+// A word's letters and digits, as capitals.
+type Word = List<Text>
+
+// All that crests take from a name. The plain crest is what someone would jot down, so it takes the
+// name as it's typed. The others have to tell like names apart, so they skip its marks, and have
+// room for a longer number.
+data Parts {
+  // The first characters of its first two words, whatever they are, as in #F for "#1 Fans".
+  typed_initials: Text,
+  // A number of up to two characters that it ends in, after a space.
+  typed_number: Text?,
+  // Its words, apart from `number`.
+  words: List<Word>,
+  // Its last word, if that's a number of up to three digits without its marks, as in "Hall #101".
+  number: Text?,
+}
+
+// The typed parts also differ in ways that serve no purpose, and stay only so that no crest
+// changes. They keep a number's sign, don't end a word at a no-break space, lose an accent that's a
+// character of its own, and make ß into SS.
+fn take_apart(name: Str) -> Parts {
+  typed_initials = unicode.upper(initials(name.words().list().map(characters)).join(""))
+  typed_number = as_number(name.cut_last(' ').1, 2)
+
+  var words = unicode.words(unicode.nfc(name)).map(capitals).filter(word => not word.is_empty())
+  number = as_number(words.last()?.join(""), max_length)
+  if number is not none { _ = words.pop() }
+  Parts { typed_initials, typed_number, words, number }
+}
+
+fn characters(word: Str) -> List<Text> { word.chars.map(it => "{it}") }
+
+fn capitals(word: Str) -> Word {
   kept = word.chars.list().filter(it => unicode.is_letter(it) or unicode.is_digit(it))
   kept.map(letter => "{unicode.upper_char(letter)}")
 }
 
-fn is_short_number(word: [Text]) -> Bool {
-  word.size <= max_length and word.all(letter => letter.to_int() is not none)
+fn as_number(last_word: Str?, max_size: Int) -> Text? {
+  word = try last_word
+  if word.size <= max_size and word.to_int() is not none { word } else { none }
 }
 
-fn initials(name: Str) -> Text {
-  // Numbered teams go by their numbers, since "T1" would read as a tie for first.
-  if name.cut_last(' ').1 is some(last) and last.size <= 2 and last.to_int() is not none {
-    return last
-  }
-
-  var letters = ""
-  for word in name.words() {
-    for first in word.chars {
-      if letters.char_count() < 2 { letters.push_char(first) }
-      break
-    }
-  }
-
-  unicode.upper(letters)
+fn initials(words: [List<Text>]) -> List<Text> {
+  words[..min(words.size, 2)].map(word => copy word[0])
 }
 
-expect initials("the élan vital") == "TÉ" and initials("Owls") == "O"
-expect initials("Team 12") == "12"
+// DS for "Dorm Storm", and 12 for "Team 12".
+fn Parts.plain_crest(self) -> Text { @typed_number else @typed_initials }
+
+// As many initials as fit, and then the whole number: LS1 for "Law School 1".
+fn Parts.numbered_crest(self) -> Text? {
+  number = try @number
+  stem = initials(@words)
+  letters = stem[..min(stem.size, max_length - number.size)].join("")
+
+  // "T1" would read as a tie for first, which is also why a plain crest is the number alone.
+  if letters == "T" { "{number}T" } else { "{letters}{number}" }
+}
+
+// The initials and each other character in turn, from the last word back: SCA for "Sigma Chi A".
+fn Parts.lettered_crests(self) -> List<Text> {
+  stem = initials(@words)
+  var crests = List<Text>()
+  for at, word in reverse @words {
+    unused = if at < stem.size { word[1..] } else { word[..] }
+    for letter in unused { crests.push(stem.join("") + letter) }
+  }
+
+  crests
+}
+
+expect choices("the élan vital")[0] == "TÉ" and choices("Owls")[0] == "O"
+expect choices("Team 12")[0] == "12"

@@ -75,8 +75,8 @@ test "initials that nobody shares are kept" (seed: Seed) {
   var dice = random.new(seed)
   teams = random_names(edit dice)
   for at, crest in crests_of(teams) {
-    own = initials(teams[at])
-    is_alone = teams.count(other => looks(initials(other)) == looks(own)) == 1
+    own = take_apart(teams[at]).plain_crest()
+    is_alone = teams.count(other => looks(take_apart(other).plain_crest()) == looks(own)) == 1
     if is_alone and own.char_count() <= 3 and not looks(own).is_empty() { expect crest == own }
   }
 }
