@@ -1,11 +1,12 @@
 import widgets/dialog
 import widgets/toasts
 import widgets/tooltips
-import ./office
-import ./recovery { Unread }
+import ./state/focus
+import ./state/office
+import ./state/recovery { Unread }
+import ./state/saves
 import ./views/dialogs { Dialogs }
 import ./views/files
-import ./views/focus
 import ./views/keys
 import ./views/masthead { Masthead }
 import ./views/results { Results }
@@ -27,7 +28,7 @@ view Page() {
     on.mousedown={if event.button == 0 { focus.follow_press() }}
   >
     <Masthead/>
-    if office.has_save_failed { <NotSaved/> }
+    if saves.has_failed { <NotSaved/> }
     if recovery.unread is some(unread) { <NotRead unread={unread}/> }
     if office.has_league { <Desk/> } else { <NoLeague/> }
     <Dialogs/>
@@ -43,7 +44,7 @@ view NotSaved() {
   <p class="alert danger not-saved" role="alert">
     "Your latest changes couldn't be saved in this browser, whose storage may be full. "
     "They'll be lost if you close or reload this tab."
-    for id, league in office.unsaved_leagues key id {
+    for id, league in saves.unsaved_leagues key id {
       <button class="small" on.click={files.download_backup(league)}>
         "Back up {league.title}"
       </button>
@@ -57,7 +58,7 @@ view NotRead(unread: Unread) {
       {what_is_missing(salvage.unread_leagues)}
     } else {
       "The leagues that were saved in this browser couldn't be read, so "
-      if office.has_own_leagues {
+      if saves.has_own_leagues {
         "this is an older copy. "
         "Download a backup of each league before you close or reload this tab."
         <AskBeforeLeaving/>

@@ -1,7 +1,7 @@
 // Which of the page's dialogs is open.
 import widgets/toasts
-import ../office
-import ../recovery
+import ../state/office
+import ../state/recovery
 import ./new_league { NewLeagueDialog }
 import ./roster { TeamsDialog }
 import ./rulebook { RulesDialog }

@@ -2,7 +2,7 @@
 import extra/data_table
 import ../core/league { Change }
 import ../core/preview { Shift }
-import ../office
+import ../state/office
 import ./standings { Movement, OutlookBadge, average_column }
 import ./team { TeamName }
 

@@ -5,7 +5,7 @@ import widgets/toasts
 import ../core/league { League }
 import ../core/names
 import ../core/report
-import ../office
+import ../state/office
 
 pub fn download_standings() {
   Files.download(

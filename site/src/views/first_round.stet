@@ -1,6 +1,6 @@
 // The first round of the playoffs, from the standings that are showing.
 import ../core/bracket { Holders }
-import ../office
+import ../state/office
 
 pub view FirstRound() {
   live seeds = bracket.seeds(office.shown, office.places)

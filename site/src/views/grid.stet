@@ -2,7 +2,7 @@
 import ../core/notation
 import ../core/outcome { Outcome, Verdict }
 import ../core/squares { Square }
-import ../office
+import ../state/office
 import ./team { Crest, TeamName }
 import ./typing { Spot }
 import ./unsaved { AskBeforeLeaving }

@@ -1,6 +1,6 @@
 // The page's keyboard shortcuts.
 import widgets/shortcuts { Command }
-import ../office
+import ../state/office
 
 type Shortcut = undo | redo
 

@@ -2,8 +2,9 @@
 import icons { Icon }
 import widgets/dialog
 import widgets/menus
-import ../office
-import ../recovery
+import ../state/history
+import ../state/office
+import ../state/recovery
 import ./dialogs
 import ./files
 
@@ -31,7 +32,7 @@ view LeagueMenu() {
       <Icon name={icons.chevron_down}/>
     }
     for id, league in office.leagues {
-      <menus.RadioItem checked={id == office.league_id} on.click={office.open(id)}>
+      <menus.RadioItem checked={id == office.league_id} on.click={office.open(id, :official)}>
         {league.title}
       </menus.RadioItem>
     }
@@ -44,7 +45,7 @@ view UndoButtons() {
       class="tool icon"
       aria-label="Undo"
       data-tip="Undo"
-      disabled={not office.history.can_undo()}
+      disabled={not history.can_undo}
       on.click={office.step_back()}
     >
       <Icon name={icons.undo_2}/>
@@ -53,7 +54,7 @@ view UndoButtons() {
       class="tool icon"
       aria-label="Redo"
       data-tip="Redo"
-      disabled={not office.history.can_redo()}
+      disabled={not history.can_redo}
       on.click={office.step_forward()}
     >
       <Icon name={icons.redo_2}/>

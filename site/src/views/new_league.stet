@@ -3,7 +3,7 @@ import uploads
 import widgets/dialog
 import ../core/league { League }
 import ../core/names
-import ../office
+import ../state/office
 import ./files
 import ./unsaved { AskBeforeLeaving }
 

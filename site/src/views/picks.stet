@@ -2,7 +2,7 @@
 import icons { Icon }
 import ../core/outcome { Outcome }
 import ../core/sheet { TeamId }
-import ../office
+import ../state/office
 import ./team { TeamName }
 
 pub view Picks() {

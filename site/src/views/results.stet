@@ -2,7 +2,7 @@
 import icons { Icon }
 import widgets/tabs
 import ../core/squares { Basis }
-import ../office
+import ../state/office
 import ./grid { CrossTable }
 import ./picks { Picks }
 

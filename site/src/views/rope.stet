@@ -2,7 +2,7 @@
 import ../core/lines
 import ../core/ranking { Place }
 import ../core/strands
-import ../office
+import ../state/office
 import ./team { TeamName, hue }
 
 pub view Rope(place: Place) {

@@ -6,8 +6,8 @@ import widgets/toasts
 import ../core/names { Name }
 import ../core/rules { max_teams }
 import ../core/sheet { TeamId }
-import ../office
-import ./focus
+import ../state/focus
+import ../state/office
 import ./team { Crest }
 import ./unsaved { AskBeforeLeaving }
 

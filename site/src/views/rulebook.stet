@@ -4,7 +4,7 @@ import extra/sortable { Sortable }
 import widgets/dialog
 import ../core/outcome
 import ../core/rules { GameCount, Measure, Points, RankBy, Rules, Tiebreakers }
-import ../office
+import ../state/office
 import ./effect { Effect }
 import ./unsaved { AskBeforeLeaving }
 

@@ -5,7 +5,7 @@ import ../core/playoffs { Outlook }
 import ../core/rules { Rules }
 import ../core/season { Withdrawal }
 import ../core/sheet { TeamId }
-import ../office
+import ../state/office
 import ./first_round { FirstRound }
 import ./team { TeamName }
 

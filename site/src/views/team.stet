@@ -1,6 +1,6 @@
 // How a team is shown, wherever it appears.
 import ../core/sheet { TeamId }
-import ../office
+import ../state/office
 
 // Stepping round the color wheel by the golden angle keeps any number of teams apart.
 pub fn hue(team: TeamId) -> Int { (team.floor_mod(360) * 137 + 145) % 360 }

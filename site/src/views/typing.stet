@@ -4,8 +4,8 @@ import widgets/toasts
 import ../core/notation
 import ../core/outcome { Outcome }
 import ../core/sheet { TeamId }
-import ../office
-import ./focus
+import ../state/focus
+import ../state/office
 import ./keys
 
 pub data Spot { row: TeamId, column: TeamId }

@@ -7,7 +7,7 @@ import ../core/sheet { TeamId }
 import ../core/squares
 import ../core/wording
 import ../core/workings { Pass }
-import ../office
+import ../state/office
 import ./rope { Rope }
 import ./team { Crest, TeamName }
 

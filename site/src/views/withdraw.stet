@@ -2,7 +2,7 @@
 import widgets/dialog
 import ../core/season { Withdrawal }
 import ../core/sheet { TeamId }
-import ../office
+import ../state/office
 import ./effect { Effect }
 
 pub view WithdrawDialog(on.close) {

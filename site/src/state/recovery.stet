@@ -1,10 +1,10 @@
 // Saved text that couldn't be read, both before and after a change has replaced it.
 import json
 import page
-import ./core/cabinet { Cabinet }
-import ./core/salvage { Salvage }
+import ../core/cabinet { Cabinet }
+import ../core/salvage { Salvage }
 
-pub const save_key = "leagues"
+internal const save_key = "leagues"
 
 // The slot puts a text that it can't read here before it replaces it, and numbers any later ones.
 const set_aside_prefix = "{save_key}.unread"
@@ -19,19 +19,25 @@ pub var unread: Unread? = unread_in(@checked_text)
 // These are oldest first.
 pub var set_aside: List<Text> = find_set_aside()
 
-pub fn check_save() {
+internal fn look_for_damage() {
   text = text_in_use()
   if text == @checked_text { return }
   @unread = unread_in(text)
   @checked_text = text
 }
 
-// What this tab writes can be read, so a long save needn't be read again after each score.
-pub fn note_own_write() {
-  if @unread is none { @checked_text = text_in_use() } else { check_set_aside() }
-}
+internal fn look_for_set_aside() { @set_aside = find_set_aside() }
 
-pub fn check_set_aside() { @set_aside = find_set_aside() }
+internal fn note_own_write() {
+  if @unread is none {
+    // What this tab writes can be read, so a long save needn't be read again after each score.
+    @checked_text = text_in_use()
+  } else {
+    // Unless the write failed, the damaged text has now been set aside and replaced.
+    look_for_set_aside()
+    look_for_damage()
+  }
+}
 
 fn is_readable(text: Str) -> Bool { json.try_decode<Cabinet>(text) is not none }
 

@@ -2,9 +2,11 @@
 import json
 import random
 import test_tabs { BrowserTab, css, open_tab, wait }
-import ./core/fixtures { earlier_save }
-import ./core/outcome { Outcome }
-import ./views/steps {
+import extra/undo
+import ../core/fixtures { earlier_save }
+import ../core/league { League }
+import ../core/outcome { Outcome }
+import ../views/steps {
   add_team, bio, both_cells, chem, click_all, create_league, download_backup, enter, hours,
   open_league, open_with_save, says,
 }

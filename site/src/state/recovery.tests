@@ -2,11 +2,11 @@
 import json
 import random
 import test_tabs { BrowserTab, css, open_tab, role, wait }
-import ./core/cabinet { Cabinet }
-import ./core/damage { three_leagues }
-import ./core/fixtures { earlier_save }
-import ./core/league { League }
-import ./views/steps {
+import ../core/cabinet { Cabinet }
+import ../core/damage { three_leagues }
+import ../core/fixtures { earlier_save }
+import ../core/league { League }
+import ../views/steps {
   bio, both_cells, chem, create_league, download_backup, enter, hours, last_download, open_league,
   open_with_save, says,
 }
