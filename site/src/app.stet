@@ -1,6 +1,7 @@
 import widgets/dialog
 import widgets/toasts
 import widgets/tooltips
+import ./state/commands
 import ./state/focus
 import ./state/office
 import ./state/recovery { Unread }
@@ -15,10 +16,8 @@ import ./views/unsaved { AskBeforeLeaving }
 import ./views/why { Why }
 
 // These two erase many results at once, so no handler may do them without asking.
-claim before office.delete_league() { dialog.confirm returned true }
-
-claim before office.apply(change) {
-  if change is :remove_team(_) { dialog.confirm returned true }
+claim before commands.run(command) {
+  if command is :delete_league | :change(:remove_team(_)) { dialog.confirm returned true }
 }
 
 view Page() {

@@ -5,6 +5,7 @@ import widgets/toasts
 import ../core/league { League }
 import ../core/names
 import ../core/report
+import ../state/commands
 import ../state/office
 
 pub fn download_standings() {
@@ -26,6 +27,6 @@ pub fn open_backup(file: File) -> Bool {
   var restored = json.try_decode<League>(text) else return false
   restored.apply(:retitle(names.unlike(restored.title, office.titles_except(none))))
   toasts.show("Opened {restored.title}.", kind: :success)
-  office.add_league(restored)
+  commands.run(:add_league(restored))
   true
 }

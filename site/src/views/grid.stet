@@ -3,12 +3,13 @@ import ../core/notation
 import ../core/outcome { Outcome, Verdict }
 import ../core/squares { Square }
 import ../state/office
+import ../state/typing { Spot }
+import ./cursors
 import ./team { Crest, TeamName }
-import ./typing { Spot }
 import ./unsaved { AskBeforeLeaving }
 
 pub view CrossTable() {
-  live cursor = typing.cursor()
+  live cursor = cursors.cursor()
   live season = office.current.official
 
   <div class="cross-scroll">
@@ -52,21 +53,22 @@ pub view CrossTable() {
   </div>
   <Readout cursor={@cursor}/>
   <Codes cursor={@cursor}/>
-  if not @cursor.draft.is_empty() { <AskBeforeLeaving/> }
+  if typing.is_showing { <AskBeforeLeaving/> }
 }
 
 fn square_at(spot: Spot) -> Square {
   squares.square(office.current, office.basis, spot.row, spot.column)
 }
 
-view Cell(spot: Spot, cursor: typing.cursor) {
+view Cell(spot: Spot, cursor: cursors.cursor) {
   live square = square_at(spot)
   live is_current = cursor.spot == spot
   live is_mirror = cursor.spot == spot.mirrored()
-  live is_drafted = (@is_current or @is_mirror) and not cursor.draft.is_empty()
+  live draft = if @is_current or @is_mirror { typing.showing } else { none }
+  live is_drafted = @draft is not none
 
   // Both cells follow the typing, so they agree even before it's entered.
-  live outcome = if @is_drafted { drafted(cursor.draft, @is_mirror) } else { @square.outcome }
+  live outcome = if @draft is some(draft) { draft.outcome_at(spot) } else { @square.outcome }
 
   // The standings don't count the typing, so on paper this takes its place.
   live typed_over = if @is_drafted { @square.outcome } else { none }
@@ -84,39 +86,37 @@ view Cell(spot: Spot, cursor: typing.cursor) {
     <span id="shown-{spot.row}-{spot.column}" class="shown" hidden={@is_current and @is_drafted}>
       if @outcome is some(outcome) { {notation.write(outcome)} } else if @is_drafted { "…" }
     </span>
+    // The field is empty until someone types, so typing replaces its result as in a spreadsheet.
     <input
       id={spot.id()}
       aria-label="{office.name_of(spot.row)} against {office.name_of(spot.column)}"
       aria-describedby="shown-{spot.row}-{spot.column}"
-      aria-invalid={@is_current and cursor.advice is not none}
+      aria-invalid={@is_current and @draft?.advice is not none}
       autocomplete="off"
       spellcheck="false"
       enterkeyhint="done"
-      readonly={typing.lock(spot) is not none}
-      value={if @is_current { cursor.draft } else { "" }}
+      readonly={cursors.lock(spot) is not none}
+      value={if @is_current and @draft is some(draft) { draft.text } else { "" }}
       on.focus={cursor.go_to(spot)}
       on.input={cursor.write(spot, value)}
       on.keydown={cursor.press(event)}
-      on.blur={cursor.blur()}
+      on.blur={typing.lose_focus()}
     />
   </td>
 }
 
 fn verdict_of(outcome: Outcome?) -> Verdict { outcome?.verdict() else :no_game }
 
-fn drafted(draft: Str, is_mirror: Bool) -> Outcome? {
-  typed = try (notation.parse(draft) catch _ { none })
-  if is_mirror { typed.mirrored() } else { typed }
-}
-
 // Says the current cell in words, so that a score typed the wrong way round gets noticed.
-view Readout(cursor: typing.cursor) {
-  <p class="readout" class.danger={cursor.advice is not none} role="status">
-    if cursor.advice is some(advice) {
+view Readout(cursor: cursors.cursor) {
+  live advice = typing.showing?.advice
+
+  <p class="readout" class.danger={@advice is not none} role="status">
+    if @advice is some(advice) {
       {advice}
     } else if cursor.spot is some(spot) {
-      {story(spot, drafted(cursor.draft, false) else square_at(spot).outcome)}
-      if typing.lock(spot) is some(reason) { " {reason}" }
+      {story(spot, typing.showing?.outcome_at(spot) else square_at(spot).outcome)}
+      if cursors.lock(spot) is some(reason) { " {reason}" }
     } else {
       "Pick a cell, type a score such as 3-1, and press Enter. Its mirror fills itself in."
     }
@@ -138,8 +138,8 @@ fn story(spot: Spot, outcome: Outcome?) -> Text {
 }
 
 // The key to the codes is also a way to enter them.
-view Codes(cursor: typing.cursor) {
-  live is_locked = if cursor.spot is some(spot) { typing.lock(spot) is not none } else { true }
+view Codes(cursor: cursors.cursor) {
+  live is_locked = if cursor.spot is some(spot) { cursors.lock(spot) is not none } else { true }
 
   <div class="codes" role="group" aria-label="Codes">
     for at, code in notation.codes key at {

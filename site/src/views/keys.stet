@@ -1,10 +1,10 @@
 // The page's keyboard shortcuts.
 import widgets/shortcuts { Command }
-import ../state/office
+import ../state/commands
 
 type Shortcut = undo | redo
 
-const commands: List<Command<Shortcut>> = [
+const bindings: List<Command<Shortcut>> = [
   Command { id: :undo, label: "Undo", keys: "mod+z" },
   Command { id: :redo, label: "Redo", keys: "mod+shift+z" },
 ]
@@ -12,8 +12,8 @@ const commands: List<Command<Shortcut>> = [
 var listener = shortcuts.Listener()
 
 pub fn press(event: KeyEvent) {
-  match @listener.press(event, commands) else return {
-    :undo => office.step_back()
-    :redo => office.step_forward()
+  match @listener.press(event, bindings) else return {
+    :undo => commands.run(:undo)
+    :redo => commands.run(:redo)
   }
 }

@@ -2,6 +2,7 @@
 import icons { Icon }
 import widgets/dialog
 import widgets/menus
+import ../state/commands
 import ../state/history
 import ../state/office
 import ../state/recovery
@@ -32,7 +33,7 @@ view LeagueMenu() {
       <Icon name={icons.chevron_down}/>
     }
     for id, league in office.leagues {
-      <menus.RadioItem checked={id == office.league_id} on.click={office.open(id, :official)}>
+      <menus.RadioItem checked={id == office.league_id} on.click={commands.run(:open(id))}>
         {league.title}
       </menus.RadioItem>
     }
@@ -46,7 +47,7 @@ view UndoButtons() {
       aria-label="Undo"
       data-tip="Undo"
       disabled={not history.can_undo}
-      on.click={office.step_back()}
+      on.click={commands.run(:undo)}
     >
       <Icon name={icons.undo_2}/>
     </button>
@@ -55,7 +56,7 @@ view UndoButtons() {
       aria-label="Redo"
       data-tip="Redo"
       disabled={not history.can_redo}
-      on.click={office.step_forward()}
+      on.click={commands.run(:redo)}
     >
       <Icon name={icons.redo_2}/>
     </button>
@@ -112,6 +113,6 @@ action delete_league() {
     accept: "Delete",
     is_destructive: true,
   ) {
-    office.delete_league()
+    commands.run(:delete_league)
   }
 }

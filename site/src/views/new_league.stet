@@ -3,6 +3,7 @@ import uploads
 import widgets/dialog
 import ../core/league { League }
 import ../core/names
+import ../state/commands
 import ../state/office
 import ./files
 import ./unsaved { AskBeforeLeaving }
@@ -26,7 +27,7 @@ pub view NewLeagueDialog(on.close) {
 
     var created = League(name, entrants)
     if @copies_rules { created.apply(:set_rules(office.current.official.rules)) }
-    office.add_league(created)
+    commands.run(:add_league(created))
     on.close()
   }
 

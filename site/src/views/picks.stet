@@ -2,6 +2,7 @@
 import icons { Icon }
 import ../core/outcome { Outcome }
 import ../core/sheet { TeamId }
+import ../state/commands
 import ../state/office
 import ./team { TeamName }
 
@@ -20,7 +21,7 @@ pub view Picks() {
       <button
         class="ghost small end"
         disabled={office.current.pencil_count() == 0}
-        on.click={office.apply(:erase_pencil)}
+        on.click={commands.run(:change(:erase_pencil))}
       >
         <Icon name={icons.eraser}/>
         "Erase all pencil"
@@ -56,7 +57,7 @@ view Pick(row: TeamId, column: TeamId, outcome: Outcome, label: Str, children: v
     class="plain"
     aria-label={label}
     aria-pressed={@is_picked}
-    on.click={office.apply(:pencil(row, column, if @is_picked { none } else { outcome }))}
+    on.click={commands.run(:change(:pencil(row, column, if @is_picked { none } else { outcome })))}
   >
     children()
   </button>

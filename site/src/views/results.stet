@@ -2,6 +2,7 @@
 import icons { Icon }
 import widgets/tabs
 import ../core/squares { Basis }
+import ../state/commands
 import ../state/office
 import ./grid { CrossTable }
 import ./picks { Picks }
@@ -20,13 +21,13 @@ pub view Results() {
         aria-label="Kind of result"
         items={Basis.all}
         selected={office.basis}
-        on.select={office.show(value)}
+        on.select={commands.run(:show(value))}
       >
         view label(basis) { <BasisLabel basis={basis}/> }
       </tabs.Tabs>
     </header>
     <tabs.Panel id="basis">
-      // The key keeps the cursor and a half-typed score from going into ink or another league.
+      // The key keeps the cursor from going into ink or another league.
       <CrossTable key={(office.league_id, office.basis)}/>
       if office.basis is :what_if { <Picks/> }
     </tabs.Panel>

@@ -2,6 +2,7 @@
 import ../core/lines
 import ../core/ranking { Place }
 import ../core/strands
+import ../state/commands
 import ../state/office
 import ./team { TeamName, hue }
 
@@ -39,7 +40,7 @@ pub view Rope(place: Place) {
           style.--row-height="{strands.row_height}px"
           aria-label="Follow {office.name_of(other.team)}"
           aria-current={other.team == place.team}
-          on.click={office.explain(other.team)}
+          on.click={commands.run(:explain(other.team))}
         >
           <b>{lines.rank_text(other)}</b>
           <TeamName team={other.team}/>

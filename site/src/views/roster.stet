@@ -6,6 +6,7 @@ import widgets/toasts
 import ../core/names { Name }
 import ../core/rules { max_teams }
 import ../core/sheet { TeamId }
+import ../state/commands
 import ../state/focus
 import ../state/office
 import ./team { Crest }
@@ -23,7 +24,7 @@ pub view TeamsDialog(on.close) {
       return false
     }
 
-    office.apply(:add_team(name))
+    commands.run(:change(:add_team(name)))
     (@newcomer, @advice) = ("", "")
     true
   }
@@ -35,7 +36,7 @@ pub view TeamsDialog(on.close) {
       <NameField
         name={office.current.title}
         taken={office.titles_except(office.league_id)}
-        on.rename={office.apply(:retitle(value))}
+        on.rename={commands.run(:change(:retitle(value)))}
       />
     </label>
     <p class="muted">"Drag teams to order the grid's rows. That never changes anyone's place."</p>
@@ -77,7 +78,7 @@ view TeamRow(team: TeamId) {
     aria-label="Name of {name}"
     name={name}
     taken={names_except(team)}
-    on.rename={office.apply(:rename_team(team, value))}
+    on.rename={commands.run(:change(:rename_team(team, value)))}
   />
   <button class="ghost icon" aria-label="Remove {name}" on.click={ask_to_remove(team)}>
     <Icon name={icons.trash_2}/>
@@ -119,7 +120,7 @@ fn names_except(team: TeamId?) -> List<Name> {
 fn reorder(move: sortable.Move<TeamId>) {
   var order: List<TeamId> = office.current.official.teams
   move.apply(edit order, team => team)
-  office.apply(:reorder(order))
+  commands.run(:change(:reorder(order)))
 }
 
 pub action ask_to_remove(team: TeamId) {
@@ -128,6 +129,6 @@ pub action ask_to_remove(team: TeamId) {
   detail = "Its results are erased too. If it left during the season, use Withdraw instead."
   question = "Remove {office.name_of(team)}?"
   if await dialog.confirm(question, detail: detail, accept: "Remove", is_destructive: true) {
-    office.apply(:remove_team(team))
+    commands.run(:change(:remove_team(team)))
   }
 }

@@ -4,6 +4,7 @@ import extra/sortable { Sortable }
 import widgets/dialog
 import ../core/outcome
 import ../core/rules { GameCount, Measure, Points, RankBy, Rules, Tiebreakers }
+import ../state/commands
 import ../state/office
 import ./effect { Effect }
 import ./unsaved { AskBeforeLeaving }
@@ -121,7 +122,7 @@ pub view RulesDialog(on.close) {
 
   fn save() {
     :valid(chosen) = @reading else return
-    office.apply(:set_rules(chosen))
+    commands.run(:change(:set_rules(chosen)))
     on.close()
   }
 

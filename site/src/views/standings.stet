@@ -5,6 +5,7 @@ import ../core/playoffs { Outlook }
 import ../core/rules { Rules }
 import ../core/season { Withdrawal }
 import ../core/sheet { TeamId }
+import ../state/commands
 import ../state/office
 import ./first_round { FirstRound }
 import ./team { TeamName }
@@ -56,7 +57,7 @@ view Withdrawn(team: TeamId, how: Withdrawal) {
     <button
       class="small end"
       aria-label="Reinstate {office.name_of(team)}"
-      on.click={office.apply(:reinstate(team))}
+      on.click={commands.run(:change(:reinstate(team)))}
     >
       "Reinstate"
     </button>
@@ -95,7 +96,7 @@ view StandingsTable() {
 
 view Who(line: Line) {
   fn explain() {
-    office.explain(line.team)
+    commands.run(:explain(line.team))
     Window.scroll_into_view("why")
   }
 

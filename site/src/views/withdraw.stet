@@ -2,6 +2,7 @@
 import widgets/dialog
 import ../core/season { Withdrawal }
 import ../core/sheet { TeamId }
+import ../state/commands
 import ../state/office
 import ./effect { Effect }
 
@@ -14,7 +15,7 @@ pub view WithdrawDialog(on.close) {
   live team = @contenders.first_where(team => @chosen == team).map(team => copy team)
 
   fn withdraw() {
-    office.apply(:withdraw(@team else return, @how))
+    commands.run(:change(:withdraw(@team else return, @how)))
     on.close()
   }
 

@@ -1,18 +1,11 @@
-// The cross table's cursor, and the result that's being typed at it.
+// The cross table's cursor, and the keys that work at it.
 import extra/data_table/cells
-import widgets/toasts
-import ../core/notation
 import ../core/outcome { Outcome }
 import ../core/sheet { TeamId }
-import ../state/focus
+import ../state/commands
 import ../state/office
+import ../state/typing { Spot }
 import ./keys
-
-pub data Spot { row: TeamId, column: TeamId }
-
-pub fn Spot.mirrored(self) -> Spot { Spot { row: @column, column: @row } }
-
-pub fn Spot.id(self) -> HtmlName { "cell-{@row}-{@column}" }
 
 // Why a cell can't be typed in, if it can't.
 pub fn lock(spot: Spot) -> Text? {
@@ -31,76 +24,32 @@ pub fn lock(spot: Spot) -> Text? {
 pub helper cursor() {
   pub var spot: Spot? = none
 
-  // A cell's field is empty until someone types, so typing replaces its result as in a spreadsheet.
-  pub var draft = ""
-  pub var advice: Text? = none
-
   task leave_a_team_that_has_gone {
-    run while @spot is some(at) and not [at.row, at.column].all(team => office.current.has(team))
+    run while @spot is some(at) and not at.is_in_the_league()
 
-    discard()
     @spot = none
   }
 
   pub fn go_to(target: Spot) {
-    if @spot != target { leave() }
+    if @spot != target { typing.settle(:moved_on) }
     @spot = target
   }
 
   pub fn write(target: Spot, text: Str) {
     go_to(target)
-    @draft = if text.is_blank() { "" } else { text }
-    @advice = none
+    typing.write(target, text)
   }
 
-  pub fn discard() {
-    leave_after_press.stop()
-    office.drop_held()
-    @draft = ""
-    @advice = none
-  }
-
+  // Enters a code, or erases the game, in place of any typing.
   pub fn enter(outcome: Outcome?) {
     target = @spot else return
-    discard()
-    office.apply(office.basis.entry(target.row, target.column, outcome))
-  }
-
-  // Returns false, and keeps the draft, if it isn't a result.
-  fn commit() -> ignorable Bool {
-    typed = notation.parse(@draft) catch mistake {
-      @advice = mistake.advice()
-      return false
-    }
-
-    if typed is none { discard() } else { enter(typed) }
-    true
-  }
-
-  pub fn blur() {
-    if not (@draft.is_empty() or focus.is_looking_away()) { leave_after_press() }
-  }
-
-  // With no press under way, this leaves at once. Whatever ends the typing first stops it.
-  action leave_after_press() {
-    restart if running
-
-    left = @spot else return
-    typed = notation.parse(@draft) catch _ { none }
-    if typed is some(outcome) { office.hold(left.row, left.column, outcome) }
-    await focus.wait_out_press()
-    office.enter_held()
-    if typed is none { leave() } else { discard() }
-  }
-
-  fn leave() {
-    if commit() { return }
-    toasts.show("“{@draft}” wasn't saved. {@advice else ""}", kind: :warning, duration: 10s)
-    discard()
+    typing.settle(:abandoned)
+    commands.run(:change(office.basis.entry(target.row, target.column, outcome)))
   }
 
   pub fn press(event: KeyEvent) {
-    is_typing = not @draft.is_empty()
+    typed = typing.showing?.text else ""
+    is_typing = not typed.is_empty()
 
     // An empty field has no typing to undo, so the page gets its shortcuts. A locked cell isn't a
     // text field, so the page takes those by itself.
@@ -109,13 +58,13 @@ pub helper cursor() {
     }
 
     match event.key {
-      "Enter" => commit()
-      "Escape" => discard()
+      "Enter" => typing.settle(:confirmed)
+      "Escape" => typing.settle(:abandoned)
       "Delete" | "Backspace" if not is_typing and not event.repeat => enter(none)
       "ArrowUp" => move(:up)
       "ArrowDown" => move(:down)
       "ArrowLeft" if not is_typing => move(:back)
-      "ArrowRight" if not is_typing or event.selection?.0 == @draft.size => move(:forward)
+      "ArrowRight" if not is_typing or event.selection?.0 == typed.size => move(:forward)
       else => return
     }
 
@@ -123,7 +72,10 @@ pub helper cursor() {
   }
 
   fn move(direction: cells.Move) {
-    if not commit() { return }
+    typing.settle(:confirmed)
+
+    // A mistake keeps the cursor.
+    if typing.is_showing { return }
     next = neighbor(office.current.official.teams, @spot else return, direction) else return
     Window.focus("{next.id()}")
   }
