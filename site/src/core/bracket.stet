@@ -1,6 +1,6 @@
 // Who plays whom in the first round of the playoffs.
+import ./counting
 import ./eligibility { is_eligible }
-import ./lines
 import ./names { Names }
 import ./playoffs { eligible_down_to }
 import ./ranking { Place, rank_of }

@@ -186,7 +186,7 @@ proof fn a_team_stays_inside_its_group(season: Season, group: [TeamId], team: Te
 
   if decider(season, group) is some(measure) {
     own = merit(season, group, measure, team)
-    separate_counts_fit(
+    counting.separate_counts_fit(
       group,
       it => merit(season, group, measure, it) > own,
       it => merit(season, group, measure, it) == own,
@@ -208,7 +208,7 @@ proof fn the_better_team_stays_ahead(
   claim count_ahead(season, group, a) < count_ahead(season, group, b)
 
   (high, low) = (merit(season, group, measure, a), merit(season, group, measure, b))
-  separate_counts_fit(
+  counting.separate_counts_fit(
     group,
     it => merit(season, group, measure, it) > high,
     it => merit(season, group, measure, it) == high,
@@ -352,14 +352,4 @@ proof fn order_changes_no_count(
       team,
     )
   }
-}
-
-proof fn separate_counts_fit(
-  teams: [TeamId],
-  one: fn(TeamId) -> Bool,
-  other: fn(TeamId) -> Bool,
-  both: fn(TeamId) -> Bool,
-) {
-  require every team in teams { Int(one(team)) + Int(other(team)) <= Int(both(team)) }
-  claim teams.count(one) + teams.count(other) <= teams.count(both)
 }

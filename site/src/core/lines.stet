@@ -1,5 +1,6 @@
 // The standings as they're shown, a line for each team.
 import fields
+import ./counting
 import ./eligibility
 import ./names { Names }
 import ./playoffs { Outlook, Share }
@@ -119,19 +120,19 @@ pub proof fn row_order_moves_no_playoff_line(season: Season, moved: Season) {
     ranking.row_order_changes_no_rank(season, moved, it)
   }
 
-  playoffs.same_counts(
+  counting.same_counts(
     teams,
     mixed,
     it => share_of(season, it) is :whole,
     it => share_of(moved, it) is :whole,
   )
-  playoffs.same_counts(
+  counting.same_counts(
     teams,
     mixed,
     it => share_of(season, it) is :part,
     it => share_of(moved, it) is :part,
   )
-  playoffs.same_counts(
+  counting.same_counts(
     teams,
     mixed,
     it => is_over_the_line(season, it),
@@ -165,7 +166,7 @@ pub proof fn just_the_teams_that_are_in_are_above_the_line(season: Season, at: I
 
   the_line_counts_teams(season)
   teams = places.map(it => it.team)
-  those_that_pass_come_first(teams, it => is_over_the_line(season, it), at)
+  counting.those_that_pass_come_first(teams, it => is_over_the_line(season, it), at)
   ranking.each_row_is_inside_its_tie(season, at)
   prove every it in season.contenders() {
     if share_of(season, it) is :whole and places[at].rank <= ranking.rank_of(season, it) {
@@ -195,41 +196,25 @@ proof fn the_line_counts_teams(season: Season) {
     teams_in.any(other => place.rank <= other.rank) == is_over_the_line(season, place.team)
   }
 
-  rows_count_as_teams(
+  counting.rows_count_as_their_items(
     places,
     teams,
+    place => place.team,
     place => playoffs.share(season, place) is :whole,
     it => share_of(season, it) is :whole,
   )
-  rows_count_as_teams(
+  counting.rows_count_as_their_items(
     places,
     teams,
+    place => place.team,
     place => playoffs.share(season, place) is :part,
     it => share_of(season, it) is :part,
   )
-  rows_count_as_teams(
+  counting.rows_count_as_their_items(
     places,
     teams,
+    place => place.team,
     place => teams_in.any(other => place.rank <= other.rank),
     it => is_over_the_line(season, it),
   )
-}
-
-pub proof fn rows_count_as_teams(
-  places: [Place],
-  teams: [TeamId],
-  of_place: fn(Place) -> Bool,
-  of_team: fn(TeamId) -> Bool,
-) {
-  require is_permutation(places.map(it => it.team), teams)
-  require every place in places { of_place(place) == of_team(place.team) }
-  claim places.count(of_place) == teams.count(of_team)
-
-  prove places.count(of_place) == places.map(it => it.team).count(of_team)
-}
-
-proof fn those_that_pass_come_first(teams: [TeamId], passes: fn(TeamId) -> Bool, at: Int) {
-  require 0 <= at < teams.size
-  require every i in 1..teams.size { passes(teams[i - 1]) or not passes(teams[i]) }
-  claim passes(teams[at]) == (at < teams.count(passes))
 }

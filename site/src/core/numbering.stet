@@ -43,14 +43,14 @@ pub proof fn ties_do_not_overlap(season: Season, a: TeamId, b: TeamId) {
   a_rank_counts_the_teams_above(season, a)
   a_rank_counts_the_teams_above(season, b)
   all = season.contenders()
-  separate_counts_fit(
+  counting.separate_counts_fit(
     all,
     it => rank_of(season, it) < one.rank,
     it => rank_of(season, it) == one.rank,
     _ => true,
   )
   if one.rank < other.rank {
-    separate_counts_fit(
+    counting.separate_counts_fit(
       all,
       it => rank_of(season, it) < one.rank,
       it => rank_of(season, it) == one.rank,
@@ -101,28 +101,10 @@ pub proof fn each_row_is_inside_its_tie(season: Season, at: Int) {
   teams = rows.map(it => it.team)
   all = season.contenders()
   a_rank_counts_the_teams_above(season, row.team)
-  a_sorted_item_follows_the_lower_ones(teams, it => rank_of(season, it), at, row.rank)
+  counting.a_sorted_item_follows_the_lower_ones(teams, it => rank_of(season, it), at, row.rank)
   own = place(season, row.team)
   count_same(all, it => rank_of(season, it) == row.rank, it => rank_of(season, it) == own.rank)
   count_same(all, it => rank_of(season, it) < row.rank, it => rank_of(season, it) < own.rank)
-}
-
-proof fn a_sorted_item_follows_the_lower_ones(
-  teams: [TeamId],
-  key: fn(TeamId) -> Int,
-  at: Int,
-  own: Int,
-) {
-  require 0 <= at < teams.size and own == key(teams[at])
-  require every i in 1..teams.size { key(teams[i - 1]) <= key(teams[i]) }
-
-  spec lower = teams.count(it => key(it) < own)
-  claim lower <= at < lower + teams.count(it => key(it) == own)
-
-  // Every lower item is before this one, and every item up to it is lower or equal.
-  count_join(teams[..at], teams[at..], it => key(it) < own)
-  count_join(teams[..at + 1], teams[at + 1..], it => key(it) < own)
-  counts_add_up(teams[..at + 1], it => key(it) < own, it => key(it) == own, _ => true)
 }
 
 proof fn counts_match(season: Season, group: [TeamId], team: TeamId) {
@@ -151,14 +133,14 @@ proof fn counts_match(season: Season, group: [TeamId], team: TeamId) {
       one_split(season, group, measure, team, it)
     }
 
-    count_of_a_part(
+    counting.count_of_a_part(
       group,
       it => merit(season, group, measure, it) == own,
       it => count_ahead(season, same, it) < inner,
       it => merit(season, group, measure, it) > own,
       it => count_ahead(season, group, it) < ahead,
     )
-    count_of_a_part(
+    counting.count_of_a_part(
       group,
       it => merit(season, group, measure, it) == own,
       it => count_ahead(season, same, it) == inner,
@@ -197,28 +179,4 @@ proof fn one_split(season: Season, group: [TeamId], measure: Measure, team: Team
       it => merit(season, group, measure, it) == theirs,
     )
   }
-}
-
-pub proof fn counts_add_up(
-  teams: [TeamId],
-  one: fn(TeamId) -> Bool,
-  other: fn(TeamId) -> Bool,
-  both: fn(TeamId) -> Bool,
-) {
-  require every team in teams { Int(one(team)) + Int(other(team)) == Int(both(team)) }
-  claim teams.count(one) + teams.count(other) == teams.count(both)
-}
-
-proof fn count_of_a_part(
-  teams: [TeamId],
-  is_in_part: fn(TeamId) -> Bool,
-  inside: fn(TeamId) -> Bool,
-  outside: fn(TeamId) -> Bool,
-  both: fn(TeamId) -> Bool,
-) {
-  require every team in teams {
-    Int(is_in_part(team) and inside(team)) + Int(outside(team)) == Int(both(team))
-  }
-
-  claim teams.filter(is_in_part).count(inside) + teams.count(outside) == teams.count(both)
 }

@@ -1,5 +1,6 @@
 // Who reaches the playoffs, and how sure that is.
 import ./average
+import ./counting
 import ./eligibility { is_eligible, is_safe }
 import ./league { League }
 import ./outcome { Outcome }

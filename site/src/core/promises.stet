@@ -118,7 +118,7 @@ proof fn a_share_goes_by_rank(season: Season, team: TeamId) {
     it => own.above.has(it) and is_eligible(season, it),
     it => ranking.rank_of(season, it) <= own.rank - 1 and is_eligible(season, it),
   )
-  ranking.counts_add_up(
+  counting.counts_add_up(
     all,
     it => own.above.has(it) and is_eligible(season, it),
     it => own.level.has(it) and is_eligible(season, it),
@@ -155,7 +155,7 @@ proof fn order_changes_no_eligible_count(
     order_changes_no_prospects(season, moved, it)
   }
 
-  same_counts(
+  counting.same_counts(
     season.contenders(),
     moved.contenders(),
     it => teams.has(it) and is_eligible(season, it),
@@ -185,13 +185,13 @@ proof fn order_changes_no_race(season: Season, moved: Season, team: TeamId) {
   (worst, best) = finishes(season, team)
   (moved_worst, moved_best) = finishes(moved, team)
   prove is_permutation(rivals(season, team), rivals(moved, team))
-  same_counts(
+  counting.same_counts(
     rivals(season, team),
     rivals(moved, team),
     it => is_sure_to_beat(season, it, best),
     it => is_sure_to_beat(moved, it, moved_best),
   )
-  same_counts(
+  counting.same_counts(
     rivals(season, team),
     rivals(moved, team),
     it => could_reach(season, it, worst),
@@ -237,21 +237,21 @@ proof fn the_ranges_bound_the_rank(season: Season, team: TeamId) {
     a_team_out_of_reach_is_ahead(season, team, it)
   }
 
-  counts_no_more(
+  counting.counts_no_more(
     all,
     it => is_sure_to_beat(season, it, best),
     it => ranking.rank_of(season, it) <= own.rank - 1 and is_eligible(season, it),
   )
-  counts_no_more(
+  counting.counts_no_more(
     all,
     it => ranking.rank_of(season, it) <= own.rank and is_eligible(season, it),
     it => could_reach(season, it, worst),
   )
   prove season.teams.count(it => it == team) == 1
-  filtering_adds_none(season.teams, it => not season.withdrawn.has(it), it => it == team)
+  counting.filtering_adds_none(season.teams, it => not season.withdrawn.has(it), it => it == team)
   prove all.count(it => it == team) <= 1
-  leaving_out_a_team(all, team, it => is_sure_to_beat(season, it, best))
-  leaving_out_a_team(all, team, it => could_reach(season, it, worst))
+  counting.leaving_out_an_item(all, team, it => is_sure_to_beat(season, it, best))
+  counting.leaving_out_an_item(all, team, it => could_reach(season, it, worst))
 }
 
 proof fn a_team_out_of_reach_is_ahead(season: Season, a: TeamId, b: TeamId) {
@@ -377,7 +377,7 @@ pub proof fn order_changes_no_prospects(season: Season, moved: Season, team: Tea
   require ranking.has_the_same_games(season, moved)
   claim has_the_same_prospects(season, moved, team)
 
-  same_counts(
+  counting.same_counts(
     season.teams,
     moved.teams,
     it => season.is_open(team, it),
@@ -386,39 +386,4 @@ pub proof fn order_changes_no_prospects(season: Season, moved: Season, team: Tea
   ranking.order_changes_no_total(season, moved, season.teams, moved.teams, team, :points)
   ranking.order_changes_no_total(season, moved, season.teams, moved.teams, team, :games)
   ranking.order_changes_no_total(season, moved, season.teams, moved.teams, team, :forfeits)
-}
-
-proof fn counts_no_more(teams: [TeamId], one: fn(TeamId) -> Bool, other: fn(TeamId) -> Bool) {
-  require every team in teams {
-    if one(team) { other(team) }
-  }
-
-  decreases teams.size
-  claim teams.count(one) <= teams.count(other)
-
-  if teams.size > 0 { counts_no_more(teams[..teams.size - 1], one, other) }
-}
-
-proof fn leaving_out_a_team(teams: [TeamId], team: TeamId, counts: fn(TeamId) -> Bool) {
-  claim 0
-    <= teams.count(counts) - teams.filter(it => it != team).count(counts)
-    <= teams.count(it => it == team)
-}
-
-pub proof fn same_counts(
-  teams: [TeamId],
-  mixed: [TeamId],
-  one: fn(TeamId) -> Bool,
-  other: fn(TeamId) -> Bool,
-) {
-  require is_permutation(teams, mixed) and every team in teams { one(team) == other(team) }
-  claim teams.count(one) == mixed.count(other)
-}
-
-proof fn filtering_adds_none(
-  teams: [TeamId],
-  keeps: fn(TeamId) -> Bool,
-  counts: fn(TeamId) -> Bool,
-) {
-  claim teams.filter(keeps).count(counts) <= teams.count(counts)
 }

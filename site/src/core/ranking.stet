@@ -1,6 +1,7 @@
 // Puts teams in order. A group of teams is split by the first measure that tells any of them apart,
 // and each part then starts again from the top of the list, as a group of its own.
 import ./average
+import ./counting
 import ./rules { Figure, Measure, Rules }
 import ./season { Season, a_record_adds_up }
 import ./sheet { TeamId }

@@ -16,9 +16,10 @@ pub proof fn there_is_a_seed_for_each_spot_that_can_be_filled(season: Season) {
   spec eligible = season.contenders().count(it => is_eligible(season, it))
   claim seeds_of(season).size == min(season.rules.playoff_spots, eligible)
 
-  lines.rows_count_as_teams(
+  counting.rows_count_as_their_items(
     ranking.standings(season),
     season.contenders(),
+    place => place.team,
     place => is_eligible(season, place.team),
     it => is_eligible(season, it),
   )
@@ -91,11 +92,11 @@ proof fn row_order_changes_no_due(season: Season, moved: Season, team: TeamId, s
   }
 
   (teams, mixed, rank) = (season.contenders(), moved.contenders(), rank_of(season, team))
-  playoffs.same_counts(teams, mixed, it => is_eligible(season, it), it => is_eligible(moved, it))
+  counting.same_counts(teams, mixed, it => is_eligible(season, it), it => is_eligible(moved, it))
   prove every last in rank - 1..=rank {
     eligible_down_to(season, last) == eligible_down_to(moved, last)
   } by {
-    playoffs.same_counts(
+    counting.same_counts(
       teams,
       mixed,
       it => rank_of(season, it) <= last and is_eligible(season, it),
@@ -141,18 +142,18 @@ proof fn eligible_rows_count_down(season: Season, at: Int, rank: Int) {
   claim (rows[at].rank <= rank) == (at < eligible_down_to(season, rank))
 
   places = ranking.standings(season)
-  better_rows_come_first(places, place => is_eligible(season, place.team), at, rank)
-  lines.rows_count_as_teams(
+  counting.lower_keys_come_first(
+    places,
+    place => place.rank,
+    place => is_eligible(season, place.team),
+    at,
+    rank,
+  )
+  counting.rows_count_as_their_items(
     places,
     season.contenders(),
+    place => place.team,
     place => place.rank <= rank and is_eligible(season, place.team),
     it => rank_of(season, it) <= rank and is_eligible(season, it),
   )
-}
-
-proof fn better_rows_come_first(places: [Place], keeps: fn(Place) -> Bool, at: Int, rank: Int) {
-  require every i in 1..places.size { places[i - 1].rank <= places[i].rank }
-  require 0 <= at < places.filter(keeps).size
-  claim (places.filter(keeps)[at].rank <= rank)
-    == (at < places.count(it => it.rank <= rank and keeps(it)))
 }
