@@ -91,7 +91,7 @@ pub proof fn row_order_changes_no_rank(season: Season, moved: Season, team: Team
   claim is_permutation(place(season, team).level, place(moved, team).level)
   claim is_permutation(place(season, team).above, place(moved, team).above)
 
-  order_changes_no_count(season, moved, season.contenders(), moved.contenders(), team)
+  places_are_alike(season, moved, season.contenders(), moved.contenders(), team)
 }
 
 pub proof fn eligibility_changes_no_rank(season: Season, limited: Season, team: TeamId) {
@@ -108,7 +108,7 @@ pub proof fn eligibility_changes_no_rank(season: Season, limited: Season, team: 
   claim is_permutation(place(season, team).level, place(limited, team).level)
 
   // The ranking reads neither limit, so the two seasons rank alike.
-  order_changes_no_count(season, limited, season.contenders(), limited.contenders(), team)
+  places_are_alike(season, limited, season.contenders(), limited.contenders(), team)
 }
 
 // This holds whichever figure ranks the league.
@@ -124,20 +124,7 @@ pub proof fn canceling_games_changes_no_rank(season: Season, rained: Season, tea
   claim place(season, team).rank == place(rained, team).rank
   claim is_permutation(place(season, team).level, place(rained, team).level)
 
-  order_changes_no_count(season, rained, season.contenders(), rained.contenders(), team)
-}
-
-// The seasons agree on all that the ranking reads, apart from the order of their rows.
-pub spec fn ranks_alike(season: Season, other: Season) -> Bool {
-  is_permutation(season.teams, other.teams)
-    and season.rules.rank_by == other.rules.rank_by
-    and identical(season.rules.tiebreakers, other.rules.tiebreakers)
-    and season.rules.waits_for_all_to_meet == other.rules.waits_for_all_to_meet
-    and every a: TeamId {
-      every b: TeamId {
-        every figure: Figure { season.worth(a, b, figure) == other.worth(a, b, figure) }
-      }
-    }
+  places_are_alike(season, rained, season.contenders(), rained.contenders(), team)
 }
 
 pub spec fn is_reordered(season: Season, moved: Season) -> Bool {
@@ -238,118 +225,5 @@ proof fn level_teams_have_as_many_ahead(season: Season, group: [TeamId], a: Team
       prove same_as(season, group, measure, a) == same_as(season, group, measure, b)
       level_teams_have_as_many_ahead(season, same_as(season, group, measure, a), a, b)
     }
-  }
-}
-
-pub proof fn order_changes_no_total(
-  season: Season,
-  moved: Season,
-  group: [TeamId],
-  mixed: [TeamId],
-  team: TeamId,
-  figure: Figure,
-) {
-  require ranks_alike(season, moved) and is_permutation(group, mixed)
-  claim season.total(team, group, figure) == moved.total(team, mixed, figure)
-}
-
-proof fn order_changes_no_merit(
-  season: Season,
-  moved: Season,
-  group: [TeamId],
-  mixed: [TeamId],
-  measure: Measure,
-  team: TeamId,
-) {
-  require ranks_alike(season, moved) and is_permutation(group, mixed)
-  claim merit(season, group, measure, team) == merit(moved, mixed, measure, team)
-
-  order_changes_no_total(season, moved, group, mixed, team, measure.figure)
-  order_changes_no_total(season, moved, group, mixed, team, :games)
-  order_changes_no_total(season, moved, season.teams, moved.teams, team, measure.figure)
-  order_changes_no_total(season, moved, season.teams, moved.teams, team, :games)
-}
-
-proof fn order_changes_no_split(
-  season: Season,
-  moved: Season,
-  group: [TeamId],
-  mixed: [TeamId],
-  measure: Measure,
-) {
-  require ranks_alike(season, moved) and is_permutation(group, mixed)
-  claim separates(season, group, measure) == separates(moved, mixed, measure)
-
-  prove every team in group {
-    merit(season, group, measure, team) == merit(moved, mixed, measure, team)
-  } by {
-    order_changes_no_merit(season, moved, group, mixed, measure, team)
-  }
-
-  prove have_all_met(season, group) == have_all_met(moved, mixed)
-}
-
-proof fn order_changes_no_decider(season: Season, moved: Season, group: [TeamId], mixed: [TeamId]) {
-  require ranks_alike(season, moved) and is_permutation(group, mixed)
-  claim decider(season, group) == decider(moved, mixed)
-
-  order_changes_no_split(season, moved, group, mixed, :points)
-  prove every measure in season.rules.tiebreakers {
-    separates(season, group, measure) == separates(moved, mixed, measure)
-  }
-}
-
-proof fn order_changes_no_count(
-  season: Season,
-  moved: Season,
-  group: [TeamId],
-  mixed: [TeamId],
-  team: TeamId,
-) {
-  require ranks_alike(season, moved) and is_permutation(group, mixed)
-  decreases group.size
-  claim count_ahead(season, group, team) == count_ahead(moved, mixed, team)
-  claim is_permutation(left_level(season, group, team), left_level(moved, mixed, team))
-  claim is_permutation(left_ahead(season, group, team), left_ahead(moved, mixed, team))
-
-  order_changes_no_decider(season, moved, group, mixed)
-  if decider(season, group) is some(measure) {
-    // The induction ends because a decider always splits somebody off.
-    prove same_as(season, group, measure, team).size < group.size
-    prove every other: TeamId {
-      merit(season, group, measure, other) == merit(moved, mixed, measure, other)
-    } by {
-      order_changes_no_merit(season, moved, group, mixed, measure, other)
-    }
-
-    own = merit(season, group, measure, team)
-    permutation_filter(group, mixed, other => merit(season, group, measure, other) == own)
-    permutation_filter(group, mixed, other => merit(season, group, measure, other) > own)
-    count_same(
-      mixed,
-      it => merit(season, group, measure, it) > own,
-      it => merit(moved, mixed, measure, it) > own,
-    )
-    filter_same(
-      mixed,
-      it => merit(season, group, measure, it) == own,
-      it => merit(moved, mixed, measure, it) == merit(moved, mixed, measure, team),
-    )
-    filter_same(
-      mixed,
-      it => merit(season, group, measure, it) > own,
-      it => merit(moved, mixed, measure, it) > merit(moved, mixed, measure, team),
-    )
-    prove is_permutation(
-      same_as(season, group, measure, team),
-      same_as(moved, mixed, measure, team),
-    )
-    order_changes_no_count(
-      season,
-      moved,
-      same_as(season, group, measure, team),
-      same_as(moved, mixed, measure, team),
-      team,
-    )
   }
 }

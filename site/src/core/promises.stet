@@ -383,7 +383,7 @@ pub proof fn order_changes_no_prospects(season: Season, moved: Season, team: Tea
     it => season.is_open(team, it),
     it => moved.is_open(team, it),
   )
-  ranking.order_changes_no_total(season, moved, season.teams, moved.teams, team, :points)
-  ranking.order_changes_no_total(season, moved, season.teams, moved.teams, team, :games)
-  ranking.order_changes_no_total(season, moved, season.teams, moved.teams, team, :forfeits)
+  ranking.totals_are_alike(season, moved, season.teams, moved.teams, team, :points)
+  ranking.totals_are_alike(season, moved, season.teams, moved.teams, team, :games)
+  ranking.totals_are_alike(season, moved, season.teams, moved.teams, team, :forfeits)
 }

@@ -6,6 +6,7 @@ import ./rules { Figure, Measure, Rules }
 import ./season { Season, a_record_adds_up }
 import ./sheet { TeamId }
 
+part alike
 part fairness
 part numbering
 part rounds
