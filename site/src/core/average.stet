@@ -29,7 +29,7 @@ pub proof fn compares_as_a_fraction(total: Int, games: Int, other_total: Int, ot
 
 // As games that are each worth at most `stake` are added, the average moves only one way. So it's
 // highest with none of those that are left, or with all of them. The same goes for the lowest.
-pub proof fn is_between_its_ends(
+internal proof fn is_between_its_ends(
   total: Int,
   games: Int,
   left: Int,

@@ -1,40 +1,18 @@
-// Proofs that the ranking is fair. The public lemmas say what staff can rely on, and the rest are
-// steps toward those.
+// Proofs that the ranking is fair. The public lemmas are the promises, and come first.
 part of ranking
 
-// The part of a group that stays with `team` when a measure splits it.
-spec fn same_as(season: Season, group: [TeamId], measure: Measure, team: TeamId) -> [TeamId] {
-  group.filter(other => merit(season, group, measure, other) == merit(season, group, measure, team))
+pub spec fn is_reordered(season: Season, moved: Season) -> Bool {
+  is_permutation(season.teams, moved.teams)
+    and identical(moved, Season { ..season, teams: moved.teams })
 }
 
-// How many of a group finish ahead of `team`.
-spec fn count_ahead(season: Season, group: [TeamId], team: TeamId) -> Int {
-  decreases group.size
-
-  measure = decider(season, group) else return 0
-  group.count(other => merit(season, group, measure, other) > merit(season, group, measure, team))
-    + count_ahead(season, same_as(season, group, measure, team), team)
-}
-
-// Which teams those are.
-spec fn left_ahead(season: Season, group: [TeamId], team: TeamId) -> [TeamId] {
-  decreases group.size
-
-  measure = decider(season, group) else return []
-  group.filter(other => merit(season, group, measure, other) > merit(season, group, measure, team))
-    + left_ahead(season, same_as(season, group, measure, team), team)
-}
-
-// The part of a group that is never split from `team`.
-spec fn left_level(season: Season, group: [TeamId], team: TeamId) -> [TeamId] {
-  decreases group.size
-  claim result.size <= group.size
-  claim every other: TeamId {
-    if result.has(other) { group.has(other) }
-  }
-
-  measure = decider(season, group) else return group
-  left_level(season, same_as(season, group, measure, team), team)
+// The seasons differ at most in the order of their rows, and in the order that results were typed.
+pub spec fn has_the_same_games(season: Season, moved: Season) -> Bool {
+  is_permutation(season.teams, moved.teams)
+    and identical(moved, Season { ..season, teams: moved.teams, results: moved.results })
+    and every a: TeamId {
+      every b: TeamId { moved.results.get(a, b) == season.results.get(a, b) }
+    }
 }
 
 // Two teams share a rank only if they end up in a group that no measure can split.
@@ -75,14 +53,6 @@ pub proof fn a_higher_average_always_ranks_higher(season: Season, a: TeamId, b: 
     season.overall(b, :games),
   )
   a_higher_standing_ranks_higher(season, a, b)
-}
-
-pub proof fn a_higher_standing_ranks_higher(season: Season, a: TeamId, b: TeamId) {
-  require season.contenders().has(a) and season.contenders().has(b)
-  require season.standing(a) > season.standing(b)
-  claim place(season, a).rank < place(season, b).rank
-
-  the_better_team_stays_ahead(season, season.contenders(), :points, a, b)
 }
 
 pub proof fn row_order_changes_no_rank(season: Season, moved: Season, team: TeamId) {
@@ -127,18 +97,49 @@ pub proof fn canceling_games_changes_no_rank(season: Season, rained: Season, tea
   places_are_alike(season, rained, season.contenders(), rained.contenders(), team)
 }
 
-pub spec fn is_reordered(season: Season, moved: Season) -> Bool {
-  is_permutation(season.teams, moved.teams)
-    and identical(moved, Season { ..season, teams: moved.teams })
+// The rest are steps toward those promises.
+
+// The part of a group that stays with `team` when a measure splits it.
+spec fn same_as(season: Season, group: [TeamId], measure: Measure, team: TeamId) -> [TeamId] {
+  group.filter(other => merit(season, group, measure, other) == merit(season, group, measure, team))
 }
 
-// The seasons differ at most in the order of their rows, and in the order that results were typed.
-pub spec fn has_the_same_games(season: Season, moved: Season) -> Bool {
-  is_permutation(season.teams, moved.teams)
-    and identical(moved, Season { ..season, teams: moved.teams, results: moved.results })
-    and every a: TeamId {
-      every b: TeamId { moved.results.get(a, b) == season.results.get(a, b) }
-    }
+// How many of a group finish ahead of `team`.
+spec fn count_ahead(season: Season, group: [TeamId], team: TeamId) -> Int {
+  decreases group.size
+
+  measure = decider(season, group) else return 0
+  group.count(other => merit(season, group, measure, other) > merit(season, group, measure, team))
+    + count_ahead(season, same_as(season, group, measure, team), team)
+}
+
+// Which teams those are.
+spec fn left_ahead(season: Season, group: [TeamId], team: TeamId) -> [TeamId] {
+  decreases group.size
+
+  measure = decider(season, group) else return []
+  group.filter(other => merit(season, group, measure, other) > merit(season, group, measure, team))
+    + left_ahead(season, same_as(season, group, measure, team), team)
+}
+
+// The part of a group that is never split from `team`.
+spec fn left_level(season: Season, group: [TeamId], team: TeamId) -> [TeamId] {
+  decreases group.size
+  claim result.size <= group.size
+  claim every other: TeamId {
+    if result.has(other) { group.has(other) }
+  }
+
+  measure = decider(season, group) else return group
+  left_level(season, same_as(season, group, measure, team), team)
+}
+
+internal proof fn a_higher_standing_ranks_higher(season: Season, a: TeamId, b: TeamId) {
+  require season.contenders().has(a) and season.contenders().has(b)
+  require season.standing(a) > season.standing(b)
+  claim place(season, a).rank < place(season, b).rank
+
+  the_better_team_stays_ahead(season, season.contenders(), :points, a, b)
 }
 
 proof fn a_split_leaves_the_better_teams_ahead(

@@ -1,5 +1,5 @@
 // Proofs that the "T"s, the playoff labels and the playoff line can be relied on. The public lemmas
-// are the promises, and the steps toward them come last.
+// are the promises, and come first.
 part of lines
 
 spec fn share_of(season: Season, team: TeamId) -> Share {
@@ -103,6 +103,8 @@ pub proof fn just_the_teams_that_are_in_are_above_the_line(season: Season, at: I
     playoffs.spots_go_down_the_standings(season, places[at].team, it)
   }
 }
+
+// The rest are steps toward those promises.
 
 // What `cutoff` counts in the standings' rows doesn't depend on their order.
 proof fn the_line_counts_teams(season: Season) {

@@ -1,4 +1,5 @@
-// Proofs that a rank is a count of the teams above, and that the standings' rows agree with it.
+// Proofs that a rank is a count of the teams above, and that the standings' rows agree with it. The
+// public lemmas are the promises, and come first.
 part of ranking
 
 // The same as `place(season, team).rank`.
@@ -63,7 +64,31 @@ pub proof fn ties_do_not_overlap(season: Season, a: TeamId, b: TeamId) {
   }
 }
 
-pub proof fn a_place_lists_who_is_above_and_level(season: Season, team: TeamId, other: TeamId) {
+// Each row of the standings has one of the teams that take up that position.
+pub proof fn each_row_is_inside_its_tie(season: Season, at: Int) {
+  require 0 <= at < standings(season).size
+
+  spec row = standings(season)[at]
+  claim row.rank <= at + 1 < row.rank + row.level.size
+  claim season.contenders().has(row.team)
+
+  rows = standings(season)
+  teams = rows.map(it => it.team)
+  all = season.contenders()
+  a_rank_counts_the_teams_above(season, row.team)
+  counting.a_sorted_item_follows_the_lower_ones(teams, it => rank_of(season, it), at, row.rank)
+  own = place(season, row.team)
+  count_same(all, it => rank_of(season, it) == row.rank, it => rank_of(season, it) == own.rank)
+  count_same(all, it => rank_of(season, it) < row.rank, it => rank_of(season, it) < own.rank)
+}
+
+// The rest are steps toward those promises.
+
+internal proof fn a_place_lists_who_is_above_and_level(
+  season: Season,
+  team: TeamId,
+  other: TeamId,
+) {
   require season.contenders().has(team) and season.contenders().has(other)
   claim place(season, team).above.has(other) == (rank_of(season, other) < rank_of(season, team))
   claim place(season, team).level.has(other) == (rank_of(season, other) == rank_of(season, team))
@@ -87,24 +112,6 @@ proof fn just_the_better_teams_are_left_ahead(
     just_the_better_teams_are_left_ahead(season, same_as(season, group, measure, team), team, other)
     if group.has(other) { one_split(season, group, measure, team, other) }
   }
-}
-
-// Each row of the standings has one of the teams that take up that position.
-pub proof fn each_row_is_inside_its_tie(season: Season, at: Int) {
-  require 0 <= at < standings(season).size
-
-  spec row = standings(season)[at]
-  claim row.rank <= at + 1 < row.rank + row.level.size
-  claim season.contenders().has(row.team)
-
-  rows = standings(season)
-  teams = rows.map(it => it.team)
-  all = season.contenders()
-  a_rank_counts_the_teams_above(season, row.team)
-  counting.a_sorted_item_follows_the_lower_ones(teams, it => rank_of(season, it), at, row.rank)
-  own = place(season, row.team)
-  count_same(all, it => rank_of(season, it) == row.rank, it => rank_of(season, it) == own.rank)
-  count_same(all, it => rank_of(season, it) < row.rank, it => rank_of(season, it) < own.rank)
 }
 
 proof fn counts_match(season: Season, group: [TeamId], team: TeamId) {

@@ -1,5 +1,5 @@
-// Proofs that a team can rely on its playoff label. The public lemmas say how, and the rest are
-// steps toward those.
+// Proofs that a team can rely on its playoff label. The public lemmas are the promises, and come
+// first.
 part of playoffs
 
 // `later` is the same season, after any of the games that were left have got any result.
@@ -12,6 +12,12 @@ pub spec fn plays_on(season: Season, later: Season) -> Bool {
   }
 }
 
+// How many eligible teams have this rank or a better one.
+pub spec fn eligible_down_to(season: Season, rank: Int) -> Int {
+  season.contenders().count(it => ranking.rank_of(season, it) <= rank and is_eligible(season, it))
+}
+
+// Entering a result that was still to come is playing on, so the next promise covers it.
 pub proof fn entering_a_game_plays_on(
   league: League,
   row: TeamId,
@@ -22,7 +28,8 @@ pub proof fn entering_a_game_plays_on(
   claim plays_on(league.official, league.after(:record(row, column, outcome)).official)
 }
 
-// So is Ineligible, which an eliminated team can still become.
+// However the games that are left end, a team that has clinched or is ineligible stays so. One that
+// has been eliminated stays so too, unless it becomes ineligible.
 pub proof fn clinched_and_eliminated_are_final(season: Season, later: Season, team: TeamId) {
   require plays_on(season, later) and season.contenders().has(team)
 
@@ -57,11 +64,6 @@ pub proof fn just_the_teams_past_a_limit_are_ineligible(season: Season, place: P
   a_record_adds_up(season, place.team, season.teams, :points)
 }
 
-// How many eligible teams have this rank or a better one.
-pub spec fn eligible_down_to(season: Season, rank: Int) -> Int {
-  season.contenders().count(it => ranking.rank_of(season, it) <= rank and is_eligible(season, it))
-}
-
 // The harm would be to tell more teams that they're in than the playoffs have room for, or to give
 // an ineligible team any part of a spot.
 pub proof fn a_team_that_is_in_has_a_spot(season: Season, team: TeamId) {
@@ -89,6 +91,18 @@ pub proof fn spots_go_down_the_standings(season: Season, high: TeamId, low: Team
   a_share_goes_by_rank(season, high)
   a_share_goes_by_rank(season, low)
 }
+
+pub proof fn row_order_changes_no_outlook(season: Season, moved: Season, team: TeamId) {
+  require ranking.has_the_same_games(season, moved)
+  claim outlook(season, ranking.place(season, team)) == outlook(moved, ranking.place(moved, team))
+
+  row_order_changes_no_share(season, moved, team)
+  order_changes_no_prospects(season, moved, team)
+  order_changes_no_race(season, moved, team)
+  prove season.is_over() == moved.is_over()
+}
+
+// The rest are steps toward those promises.
 
 proof fn a_share_goes_by_rank(season: Season, team: TeamId) {
   require season.contenders().has(team)
@@ -129,7 +143,7 @@ proof fn a_share_goes_by_rank(season: Season, team: TeamId) {
   }
 }
 
-pub proof fn row_order_changes_no_share(season: Season, moved: Season, team: TeamId) {
+internal proof fn row_order_changes_no_share(season: Season, moved: Season, team: TeamId) {
   require ranking.has_the_same_games(season, moved)
   claim share(season, ranking.place(season, team)) == share(moved, ranking.place(moved, team))
 
@@ -161,16 +175,6 @@ proof fn order_changes_no_eligible_count(
     it => teams.has(it) and is_eligible(season, it),
     it => mixed.has(it) and is_eligible(moved, it),
   )
-}
-
-pub proof fn row_order_changes_no_outlook(season: Season, moved: Season, team: TeamId) {
-  require ranking.has_the_same_games(season, moved)
-  claim outlook(season, ranking.place(season, team)) == outlook(moved, ranking.place(moved, team))
-
-  row_order_changes_no_share(season, moved, team)
-  order_changes_no_prospects(season, moved, team)
-  order_changes_no_race(season, moved, team)
-  prove season.is_over() == moved.is_over()
 }
 
 proof fn order_changes_no_race(season: Season, moved: Season, team: TeamId) {
@@ -367,13 +371,13 @@ proof fn the_new_games_add_up(season: Season, later: Season, team: TeamId, oppon
   }
 }
 
-pub spec fn has_the_same_prospects(season: Season, moved: Season, team: TeamId) -> Bool {
+internal spec fn has_the_same_prospects(season: Season, moved: Season, team: TeamId) -> Bool {
   finishes(season, team) == finishes(moved, team)
     and is_eligible(season, team) == is_eligible(moved, team)
     and is_safe(season, team) == is_safe(moved, team)
 }
 
-pub proof fn order_changes_no_prospects(season: Season, moved: Season, team: TeamId) {
+internal proof fn order_changes_no_prospects(season: Season, moved: Season, team: TeamId) {
   require ranking.has_the_same_games(season, moved)
   claim has_the_same_prospects(season, moved, team)
 

@@ -154,7 +154,12 @@ pub fn a_game_counts_once(
   gain == 0
 }
 
-pub proof fn a_record_adds_up(season: Season, team: TeamId, opponents: [TeamId], figure: Figure) {
+internal proof fn a_record_adds_up(
+  season: Season,
+  team: TeamId,
+  opponents: [TeamId],
+  figure: Figure,
+) {
   decreases opponents.size
 
   spec games = season.total(team, opponents, :games)

@@ -1,5 +1,5 @@
-// Proofs that the seeds agree with the standings. The public lemmas say how, and the rest are steps
-// toward those.
+// Proofs that the seeds agree with the standings. The public lemmas are the promises, and come
+// first.
 part of bracket
 
 spec fn seeds_of(season: Season) -> List<Holders> { seeds(season, ranking.standings(season)) }
@@ -77,6 +77,8 @@ pub proof fn row_order_changes_no_seed(season: Season, moved: Season, at: Int, t
   seeds_go_down_the_standings(season, at, team)
   seeds_go_down_the_standings(moved, at, team)
 }
+
+// The rest are steps toward those promises.
 
 proof fn row_order_changes_no_due(season: Season, moved: Season, team: TeamId, seed: Int) {
   require ranking.is_reordered(season, moved)
